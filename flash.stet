@@ -1,0 +1,40 @@
+// What the store needs from a NAND flash device. chip.stet simulates one.
+
+pub module
+
+// A page's position on the device. Block b starts at address b * pages_per_block.
+pub type Address = Size
+pub type Block = Size
+
+// page_size is in bytes.
+pub data Geometry { page_size: Size, pages_per_block: Size, block_count: Size }
+  where page_size > 0 and pages_per_block > 0 and block_count > 0
+
+pub fn Geometry.page_count(self) -> Size { @pages_per_block * @block_count }
+
+pub fn Geometry.block_of(self, address: Address) -> Block { address / @pages_per_block }
+
+pub fn Geometry.start_of(self, block: Block) -> Address { block * @pages_per_block }
+
+// Erasing sets every bit, and programming can only clear bits.
+pub const erased_byte: u8 = 0xff
+
+// A program or an erase that fails with this may have done all, some or none of its work.
+pub data PowerLost {}
+
+PowerLost is Shown {
+  fn text(self) -> Text { "the flash lost power" }
+}
+
+pub port Flash {
+  geometry() readonly -> Geometry
+
+  // Fills `bytes`, which is one page long.
+  read(address: Address, edit bytes: [u8]) readonly fails PowerLost
+
+  // Writes one whole page. After a block is erased, its pages can be programmed once each, in
+  // order.
+  program(address: Address, bytes: [u8]) fails PowerLost
+
+  erase(block: Block) fails PowerLost
+}
