@@ -1,0 +1,70 @@
+// The format of a page. Numbers are little-endian.
+//
+//      0  u32  the number of zero bits from byte 4 on
+//      4  u32  the CRC-32C from byte 8 on
+//      8  u32  key        12  u64  version
+//     20  u32  next key   24  u64  next version
+//     32  u32  the value's size
+//     36       the value, and then 0xff to the end of the page
+//
+// A CRC alone would pass one torn page in 2^32. The count of zeros (a Berger code) passes none. An
+// interrupted program or erase only leaves ones where the whole page has zeros, which can only
+// lower the true count, and can only raise the stored one. The CRC is for damage of other kinds.
+
+import crc
+import ../flash { erased_byte }
+
+const zero_count_at = 0
+const crc_at = 4
+const stamp_at = 8
+const next_at = 20
+const value_size_at = 32
+pub const header_size = 36
+
+// Names one version of a key's page. A key's versions count up from 1.
+pub data Stamp { key: u32, version: u64 }
+
+// `next` is the following page of the same transaction, or the first if this is the last.
+pub data Page { stamp: Stamp, next: Stamp, value: [u8] }
+
+pub fn encode(page: Page, edit bytes: [u8]) {
+  require header_size + page.value.size <= bytes.size
+
+  value_end = header_size + page.value.size
+  store_stamp(edit bytes, stamp_at, page.stamp)
+  store_stamp(edit bytes, next_at, page.next)
+  bytes.store_le32(value_size_at, u32(page.value.size))
+  bytes[header_size..value_end].copy_from(page.value)
+  bytes[value_end..].fill(erased_byte)
+  bytes.store_le32(crc_at, crc.crc32c(0, bytes[stamp_at..]))
+  bytes.store_le32(zero_count_at, u32(count_zeros(bytes[crc_at..])))
+}
+
+// Returns none if the page is blank, torn or damaged.
+pub fn decode(bytes: [u8]) -> Page? {
+  if bytes.size < header_size { return none }
+  if bytes.load_le32(zero_count_at) != count_zeros(bytes[crc_at..]) { return none }
+  if bytes.load_le32(crc_at) != crc.crc32c(0, bytes[stamp_at..]) { return none }
+
+  value = try bytes.slice(header_size, header_size + Int(bytes.load_le32(value_size_at)))
+  Page { stamp: load_stamp(bytes, stamp_at), next: load_stamp(bytes, next_at), value }
+}
+
+pub fn is_blank(bytes: [u8]) -> Bool { bytes.all(byte => byte == erased_byte) }
+
+simd fn count_zeros(bytes: [u8]) -> Int {
+  var zeros = 0
+  for byte in bytes { zeros += (~byte).count_ones() }
+  zeros
+}
+
+fn store_stamp(edit bytes: [u8], at: Size, stamp: Stamp) {
+  bytes.store_le32(at, stamp.key)
+  bytes.store_le64(at + 4, stamp.version)
+}
+
+fn load_stamp(bytes: [u8], at: Size) -> Stamp {
+  require at + 12 <= bytes.size
+
+  Stamp { key: bytes.load_le32(at), version: bytes.load_le64(at + 4) }
+}
