@@ -1,0 +1,40 @@
+const four_blocks = Geometry { page_size: 64, pages_per_block: 3, block_count: 4 }
+
+type Pick = Int where 0 <= it < 4
+type Step = add(Pick) | remove(Pick) | open_or_close
+
+test "the queues agree with a search of the counts" (steps: List<Step>) {
+  var blocks = Blocks.new(four_blocks), live = [0; 4], open: Int? = none
+  for step in steps {
+    match step {
+      :add(block) => if live[block] < 3 {
+        blocks.add_page(block)
+        live[block] += 1
+      }
+      :remove(block) => if live[block] > 0 {
+        blocks.remove_page(block)
+        live[block] -= 1
+      }
+      :open_or_close => if open.take() is not none {
+        blocks.close()
+      } else if live.has(0) {
+        block = blocks.open_free()
+        expect live[block] == 0
+        open = block
+      }
+    }
+
+    closed = [0, 1, 2, 3].filter(block => open != block).map(block => live[block])
+    expect blocks.free_count == closed.count(count => count == 0)
+    expect blocks.emptiest().map(block => live[block]) == closed.filter(n => 0 < n < 3).min()
+    if blocks.emptiest() is some(block) { expect open != block }
+  }
+}
+
+test "free blocks take turns" {
+  var blocks = Blocks.new(four_blocks)
+  for turn in 0..10 {
+    expect blocks.open_free() == turn % 4
+    blocks.close()
+  }
+}
