@@ -1,0 +1,46 @@
+import random
+import ../chip { Chip }
+
+const small = Geometry { page_size: 1, pages_per_block: 4, block_count: 5 }
+
+fn empty_space(key_count: Size) -> Space {
+  Space.new(small, List<Address?>.filled(key_count, none))
+}
+
+fn Space.put(edit self, key: u32, byte: u8) {
+  @make_room(1)
+  address = @append([byte])
+  @assign(key, address)
+}
+
+fn byte_at(address: Address?) -> u8? {
+  var bytes = [u8(0)]
+  Flash.read(try address, edit bytes)
+  bytes[0]
+}
+
+test "live pages survive reclamation at full capacity" (seed: Int) with Flash = Chip.new(small) {
+  key_count = capacity(small) - 1
+  var space = empty_space(key_count), model = Map<u32, u8>(), rng = random.new(seed)
+  for turn in 0..200 {
+    key = u32(rng.below(key_count))
+    space.put(key, u8(turn))
+    model[key] = u8(turn)
+    expect space.blocks.free_count >= 1
+    for known, byte in model { expect byte_at(space.address_of(known)) == byte }
+  }
+}
+
+test "a block that's wholly stale is reused without any copying" with Flash = Chip.new(small) {
+  var space = empty_space(2)
+  for turn in 0..100 { space.put(u32(turn % 2), u8(turn)) }
+  expect Flash.programs == 100 and Flash.erases == 25
+}
+
+test "purging a live block and the next free one keeps the live page" with Flash = Chip.new(small) {
+  Flash.program(0, [7])
+  var space = Space.new(small, [some(0)])
+  space.purge([0, 1])
+  expect byte_at(0) == 0xff
+  expect byte_at(space.address_of(0)) == 7
+}
