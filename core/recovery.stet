@@ -1,0 +1,116 @@
+// Scans the flash for each key's committed page, and clears away what a power failure left behind.
+
+import ../flash { Address, Block, Flash, Geometry }
+import ./page { Page }
+import ./rings { Head }
+import ./space { Space }
+
+// No power failure causes these. Carrying on could erase someone's data, so the flash is left
+// alone.
+pub type Unrecoverable = unknown_key(u32) | lost_page(u32) | no_spare_block
+
+Unrecoverable is Shown {
+  fn text(self) -> Text {
+    match self {
+      :unknown_key(key) => "the flash has key {key}, so it can't be opened with fewer keys"
+      :lost_page(key) => "the flash is damaged: a page that key {key} relies on is missing"
+      :no_spare_block => "the flash is damaged: it has no spare block"
+    }
+  }
+}
+
+// A key that has no page is at version 0.
+pub data Recovered { space: Space, versions: List<u64> }
+
+// One version of a key. Reclamation can leave copies in several blocks, and `twin` is any second
+// one.
+data Found { head: Head, address: Address, twin: Address? = none }
+
+// A key's two highest versions. Only the first can be unfinished.
+data History { newest: Found? = none, previous: Found? = none }
+
+data Scan { histories: List<History>, torn_blocks: Set<Block> }
+
+// It's safe to interrupt, since erasing part of a broken ring leaves the rest broken.
+pub fn recover(geometry: Geometry, key_count: Size) -> Recovered {
+  Scan { histories, torn_blocks } = scan(geometry, key_count)
+  heads =
+    List.filled_by(key_count, key => histories[key].newest?.head else Head.unwritten(u32(key)))
+  unfinished = rings.find_unfinished(heads)
+
+  var committed = List<Found?>(), dirty_blocks = copy torn_blocks
+  for key, history in histories {
+    if history.newest is some(newest) and unfinished[key] {
+      if version_of(history.previous) + 1 != newest.head.version {
+        fail Unrecoverable.lost_page(u32(key))
+      }
+
+      // An unfinished page is never live, so it has no copies.
+      dirty_blocks.add(geometry.block_of(newest.address))
+      committed.push(history.previous)
+    } else {
+      committed.push(history.newest)
+    }
+  }
+
+  spare = find_spare(geometry, committed) else fail Unrecoverable.no_spare_block
+  addresses = committed.map(kept => kept.map(found => found.address_outside(geometry, spare)))
+  var space = Space.new(geometry, addresses)
+  space.purge(dirty_blocks.keys())
+  Recovered { space, versions: committed.map(version_of) }
+}
+
+fn scan(geometry: Geometry, key_count: Size) -> Scan {
+  var histories = List.filled(key_count, History {}), torn_blocks = Set<Block>()
+  var bytes = List.filled(geometry.page_size, u8(0))
+  for address in 0..geometry.page_count() {
+    Flash.read(address, edit bytes)
+    if page.decode(bytes) is some(Page { stamp, next, .. }) {
+      highest_key = max(stamp.key, next.key)
+      if highest_key >= key_count { fail Unrecoverable.unknown_key(highest_key) }
+      histories[stamp.key].add(Found { head: Head { version: stamp.version, next }, address })
+    } else if not page.is_blank(bytes) {
+      torn_blocks.add(geometry.block_of(address))
+    }
+  }
+
+  Scan { histories, torn_blocks }
+}
+
+fn History.add(edit self, found: Found) {
+  older = keep_newer(edit @newest, found) else return
+  _ = keep_newer(edit @previous, older)
+}
+
+// Leaves the higher version in the slot, and returns the lower one if there is one.
+fn keep_newer(edit slot: Found?, found: Found) -> Found? {
+  if edit slot is some(held) {
+    if found.head.version < held.head.version { return found }
+    if found.head.version == held.head.version {
+      held.twin = found.address
+      return none
+    }
+  }
+
+  replace(edit slot, found)
+}
+
+fn version_of(found: Found?) -> u64 { found?.head.version else 0 }
+
+// Returns a block that doesn't hold the only copy of any committed page. If the power failed while
+// a block was being reclaimed, that may just be the one that its pages were going to.
+fn find_spare(geometry: Geometry, committed: [Found?]) -> Block? {
+  var is_needed = List.filled(geometry.block_count, false)
+  for kept in committed {
+    if kept is some(found) and found.twin is none {
+      is_needed[geometry.block_of(found.address)] = true
+    }
+  }
+
+  is_needed.find(false)
+}
+
+fn Found.address_outside(self, geometry: Geometry, spare: Block) -> Address {
+  if geometry.block_of(@address) != spare { return @address }
+  @twin else panic("every committed page in the spare block has a twin")
+}
