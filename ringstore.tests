@@ -1,0 +1,87 @@
+import ./chip { Chip }
+import ./flash { Geometry }
+
+const small = Geometry { page_size: 40, pages_per_block: 4, block_count: 4 }
+
+with Flash = Chip.new(small)
+
+fn same_value(keys: [Int], value: [u8]) -> List<Write> { keys.map(key => Write { key, value }) }
+
+test "committed values are read back, before and after reopening" {
+  var store = Store.open(4)
+  store.commit([Write { key: 0, value: "full" }, Write { key: 3, value: "" }])
+  if each(false, true) { store = Store.open(each(4, 7)) }
+  expect store.get(0) == "full".bytes and store.get(3) == "".bytes and store.get(1) is none
+}
+
+test "a commit programs one ring of pages, and nothing else" {
+  var store = Store.open(4)
+  store.commit([])
+  store.commit(same_value([1], "a"))
+  store.commit(same_value([3, 1, 2], "b"))
+  links = Flash.program.calls.filter_map(call => {
+    Page { stamp, next, .. } = try page.decode(call.args.bytes)
+    some("{stamp.key}v{stamp.version}>{next.key}v{next.version}")
+  })
+
+  expect links.join(" ") == "1v1>1v1 3v1>1v2 1v2>2v1 2v1>3v1"
+  expect Flash.programs == 4
+}
+
+test "a page stays committed after the rest of its ring is erased" {
+  var store = Store.open(2)
+  for _ in 0..3 { store.commit(same_value([1], "pad")) }
+  store.commit(same_value([0, 1], "cold"))  // This ring straddles the first two blocks.
+  for _ in 0..50 { store.commit(same_value([1], "hot")) }
+  expect Flash.erase.calls.count(call => call.args.block == 1) > 1
+  expect Store.open(2).get(0) == "cold".bytes
+}
+
+test "an unfinished page doesn't come back when its missing page is written later" {
+  var store = Store.open(2)
+  store.commit(same_value([0, 1], "old"))
+  Flash.cut_power_after(1, :nothing)
+  expect store.commit(same_value([0, 1], "half")) fails PowerLost {}
+  Flash.restore_power()
+  expect store.commit(same_value([1], "new")) fails Problem.needs_recovery
+  expect store.get(0) fails Problem.needs_recovery
+
+  store = Store.open(2)
+  for _ in 0..each(1, 2) { store.commit(same_value([1], "new")) }
+  expect Store.open(2).get(0) == "old".bytes
+}
+
+test "a bad transaction is refused, and changes nothing" {
+  var store = Store.open(5)
+  expect store.commit(same_value([0, 5], "")) fails Problem.no_such_key(5)
+  expect store.commit(same_value([0, -1], "")) fails Problem.no_such_key(-1)
+  expect store.commit(same_value([0, 1, 0], "")) fails Problem.repeated_key(0)
+  expect store.commit(same_value([0], "large")) fails Problem.value_too_large(4)
+  expect store.commit(same_value([0, 1, 2, 3], "")) fails Problem.too_many_writes(3)
+  expect store.get(5) fails Problem.no_such_key(5)
+  expect store.get(-1) fails Problem.no_such_key(-1)
+  expect Flash.programs == 0 and store.get(0) is none
+  expect store.commit(same_value([0, 1, 2], "fits")) succeeds
+}
+
+test "a flash that's too small is refused" {
+  expect Store.open(8) fails Problem.too_many_keys(7)
+  with Flash = Chip.new(Geometry { ..small, block_count: each(1, 2) }) {
+    expect Store.open(1) fails Problem.too_many_keys(0)
+  }
+
+  with Flash = Chip.new(Geometry { ..small, page_size: 35 }) {
+    expect Store.open(1) fails Problem.bad_page_size(35)
+  }
+}
+
+test "a page that's changed behind the store's back isn't returned" {
+  var store = Store.open(2)
+  store.commit(same_value([0], "mine"))
+  Flash.erase(0)
+  expect store.get(0) fails Problem.damaged_page(0)
+
+  var intruder = Store.open(2)
+  intruder.commit(same_value([1], "not"))
+  expect store.get(0) fails Problem.damaged_page(0)
+}
