@@ -57,6 +57,8 @@ pub fn Space.make_room(edit self, pages: Size) {
 
 // Programs the next page. It's kept from then on, but only replaces its key's old page at `assign`.
 pub fn Space.append(edit self, bytes: [u8]) -> Address {
+  require bytes.size == @geometry.page_size
+
   if @pages_left == 0 { @open_block() }
 
   address = @cursor

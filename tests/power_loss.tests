@@ -1,0 +1,139 @@
+// Cuts the power under the store, and compares what's left with a plain list of values. These tests
+// use only what the package's users can.
+
+import random
+import ../chip { Chip, Tear }
+import ../flash { Flash, Geometry, PowerLost }
+import ../ringstore { Store, Write }
+
+type Values = List<List<u8>?>
+
+type Model {
+  // What the store has acknowledged, and what it would hold if the commit in flight went through.
+  acknowledged: Values,
+  attempted: Values,
+  commits: Int = 0,
+  rng: random.Rng,
+}
+
+fn Model.new(key_count: Size, seed: Int) -> Model {
+  empty: Values = List.filled(key_count, none)
+  Model { acknowledged: empty, attempted: empty, rng: random.new(seed) }
+}
+
+fn values_in(store: Store) -> Values { List.filled_by(store.key_count, key => store.get(key)) }
+
+// Whichever way recovery settles an interrupted commit, it has to stay that way.
+fn Model.open(edit self) -> Store {
+  store = Store.open(@acknowledged.size)
+  found = values_in(store)
+  expect found == @acknowledged or found == @attempted
+  @acknowledged = found
+  @attempted = found
+  store
+}
+
+fn Model.commit(edit self, edit store: Store, keys: [Int]) {
+  @commits += 1
+  values = keys.map(key => "{key}:{@commits}")
+  for at, key in keys { @attempted[key] = copy values[at].bytes }
+  store.commit(List.filled_by(keys.size, at => Write { key: keys[at], value: values[at].bytes }))
+  @acknowledged = @attempted
+}
+
+// Opens the store and makes random commits, until they're done or the power fails.
+fn Model.run(edit self, edit chip: Chip, commits: Size) {
+  with Flash = edit chip {
+    @work(commits) catch PowerLost(_) {}
+  }
+}
+
+fn Model.work(edit self, commits: Size) {
+  var store = @open()
+  for _ in 0..commits {
+    // High keys are seldom written, so their pages outlive their rings, and get moved.
+    candidates = List.filled_by(1 + @rng.below(store.key_count), key => key)
+    size = 1 + @rng.below(min(candidates.size, store.max_writes))
+    keys = @rng.sample(candidates, size)
+    @commit(edit store, keys)
+  }
+
+  expect values_in(store) == @acknowledged
+}
+
+// Runs from the same start with a cut at each operation in turn, and passes on what each one left.
+// Returns the number of operations.
+fn cut_everywhere<E>(
+  chip: Chip,
+  model: Model,
+  commits: Size,
+  tear: Tear,
+  then: fn(Chip, Model) fails E,
+) -> Int {
+  var operations = 0
+  loop {
+    var cut_chip = copy chip, cut_model = copy model
+    cut_chip.cut_power_after(operations, tear)
+    cut_model.run(edit cut_chip, commits)
+    if cut_chip.has_power() { return operations }
+
+    cut_chip.restore_power()
+    then(cut_chip, cut_model)
+    operations += 1
+  }
+}
+
+// A page that recovery had missed would come back once these commits superseded its link.
+fn expect_to_carry_on(crashed_chip: Chip, crashed_model: Model) {
+  var chip = copy crashed_chip, model = copy crashed_model
+  model.run(edit chip, 2)
+  model.run(edit chip, 0)
+}
+
+const tiny = Geometry { page_size: 48, pages_per_block: 3, block_count: 6 }
+
+test "a cut at any operation of a commit or a reclamation" {
+  commits = 40
+  model = Model.new(key_count: each(6, 9, 11), seed: 1)
+  operations = cut_everywhere(Chip.new(tiny), model, commits, each(Tear.all), expect_to_carry_on)
+  expect operations > commits
+}
+
+test "a cut at any operation, and another at any operation of the recovery" {
+  set_time_limit(120s)
+  first_tear = each(Tear.all)
+  second_tear = each(Tear.all)
+  var recovery_cuts = 0
+  _ = cut_everywhere(Chip.new(tiny), Model.new(8, 2), 20, first_tear, (chip, model) => {
+    recovery_cuts += cut_everywhere(chip, model, 0, second_tear, expect_to_carry_on)
+  })
+
+  expect recovery_cuts > 20
+}
+
+test "a long run of cuts, on any geometry and at any fullness" (seed: Int) {
+  var rng = random.new(seed)
+  geometry = Geometry { ..tiny, pages_per_block: 1 + rng.below(8), block_count: 4 + rng.below(5) }
+  most_keys = (geometry.block_count - 2) * geometry.pages_per_block - 1
+  var chip = Chip.new(geometry, seed), model = Model.new(1 + rng.below(most_keys), seed)
+  for _ in 0..300 {
+    // Most cuts come so soon that they interrupt the recovery from the one before.
+    chip.cut_power_after(rng.below(if rng.chance(0.7) { 6 } else { 80 }))
+    model.run(edit chip, 20)
+    chip.restore_power()
+  }
+
+  expect_to_carry_on(chip, model)
+}
+
+test "three blocks are enough, however often the power fails" {
+  var chip = Chip.new(Geometry { ..tiny, pages_per_block: 6, block_count: 3 })
+  var model = Model.new(each(1..=5), 3)
+  for turn in 0..500 {
+    chip.cut_power_after(turn % 23)
+    model.run(edit chip, 20)
+    chip.restore_power()
+  }
+
+  expect_to_carry_on(chip, model)
+}
