@@ -1,0 +1,11 @@
+#!/bin/sh
+set -e
+# Runs the demo at the size that SPEC.md speaks of, which should take seconds.
+mkdir -p tmp
+stet build demo/main.stet -o tmp/yard
+for seed in 1 2 3; do
+  report=$(timeout 30 tmp/yard --moves 500000 --seed "$seed")
+  echo "$report"
+  echo "$report" | grep -q '^500000 moves and [1-9][0-9]* power cuts'
+  echo "$report" | grep -qx 'every record matches the yard'
+done
