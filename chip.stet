@@ -134,6 +134,8 @@ fn change_partly(edit page: [u8], target: [u8], tear: Tear, edit rng: random.Rng
     :mixed => {
       others = Tear.all.filter(other => other != :mixed)
       chosen = others[rng.below(others.size)]
+
+      // allow(may-not-terminate): the chosen tear isn't `mixed`.
       change_partly(edit page, target, chosen, edit rng)
     }
   }

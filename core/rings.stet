@@ -29,12 +29,56 @@ fn link_from(heads: [Head], key: Int) -> Link {
 // Says for each key whether its head belongs to a transaction that never finished. Each link is
 // followed once.
 pub fn find_unfinished(heads: [Head]) -> List<Bool> {
+  require heads.all(head => head.next.key < heads.size)
+
+  claim result.size == heads.size
+  claim every key in 0..heads.size { obeys_link(heads, result, key) }
+
+  // No committed page is thrown away.
+  claim every group: Set<Int> {
+    if is_committed(heads, group) {
+      every key in 0..heads.size { not (group.has(key) and result[key]) }
+    }
+  }
+
   var unfinished = List.filled(heads.size, false), seen = List.filled(heads.size, false)
   var path = List<Int>()
   for start in 0..heads.size {
+    invariant unfinished.size == heads.size and seen.size == heads.size and path.size == 0
+    invariant every k in 0..start { seen[k] }
+    invariant every k in 0..heads.size {
+      if seen[k] { is_settled(heads, unfinished, seen, k) } else { not unfinished[k] }
+    }
+
+    invariant every group: Set<Int> {
+      if is_committed(heads, group) {
+        every k in 0..heads.size { not (group.has(k) and unfinished[k]) }
+      }
+    }
+
+    spec settled = seen
+
     // A walk that meets an earlier one shares its verdict. One that meets itself is a closed ring.
     var key = start, link = Link.present
     while link == :present and not seen[key] {
+      invariant seen.size == heads.size and 0 <= key < heads.size
+      invariant every k in 0..heads.size { seen[k] == (settled[k] or path.has(k)) }
+      invariant seen[start] or (key == start and link == :present)
+      invariant every k in path {
+        0 <= k < heads.size and not settled[k] and heads[k].next.key < heads.size
+      }
+
+      invariant every k in path {
+        (link_from(heads, k) == :present and path.has(heads[k].next.key))
+          or (link_from(heads, k) == link and heads[k].next.key == key)
+      }
+
+      invariant every group: Set<Int> {
+        if is_committed(heads, group) and path.any(k => group.has(k)) {
+          link == :superseded or (link == :present and group.has(key))
+        }
+      }
+
       seen[key] = true
       path.push(key)
       link = link_from(heads, key)
@@ -42,11 +86,46 @@ pub fn find_unfinished(heads: [Head]) -> List<Bool> {
     }
 
     if link == :missing or (link == :present and unfinished[key]) {
-      for member in path { unfinished[member] = true }
+      mark_all(edit unfinished, path)
     }
 
     path.clear()
   }
 
   unfinished
+}
+
+fn mark_all(edit marks: [Bool], keys: [Int]) {
+  claim every key in 0..marks.size { marks[key] == ((old marks)[key] or keys.has(key)) }
+
+  for key in keys { marks[key] = true }
+}
+
+// A page shares the verdict of the page that it links to. If that isn't its key's newest, the page
+// is unfinished just when that version was never reached.
+spec fn obeys_link(heads: [Head], unfinished: [Bool], key: Int) -> Bool {
+  next = heads[key].next
+  next.key < heads.size
+    and if heads[next.key].version == next.version {
+      unfinished[key] == unfinished[next.key]
+    } else {
+      unfinished[key] == (heads[next.key].version < next.version)
+    }
+}
+
+// Whether each of these keys links to another of them, or to a superseded version. That's true of a
+// closed ring, and stays true of what's left of it as its pages are superseded.
+spec fn is_committed(heads: [Head], group: Set<Int>) -> Bool {
+  every key, head in heads {
+    if group.has(key) {
+      head.next.key < heads.size
+        and heads[head.next.key].version >= head.next.version
+        and (heads[head.next.key].version > head.next.version or group.has(head.next.key))
+    }
+  }
+}
+
+spec fn is_settled(heads: [Head], unfinished: [Bool], seen: [Bool], key: Int) -> Bool {
+  obeys_link(heads, unfinished, key)
+    and (link_from(heads, key) != :present or seen[heads[key].next.key])
 }
