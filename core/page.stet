@@ -30,6 +30,8 @@ pub data Page { stamp: Stamp, next: Stamp, value: [u8] }
 pub fn encode(page: Page, edit bytes: [u8]) {
   require header_size + page.value.size <= bytes.size
 
+  claim decode(bytes) == page
+
   value_end = header_size + page.value.size
   store_stamp(edit bytes, stamp_at, page.stamp)
   store_stamp(edit bytes, next_at, page.next)
@@ -53,6 +55,8 @@ pub fn decode(bytes: [u8]) -> Page? {
 pub fn is_blank(bytes: [u8]) -> Bool { bytes.all(byte => byte == erased_byte) }
 
 simd fn count_zeros(bytes: [u8]) -> Int {
+  claim result == zero_bits(bytes)
+
   var zeros = 0
   for byte in bytes { zeros += (~byte).count_ones() }
   zeros
@@ -67,4 +71,42 @@ fn load_stamp(bytes: [u8], at: Size) -> Stamp {
   require at + 12 <= bytes.size
 
   Stamp { key: bytes.load_le32(at), version: bytes.load_le64(at + 4) }
+}
+
+spec fn zero_bits(bytes: [u8]) -> Int { bytes.sum(byte => (~byte).count_ones()) }
+
+// Whether `torn` is `whole` with some of its zeros left as ones, or turned back into them.
+spec fn is_part_of(torn: [u8], whole: [u8]) -> Bool {
+  torn.size == whole.size and every at in 0..whole.size { (torn[at] & whole[at]) == whole[at] }
+}
+
+// However a page's program or erase is interrupted, what's left is the whole page or is rejected.
+pub proof fn torn_page_is_rejected(torn: [u8], whole: [u8]) {
+  require is_part_of(torn, whole)
+
+  claim if decode(whole) is not none and torn != whole { decode(torn) is none }
+
+  if whole.size >= header_size {
+    tearing_loses_zeros(torn[crc_at..], whole[crc_at..])
+    prove every at in 0..4 { torn[at] >= whole[at] }
+    prove torn.load_le32(zero_count_at) >= whole.load_le32(zero_count_at)
+  }
+}
+
+proof fn tearing_loses_zeros(torn: [u8], whole: [u8]) {
+  require is_part_of(torn, whole)
+
+  claim torn == whole or zero_bits(torn) < zero_bits(whole)
+
+  if whole.size > 0 {
+    last = whole.size - 1
+    tearing_loses_zeros(torn[..last], whole[..last])
+    byte_loses_zeros(torn[last], whole[last])
+  }
+}
+
+proof fn byte_loses_zeros(torn: u8, whole: u8) {
+  claim if (torn & whole) == whole and torn != whole {
+    (~torn).count_ones() < (~whole).count_ones()
+  } by bits
 }
