@@ -97,6 +97,16 @@ pub fn Store.get(self, key: Int) -> List<u8>? fails Problem | PowerLost uses Fla
 // A Problem changes nothing. After PowerLost, open the store again and read it to learn whether the
 // transaction committed.
 pub fn Store.commit(edit self, writes: [Write]) fails Problem | PowerLost uses Flash {
+  // There's no commit record.
+  claim never uses Flash except [Space.make_room, Store.write_ring]
+  claim if succeeds { Store.write_ring.calls.size == 1 }
+
+  // Nothing is written between a power failure and the recovery from it.
+  claim if fails PowerLost(_) { @is_interrupted }
+  claim if old @is_interrupted { fails Problem(_) }
+  claim if fails Problem(_) { Flash.program never called and Flash.erase never called }
+  claim if fails Problem(_) { identical(self, old self) }
+
   if @refusal(writes) is some(problem) { fail problem }
 
   // If this stops partway, another commit could supersede a missing page, and so make the broken
@@ -131,6 +141,8 @@ fn Store.refusal(self, writes: [Write]) -> Problem? {
 
 // Programs a page for each write, and returns their addresses.
 fn Store.write_ring(edit self, writes: [Write]) -> List<Address> {
+  claim if succeeds { Flash.program.calls.size == writes.size }
+
   var addresses = List<Address>(), bytes = @page_buffer()
   for at, write in writes {
     stamp = @new_stamp(write.key)
