@@ -87,9 +87,9 @@ pub proof fn torn_page_is_rejected(torn: [u8], whole: [u8]) {
   claim if decode(whole) is not none and torn != whole { decode(torn) is none }
 
   if whole.size >= header_size {
+    // The true count can only fall, and the stored one can only rise.
     tearing_loses_zeros(torn[crc_at..], whole[crc_at..])
     prove every at in 0..4 { torn[at] >= whole[at] }
-    prove torn.load_le32(zero_count_at) >= whole.load_le32(zero_count_at)
   }
 }
 

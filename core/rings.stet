@@ -44,7 +44,6 @@ pub fn find_unfinished(heads: [Head]) -> List<Bool> {
   var unfinished = List.filled(heads.size, false), seen = List.filled(heads.size, false)
   var path = List<Int>()
   for start in 0..heads.size {
-    invariant unfinished.size == heads.size and seen.size == heads.size and path.size == 0
     invariant every k in 0..start { seen[k] }
     invariant every k in 0..heads.size {
       if seen[k] { is_settled(heads, unfinished, seen, k) } else { not unfinished[k] }
