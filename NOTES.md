@@ -11,3 +11,13 @@
 4. A torn page is never returned as data.
 5. A commit writes the move's own pages, and no commit record.
 6. No run of power failures leaves the store without room to recover and carry on.
+
+## Other rules
+- A transaction that names a key twice is refused. One with no writes does nothing.
+- A key can't be deleted, though its value can be empty.
+- A store can be reopened with more keys, but not with too few for the pages on the flash.
+- After a commit loses power, `get` is refused as well as `commit`, until the store is opened again.
+- If a broken ring has no earlier version to go back to, or no block is spare, the flash is damaged.
+  Opening then fails, and changes nothing.
+- The first write after opening starts a freshly erased block. The rest of a partly written block is
+  unused until it's reclaimed.
