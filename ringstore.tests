@@ -85,3 +85,16 @@ test "a page that's changed behind the store's back isn't returned" {
   intruder.commit(same_value([1], "not"))
   expect store.get(0) fails Problem.damaged_page(0)
 }
+
+test "another version of the right key isn't returned" {
+  var store = Store.open(1)
+  for value in ["v1", "v2"] { store.commit(same_value([0], value)) }
+
+  // The store expects version 2 in the second page.
+  stamp = Stamp { key: 0, version: each(1, 3) }
+  var bytes = store.page_buffer()
+  page.encode(Page { stamp, next: stamp, value: "not" }, edit bytes)
+  Flash.erase(0)
+  for address in 0..2 { Flash.program(address, bytes) }
+  expect store.get(0) fails Problem.damaged_page(0)
+}

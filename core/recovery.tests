@@ -72,6 +72,18 @@ test "a broken ring with nothing to go back to is refused" {
   expect Flash.erases == 0
 }
 
+test "a key goes back by one version, and never by more" {
+  earlier = u64(each(1..=6))
+  place(0, (0, earlier), (0, earlier))
+  place(1, (0, 7), (1, 3))
+  if earlier == 6 {
+    expect recover(small, 2).versions == [6, 0]
+  } else {
+    expect recover(small, 2) fails :lost_page(0)
+    expect Flash.programs == 2 and Flash.erases == 0
+  }
+}
+
 test "a flash with no spare block is refused" {
   for block in 0..3 { place(block * 4, (u32(block), 1), (u32(block), 1)) }
   expect recover(small, 3) fails :no_spare_block
