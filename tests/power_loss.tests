@@ -3,8 +3,8 @@
 
 import random
 import ../chip { Chip, Tear }
-import ../flash { Flash, Geometry, PowerLost }
-import ../ringstore { Store, Write }
+import ../flash { Address, Block, Flash, Geometry, PowerLost }
+import ../ringstore { Store, Unrecoverable, Write }
 
 type Values = List<List<u8>?>
 
@@ -58,7 +58,8 @@ fn Model.work(edit self, commits: Size) {
     @commit(edit store, keys)
   }
 
-  expect values_in(store) == @acknowledged
+  found = values_in(store)
+  expect found == @acknowledged
 }
 
 // Runs from the same start with a cut at each operation in turn, and passes on what each one left.
@@ -111,6 +112,119 @@ test "a cut at any operation, and another at any operation of the recovery" {
   expect recovery_cuts > 20
 }
 
+// Makes the next `open` ask for this many keys.
+fn Model.resize(edit self, key_count: Size) {
+  @acknowledged = List.filled_by(key_count, key => @acknowledged.get(key) else none)
+  @attempted = List.filled_by(key_count, key => @attempted.get(key) else none)
+}
+
+// The fewest keys that leave out none of these values.
+fn keys_needed(values: Values) -> Size {
+  (values.find_last_where(value => value is not none) else -1) + 1
+}
+
+test "a cut at any operation, and a recovery with more keys" {
+  key_count = each(5, 7, 11)
+  _ = cut_everywhere(Chip.new(tiny), Model.new(4, 4), 20, each(Tear.all), (chip, model) => {
+    var larger = copy model
+    larger.resize(key_count)
+    _ = cut_everywhere(chip, larger, 2, :mixed, expect_to_carry_on)
+  })
+}
+
+test "a cut at any operation, and a recovery with fewer keys" {
+  key_count = each(0..8)
+  _ = cut_everywhere(Chip.new(tiny), Model.new(8, 2), 20, each(Tear.all), (chip, model) => {
+    var probed = copy chip, smaller = copy model, is_refused = false
+    smaller.resize(key_count)
+    with Flash = edit probed {
+      _ = Store.open(key_count) catch Unrecoverable(problem) {
+        expect problem is :unknown_key(key) and key >= key_count
+        is_refused = true
+      }
+    }
+
+    if is_refused {
+      expect key_count < keys_needed(model.attempted)
+      expect probed.programs == chip.programs and probed.erases == chip.erases
+    } else {
+      expect key_count >= keys_needed(model.acknowledged)
+      if key_count > 0 { expect_to_carry_on(probed, smaller) }
+    }
+
+    // Either way, all of the keys can be asked for again.
+    expect_to_carry_on(probed, model)
+  })
+}
+
+// Loses power during a read, once the test has made this many. The chip can't count them itself,
+// since a read may not edit its provider.
+type ReadCut { at: Int }
+
+fn ReadCut.after(reads: Int) -> ReadCut { ReadCut { at: Flash.read.calls.size + reads } }
+
+// This is true once the read that fails has begun.
+fn ReadCut.has_struck(self) -> Bool { Flash.read.calls.size > @at }
+
+ReadCut is Flash {
+  forward geometry
+
+  fn read(self, address: Address, edit bytes: [u8]) {
+    Flash.read(address, edit bytes)
+    if @has_struck() {
+      bytes[bytes.size / 2..].fill(0)
+      fail PowerLost {}
+    }
+  }
+
+  fn program(self, address: Address, bytes: [u8]) {
+    expect not @has_struck()
+    Flash.program(address, bytes)
+  }
+
+  fn erase(self, block: Block) {
+    expect not @has_struck()
+    Flash.erase(block)
+  }
+}
+
+// Like `cut_everywhere`, for each read in turn. Returns the number of reads.
+fn cut_at_every_read(chip: Chip, model: Model, commits: Size) -> Int {
+  var reads = 0
+  loop {
+    var cut_chip = copy chip, cut_model = copy model, has_failed = false
+    cut = ReadCut.after(reads)
+    with Flash = edit cut_chip, Flash = cut {
+      cut_model.work(commits) catch PowerLost(_) { has_failed = true }
+    }
+
+    // A read that failed is never taken for a torn page, or for a key with no value.
+    expect has_failed == cut.has_struck()
+    if not has_failed { return reads }
+
+    expect_to_carry_on(cut_chip, cut_model)
+    reads += 1
+  }
+}
+
+test "a cut at any read of a scan, a get or a reclamation" {
+  key_count = each(6, 9, 11)
+  reads = cut_at_every_read(Chip.new(tiny), Model.new(key_count, seed: 1), 40)
+
+  // Apart from the scan and the gets at the end, each read is for a copy.
+  expect reads > tiny.page_count() + key_count
+}
+
+test "a cut at any operation, and another at any read of the recovery" {
+  var copies = 0
+  _ = cut_everywhere(Chip.new(tiny), Model.new(8, 2), 20, each(Tear.all), (chip, model) => {
+    most_gets = 2 * model.attempted.count(value => value is not none)
+    copies += max(cut_at_every_read(chip, model, 0) - tiny.page_count() - most_gets, 0)
+  })
+
+  expect copies > 0
+}
+
 test "a long run of cuts, on any geometry and at any fullness" (seed: Int) {
   var rng = random.new(seed)
   geometry = Geometry { ..tiny, pages_per_block: 1 + rng.below(8), block_count: 4 + rng.below(5) }
@@ -119,6 +233,21 @@ test "a long run of cuts, on any geometry and at any fullness" (seed: Int) {
   for _ in 0..300 {
     // Most cuts come so soon that they interrupt the recovery from the one before.
     chip.cut_power_after(rng.below(if rng.chance(0.7) { 6 } else { 80 }))
+    model.run(edit chip, 20)
+    chip.restore_power()
+  }
+
+  expect_to_carry_on(chip, model)
+}
+
+test "a long run of cuts, with a new number of keys at each recovery" (seed: Int) {
+  var rng = random.new(seed), chip = Chip.new(tiny, seed), model = Model.new(1, seed)
+  for turn in 0..200 {
+    // The limit rises slowly, since a key that has been written can't be left out again.
+    fewest = max(keys_needed(model.attempted), 1)
+    most = 2 + turn / 20
+    model.resize(fewest + rng.below(most - fewest + 1))
+    chip.cut_power_after(rng.below(if rng.chance(0.7) { 6 } else { 40 }))
     model.run(edit chip, 20)
     chip.restore_power()
   }
