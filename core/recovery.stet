@@ -54,7 +54,10 @@ pub fn recover(geometry: Geometry, key_count: Size) -> Recovered {
   }
 
   spare = find_spare(geometry, committed) else fail Unrecoverable.no_spare_block
-  addresses = committed.map(kept => kept.map(found => found.address_outside(geometry, spare)))
+  addresses = committed.map(kept => kept.map(found => {
+    found.address_outside(geometry, spare) else panic("no page is only in the spare block")
+  }))
+
   var space = Space.new(geometry, addresses)
   space.purge(dirty_blocks.keys())
   Recovered { space, versions: committed.map(version_of) }
@@ -102,15 +105,17 @@ fn version_of(found: Found?) -> u64 { found?.head.version else 0 }
 fn find_spare(geometry: Geometry, committed: [Found?]) -> Block? {
   var is_needed = List.filled(geometry.block_count, false)
   for kept in committed {
-    if kept is some(found) and found.twin is none {
-      is_needed[geometry.block_of(found.address)] = true
-    }
+    found = kept else continue
+    block = geometry.block_of(found.address)
+    if found.address_outside(geometry, block) is none { is_needed[block] = true }
   }
 
   is_needed.find(false)
 }
 
-fn Found.address_outside(self, geometry: Geometry, spare: Block) -> Address {
-  if geometry.block_of(@address) != spare { return @address }
-  @twin else panic("every committed page in the spare block has a twin")
+// Returns where there's a copy that isn't in this block.
+fn Found.address_outside(self, geometry: Geometry, block: Block) -> Address? {
+  if geometry.block_of(@address) != block { return @address }
+  twin = try @twin
+  if geometry.block_of(twin) != block { twin } else { none }
 }

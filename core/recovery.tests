@@ -89,3 +89,10 @@ test "a flash with no spare block is refused" {
   expect recover(small, 3) fails :no_spare_block
   expect Flash.erases == 0
 }
+
+test "a block isn't spare if it holds both copies of a page" {
+  for block in 0..3 { place(block * 4, (u32(block), 1), (u32(block), 1)) }
+  place(1, (0, 1), (0, 1))
+  expect recover(small, 3) fails :no_spare_block
+  expect Flash.erases == 0
+}
