@@ -2,32 +2,47 @@
 // a block to fill or to reclaim takes no search of the device. The queue for 0 is the free blocks.
 
 import ../flash { Block, Geometry }
-
-data Node { previous: Size, next: Size }
+import ./queues { Queues }
 
 pub type Blocks {
-  live: List<Size>,
-  // The queues are circular lists. There's a node for each block, and then an anchor for each
-  // count.
-  nodes: List<Node>,
+  pub readonly pages_per_block: Size,
+  pub readonly live: List<Size>,
+  queues: Queues,
   // The block that's being filled, which is in no queue.
-  open: Block? = none,
-  pub readonly free_count: Size = 0,
+  pub readonly open: Block? = none,
+  pub readonly free_count: Size,
+}
+  claim @queues.block_count == @live.size and @queues.queue_count == @pages_per_block + 1
+  claim if @open is some(block) { block < @live.size }
+  claim every count in @live { count <= @pages_per_block }
+  claim every block, count in @live {
+    @queues.queue_of(block) == if @open == block { none } else { some(count) }
+  }
+  claim @free_count
+    == @live.count(count => count == 0) - Int(@open is some(block) and @live[block] == 0)
+
+pub spec fn Blocks.is_free(self, block: Int) -> Bool {
+  0 <= block < @live.size and @live[block] == 0 and @open != block
 }
 
 // Every block starts out free.
 pub fn Blocks.new(geometry: Geometry) -> Blocks {
-  node_count = geometry.block_count + geometry.pages_per_block + 1
-  var blocks = Blocks {
-    live: List.filled(geometry.block_count, 0),
-    nodes: List.filled_by(node_count, at => Node { previous: at, next: at }),
+  claim result.pages_per_block == geometry.pages_per_block and result.open is none
+  claim result.live.size == geometry.block_count and result.live.all(count => count == 0)
+
+  Geometry { pages_per_block, block_count, .. } = geometry
+  var queues = Queues.new(block_count, pages_per_block + 1)
+  for block in 0..block_count {
+    invariant queues.block_count == block_count and queues.queue_count == pages_per_block + 1
+    invariant every other in 0..block_count {
+      queues.queue_of(other) == if other < block { some(0) } else { none }
+    }
+
+    queues.push(0, block)
   }
 
-  for block in 0..geometry.block_count { blocks.enqueue(block) }
-  blocks
+  Blocks { pages_per_block, live: List.filled(block_count, 0), queues, free_count: block_count }
 }
-
-pub fn Blocks.live_pages(self, block: Block) -> Size { @live[block] }
 
 pub fn Blocks.add_page(edit self, block: Block) { @set_live(block, @live[block] + 1) }
 
@@ -35,55 +50,62 @@ pub fn Blocks.remove_page(edit self, block: Block) { @set_live(block, @live[bloc
 
 // Opens the block that has been free the longest, which spreads the wear.
 pub fn Blocks.open_free(edit self) -> Block {
-  require @open is none
+  require @open is none, @free_count > 0
 
-  block = @first_with(0) else panic("room is made before a page is written")
-  @dequeue(block)
+  claim never panics
+  claim (old self).is_free(result) and @open == result and @free_count == old @free_count - 1
+  claim @live == old @live and @pages_per_block == old @pages_per_block
+
+  block = @queues.first(0) else panic("a free block is in the queue for 0")
+  @queues.remove(block)
+  @free_count -= 1
   @open = block
   block
 }
 
 pub fn Blocks.close(edit self) {
+  require @open is not none
+
+  claim never panics
+  claim @open is none and @live == old @live and @pages_per_block == old @pages_per_block
+
   block = @open.take() else panic("only an open block is closed")
-  @enqueue(block)
+  @queues.push(@live[block], block)
+  if @live[block] == 0 { @free_count += 1 }
 }
 
 // Returns the block that's cheapest to reclaim, of those that aren't free, open or wholly live.
 pub fn Blocks.emptiest(self) -> Block? {
-  pages_per_block = @nodes.size - @live.size - 1
-  for count in 1..pages_per_block {
-    if @first_with(count) is some(block) { return block }
+  claim never panics
+  claim if result is some(block) {
+    block < @live.size and @open != block and 0 < @live[block] < @pages_per_block
+  }
+
+  claim if result is none {
+    every block, count in @live { @open == block or count == 0 or count == @pages_per_block }
+  }
+
+  for count in 1..@pages_per_block {
+    invariant every block, live in @live { @open == block or not 0 < live < count }
+
+    if @queues.first(count) is some(block) { return block }
   }
 
   none
 }
 
-fn Blocks.anchor(self, count: Size) -> Size { @live.size + count }
-
-fn Blocks.first_with(self, count: Size) -> Block? {
-  first = @nodes[@anchor(count)].next
-  if first == @anchor(count) { none } else { first }
-}
-
 fn Blocks.set_live(edit self, block: Block, count: Size) {
-  is_queued = @open != block
-  if is_queued { @dequeue(block) }
+  require block < @live.size, count <= @pages_per_block
+
+  claim never panics
+  claim @live == (old @live).with_item_at(block, count)
+  claim @open == old @open and @pages_per_block == old @pages_per_block
+
+  if @open != block {
+    @queues.remove(block)
+    @queues.push(count, block)
+    @free_count += Int(count == 0) - Int(@live[block] == 0)
+  }
+
   @live[block] = count
-  if is_queued { @enqueue(block) }
-}
-
-fn Blocks.enqueue(edit self, block: Block) {
-  anchor = @anchor(@live[block])
-  last = @nodes[anchor].previous
-  @nodes[block] = Node { previous: last, next: anchor }
-  @nodes[last].next = block
-  @nodes[anchor].previous = block
-  if @live[block] == 0 { @free_count += 1 }
-}
-
-fn Blocks.dequeue(edit self, block: Block) {
-  Node { previous, next } = @nodes[block]
-  @nodes[previous].next = next
-  @nodes[next].previous = previous
-  if @live[block] == 0 { @free_count -= 1 }
 }

@@ -86,7 +86,7 @@ pub fn Space.purge(edit self, blocks: [Block]) {
   require @pages_left == 0
 
   // The free ones go first, or one could be opened for another's pages before its own turn came.
-  for block in blocks.sorted_by(block => @blocks.live_pages(block)) {
+  for block in blocks.sorted_by(block => @blocks.live[block]) {
     @evacuate(block)
     @erase(block)
   }
