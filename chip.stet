@@ -114,6 +114,8 @@ fn Chip.tear_page(edit self, address: Address, target: [u8], tear: Tear) {
 
 // Gives some of a page's bits their values in `target`, and leaves the rest alone.
 fn change_partly(edit page: [u8], target: [u8], tear: Tear, edit rng: random.Rng) {
+  decreases Int(tear == :mixed)
+
   match tear {
     :nothing => {}
     :first_bytes => {
@@ -134,8 +136,6 @@ fn change_partly(edit page: [u8], target: [u8], tear: Tear, edit rng: random.Rng
     :mixed => {
       others = Tear.all.filter(other => other != :mixed)
       chosen = others[rng.below(others.size)]
-
-      // allow(may-not-terminate): the chosen tear isn't `mixed`.
       change_partly(edit page, target, chosen, edit rng)
     }
   }

@@ -55,6 +55,10 @@ pub unique type Store {
   versions: List<u64>,
   is_interrupted: Bool = false,
 }
+  claim @space.addresses.size == @key_count and @versions.size == @key_count
+  claim @key_count <= max_key_count and @key_count + @max_writes <= space.capacity(@space.geometry)
+  // Between commits, a block is always spare.
+  claim @is_interrupted or @space.is_ready()
 
 // Opens the store on the flash, with the keys 0..key_count, and clears away any unfinished
 // transaction. A blank flash is an empty store. A later call may ask for more keys.
@@ -117,6 +121,9 @@ pub fn Store.commit(edit self, writes: [Write]) fails Problem | PowerLost uses F
 
   // The old pages had to stay live until now, as recovery would have gone back to them.
   for at, write in writes {
+    invariant @space.is_valid() and @space.room() >= 0 and @space.pending == addresses[at..]
+    invariant @space.geometry == (old @space).geometry and @space.addresses.size == @key_count
+
     @space.assign(u32(write.key), addresses[at])
     @versions[write.key] += 1
   }
@@ -141,10 +148,27 @@ fn Store.refusal(self, writes: [Write]) -> Problem? {
 
 // Programs a page for each write, and returns their addresses.
 fn Store.write_ring(edit self, writes: [Write]) -> List<Address> {
+  proved require @is_interrupted and @space.is_ready() and @space.room() >= writes.size
+
   claim if succeeds { Flash.program.calls.size == writes.size }
+  claim if succeeds {
+    @space.is_valid()
+      and @space.room() >= 0
+      and @space.pending == result
+      and result.size == writes.size
+  }
+
+  claim @space.geometry == (old @space).geometry
 
   var addresses = List<Address>(), bytes = @page_buffer()
   for at, write in writes {
+    invariant @space.is_valid()
+      and @space.room() >= writes.size - at
+      and @space.pending == addresses
+      and addresses.size == at
+    invariant @space.geometry == (old @space).geometry
+      and @space.addresses == (old @space).addresses
+
     stamp = @new_stamp(write.key)
     next = @new_stamp(writes[(at + 1) % writes.size].key)
     page.encode(Page { stamp, next, value: write.value }, edit bytes)

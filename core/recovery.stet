@@ -3,7 +3,7 @@
 import ../flash { Address, Block, Flash, Geometry }
 import ./page { Page }
 import ./rings { Head }
-import ./space { Space }
+import ./space { Space, avoids }
 
 // No power failure causes these. Carrying on could erase someone's data, so the flash is left
 // alone.
@@ -33,6 +33,14 @@ data Scan { histories: List<History>, torn_blocks: Set<Block> }
 
 // It's safe to interrupt, since erasing part of a broken ring leaves the rest broken.
 pub fn recover(geometry: Geometry, key_count: Size) -> Recovered {
+  claim if succeeds {
+    result.space.is_ready() and result.space.geometry == geometry
+  }
+
+  claim if succeeds {
+    result.space.addresses.size == key_count and result.versions.size == key_count
+  }
+
   Scan { histories, torn_blocks } = scan(geometry, key_count)
   heads =
     List.filled_by(key_count, key => histories[key].newest?.head else Head.unwritten(u32(key)))
@@ -40,6 +48,9 @@ pub fn recover(geometry: Geometry, key_count: Size) -> Recovered {
 
   var committed = List<Found?>(), dirty_blocks = copy torn_blocks
   for key, history in histories {
+    invariant committed.size == key
+    invariant every block in dirty_blocks { block < geometry.block_count }
+
     if history.newest is some(newest) and unfinished[key] {
       if version_of(history.previous) + 1 != newest.head.version {
         fail Unrecoverable.lost_page(u32(key))
@@ -58,12 +69,24 @@ pub fn recover(geometry: Geometry, key_count: Size) -> Recovered {
     found.address_outside(geometry, spare) else panic("no page is only in the spare block")
   }))
 
+  prove avoids(geometry, addresses, spare)
   var space = Space.new(geometry, addresses)
   space.purge(dirty_blocks.keys())
   Recovered { space, versions: committed.map(version_of) }
 }
 
 fn scan(geometry: Geometry, key_count: Size) -> Scan {
+  claim if succeeds { result.histories.size == key_count }
+  claim if succeeds {
+    every block in result.torn_blocks { block < geometry.block_count }
+  }
+
+  claim if succeeds {
+    every history in result.histories {
+      if history.newest is some(found) { found.address < geometry.page_count() }
+    }
+  }
+
   var histories = List.filled(key_count, History {}), torn_blocks = Set<Block>()
   var bytes = List.filled(geometry.page_size, u8(0))
   for address in 0..geometry.page_count() {
