@@ -1,6 +1,9 @@
 // Scans the flash for each key's committed page, and clears away what a power failure left behind.
 
+part proofs/histories
+
 import ../flash { Address, Block, Flash, Geometry }
+import ./mirror { Cell, Image, Mirror, was_found }
 import ./page { Page }
 import ./rings { Head }
 import ./space { Space, avoids }
@@ -22,14 +25,14 @@ Unrecoverable is Shown {
 // A key that has no page is at version 0.
 pub data Recovered { space: Space, versions: List<u64> }
 
-// One version of a key. Reclamation can leave copies in several blocks, and `twin` is any second
-// one.
+// One version of a key. Reclamation can leave copies in several blocks, and `twin` is the last of
+// the others.
 data Found { head: Head, address: Address, twin: Address? = none }
 
 // A key's two highest versions. Only the first can be unfinished.
 data History { newest: Found? = none, previous: Found? = none }
 
-data Scan { histories: List<History>, torn_blocks: Set<Block> }
+data Scan { histories: List<History>, torn_blocks: Set<Block>, mirror: Mirror }
 
 // It's safe to interrupt, since erasing part of a broken ring leaves the rest broken.
 pub fn recover(geometry: Geometry, key_count: Size) -> Recovered {
@@ -41,7 +44,7 @@ pub fn recover(geometry: Geometry, key_count: Size) -> Recovered {
     result.space.addresses.size == key_count and result.versions.size == key_count
   }
 
-  Scan { histories, torn_blocks } = scan(geometry, key_count)
+  Scan { histories, torn_blocks, .. } = scan(geometry, key_count)
   heads =
     List.filled_by(key_count, key => histories[key].newest?.head else Head.unwritten(u32(key)))
   unfinished = rings.find_unfinished(heads)
@@ -76,21 +79,41 @@ pub fn recover(geometry: Geometry, key_count: Size) -> Recovered {
 }
 
 fn scan(geometry: Geometry, key_count: Size) -> Scan {
-  claim if succeeds { result.histories.size == key_count }
+  claim never uses Flash except [Mirror.survey]
+  claim if succeeds {
+    result.histories.size == key_count and describes(result.histories, result.mirror.cells)
+  }
+
+  claim if succeeds {
+    result.mirror.cells.size == geometry.pages_per_block * geometry.block_count
+  }
+
   claim if succeeds {
     every block in result.torn_blocks { block < geometry.block_count }
   }
 
-  claim if succeeds {
-    every history in result.histories {
-      if history.newest is some(found) { found.address < geometry.page_count() }
+  claim every image: Image {
+    if was_found(image) and image.cells.size == geometry.pages_per_block * geometry.block_count {
+      if succeeds {
+        result.mirror.cells == image.cells
+      } else if fails Unrecoverable(_) {
+        not has_keys_below(image.cells, key_count)
+      }
     }
   }
 
   var histories = List.filled(key_count, History {}), torn_blocks = Set<Block>()
-  var bytes = List.filled(geometry.page_size, u8(0))
+  var mirror = Mirror.new(), bytes = List.filled(geometry.page_size, u8(0))
   for address in 0..geometry.page_count() {
-    Flash.read(address, edit bytes)
+    invariant histories.size == key_count and describes(histories, mirror.cells)
+    invariant mirror.cells.size == address
+    invariant every block in torn_blocks { block < geometry.block_count }
+    invariant every image: Image {
+      if was_found(image) { mirror.cells.is_prefix_of(image.cells) }
+    }
+
+    spec before = mirror.cells
+    mirror.survey(address, edit bytes)
     if page.decode(bytes) is some(Page { stamp, next, .. }) {
       highest_key = max(stamp.key, next.key)
       if highest_key >= key_count { fail Unrecoverable.unknown_key(highest_key) }
@@ -100,7 +123,7 @@ fn scan(geometry: Geometry, key_count: Size) -> Scan {
     }
   }
 
-  Scan { histories, torn_blocks }
+  Scan { histories, torn_blocks, mirror }
 }
 
 fn History.add(edit self, found: Found) {

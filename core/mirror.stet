@@ -1,0 +1,63 @@
+// What the flash holds, as far as the proofs know. Every program and erase goes through a Mirror,
+// which notes its effect. None of the notes is kept at run time.
+//
+// This file is all that the proofs assume of the device: that it holds what its Mirror says.
+
+import ../flash { Address, Block, Flash, Geometry }
+import ./page
+
+// What a whole page says.
+pub spec data Record { key: Int, version: Int, next_key: Int, next_version: Int, value: List<u8> }
+
+pub spec fn record_in(bytes: [u8]) -> Record? {
+  found = try page.decode(bytes)
+  Record {
+    key: found.stamp.key,
+    version: found.stamp.version,
+    next_key: found.next.key,
+    next_version: found.next.version,
+    value: found.value,
+  }
+}
+
+// An `unreadable` page is blank or torn, and only an `erased` one may be programmed. A `doubtful`
+// one lost power while it was programmed or erased. By `page.torn_page_is_rejected`, it's either
+// whole or unreadable.
+pub spec type Cell = erased | unreadable | whole(Record) | doubtful(Record)
+
+// The page that a scan might find here.
+pub spec fn Cell.page(self) -> Record? {
+  match self {
+    :whole(record) | :doubtful(record) => record
+    :erased | :unreadable => none
+  }
+}
+
+pub spec fn cell_of(bytes: [u8]) -> Cell {
+  if record_in(bytes) is some(record) { :whole(record) } else { :unreadable }
+}
+
+// A whole flash, with a cell for each address.
+pub spec data Image { geometry: Geometry, cells: List<Cell> }
+
+// Whether every page that has been surveyed is as it is in this image.
+pub spec fn was_found(image: Image) -> Bool {
+  every Mirror.survey(_, address, bytes) returned _ { image.cells.get(address) == cell_of(bytes) }
+}
+
+pub type Mirror { pub readonly cells: ProofOnly<List<Cell>> = proof_only([]) }
+
+pub fn Mirror.new() -> Mirror { Mirror {} }
+
+// Reads the first page that the mirror doesn't have yet.
+pub fn Mirror.survey(edit self, address: Address, edit bytes: [u8]) {
+  proved require address == @cells.size
+
+  claim if succeeds { @cells == old @cells + [cell_of(bytes)] }
+  claim if succeeds {
+    last Flash.read(at, found) returned _ and at == address and found == bytes
+  }
+
+  Flash.read(address, edit bytes)
+  @cells = proof_only(@cells + [cell_of(bytes)])
+}
