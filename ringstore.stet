@@ -121,7 +121,10 @@ pub fn Store.commit(edit self, writes: [Write]) fails Problem | PowerLost uses F
 
   // The old pages had to stay live until now, as recovery would have gone back to them.
   for at, write in writes {
-    invariant @space.is_valid() and @space.room() >= 0 and @space.pending == addresses[at..]
+    invariant @space.is_valid()
+      and @space.room() >= 0
+      and @space.is_mirrored()
+      and @space.pending.map(draft => draft.address) == addresses[at..]
     invariant @space.geometry == (old @space).geometry and @space.addresses.size == @key_count
 
     @space.assign(u32(write.key), addresses[at])
@@ -154,7 +157,8 @@ fn Store.write_ring(edit self, writes: [Write]) -> List<Address> {
   claim if succeeds {
     @space.is_valid()
       and @space.room() >= 0
-      and @space.pending == result
+      and @space.is_mirrored()
+      and @space.pending.map(draft => draft.address) == result
       and result.size == writes.size
   }
 
@@ -164,7 +168,8 @@ fn Store.write_ring(edit self, writes: [Write]) -> List<Address> {
   for at, write in writes {
     invariant @space.is_valid()
       and @space.room() >= writes.size - at
-      and @space.pending == addresses
+      and @space.is_mirrored()
+      and @space.pending.map(draft => draft.address) == addresses
       and addresses.size == at
     invariant @space.geometry == (old @space).geometry
       and @space.addresses == (old @space).addresses

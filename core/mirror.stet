@@ -33,9 +33,22 @@ pub spec fn Cell.page(self) -> Record? {
   }
 }
 
+pub spec fn Cell.record(self) -> Record {
+  require self is :whole(_)
+
+  :whole(record) = self else never
+  record
+}
+
+pub spec fn Cell.in_doubt(self) -> Cell {
+  if @page() is some(record) { :doubtful(record) } else { :unreadable }
+}
+
 pub spec fn cell_of(bytes: [u8]) -> Cell {
   if record_in(bytes) is some(record) { :whole(record) } else { :unreadable }
 }
+
+pub spec fn block_at(geometry: Geometry, address: Int) -> Int { address / geometry.pages_per_block }
 
 // A whole flash, with a cell for each address.
 pub spec data Image { geometry: Geometry, cells: List<Cell> }
@@ -60,4 +73,65 @@ pub fn Mirror.survey(edit self, address: Address, edit bytes: [u8]) {
 
   Flash.read(address, edit bytes)
   @cells = proof_only(@cells + [cell_of(bytes)])
+}
+
+pub fn Mirror.program(edit self, address: Address, bytes: [u8]) {
+  proved require @cells.get(address) == Cell.erased and cell_of(bytes) is :whole(_)
+
+  claim Flash.program.calls.size == 1
+  claim before Flash.program(at, written) { at == address and written == bytes }
+  claim @cells == (old @cells).with_item_at(
+    address,
+    if succeeds { cell_of(bytes) } else { cell_of(bytes).in_doubt() },
+  )
+
+  @cells = proof_only(@cells.with_item_at(address, cell_of(bytes).in_doubt()))
+  Flash.program(address, bytes)
+  @cells = proof_only(@cells.with_item_at(address, cell_of(bytes)))
+}
+
+// Reads a whole page into `buffer`, and programs it somewhere else.
+pub fn Mirror.duplicate(edit self, from: Address, to: Address, edit buffer: [u8]) {
+  proved require @cells.get(from) is some(:whole(_)) and @cells.get(to) == Cell.erased
+
+  claim before Flash.program(at, written) {
+    at == to and last Flash.read(source, found) returned _ and source == from and found == written
+  }
+
+  claim if succeeds { Flash.program returned _ }
+  claim @cells == (old @cells).with_item_at(
+    to,
+    if succeeds { (old @cells)[from] } else { (old @cells)[from].in_doubt() },
+  )
+
+  @cells = proof_only(@cells.with_item_at(to, @cells[from].in_doubt()))
+  Flash.read(from, edit buffer)
+  Flash.program(to, buffer)
+  @cells = proof_only(@cells.with_item_at(to, @cells[from]))
+}
+
+pub fn Mirror.erase(edit self, geometry: Geometry, block: Block) {
+  claim Flash.erase.calls.size == 1 and Flash.erase(block) called
+  claim @cells.size == old @cells.size
+  claim every at, cell in old @cells {
+    @cells[at]
+      == if block_at(geometry, at) != block {
+        cell
+      } else if succeeds {
+        :erased
+      } else {
+        cell.in_doubt()
+      }
+  }
+
+  spec earlier = @cells
+  @cells = proof_only(
+    range_list(0, earlier.size)
+      .map(at => if block_at(geometry, at) == block { earlier[at].in_doubt() } else { earlier[at] })
+  )
+  Flash.erase(block)
+  @cells = proof_only(
+    range_list(0, earlier.size)
+      .map(at => if block_at(geometry, at) == block { Cell.erased } else { earlier[at] })
+  )
 }

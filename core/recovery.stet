@@ -3,7 +3,7 @@
 part proofs/histories
 
 import ../flash { Address, Block, Flash, Geometry }
-import ./mirror { Cell, Image, Mirror, was_found }
+import ./mirror { Cell, Image, Mirror, block_at, was_found }
 import ./page { Page }
 import ./rings { Head }
 import ./space { Space, avoids }
@@ -44,7 +44,7 @@ pub fn recover(geometry: Geometry, key_count: Size) -> Recovered {
     result.space.addresses.size == key_count and result.versions.size == key_count
   }
 
-  Scan { histories, torn_blocks, .. } = scan(geometry, key_count)
+  Scan { histories, torn_blocks, mirror } = scan(geometry, key_count)
   heads =
     List.filled_by(key_count, key => histories[key].newest?.head else Head.unwritten(u32(key)))
   unfinished = rings.find_unfinished(heads)
@@ -52,6 +52,10 @@ pub fn recover(geometry: Geometry, key_count: Size) -> Recovered {
   var committed = List<Found?>(), dirty_blocks = copy torn_blocks
   for key, history in histories {
     invariant committed.size == key
+    invariant every k, kept in committed {
+      kept == histories[k].newest or kept == histories[k].previous
+    }
+
     invariant every block in dirty_blocks { block < geometry.block_count }
 
     if history.newest is some(newest) and unfinished[key] {
@@ -68,12 +72,7 @@ pub fn recover(geometry: Geometry, key_count: Size) -> Recovered {
   }
 
   spare = find_spare(geometry, committed) else fail Unrecoverable.no_spare_block
-  addresses = committed.map(kept => kept.map(found => {
-    found.address_outside(geometry, spare) else panic("no page is only in the spare block")
-  }))
-
-  prove avoids(geometry, addresses, spare)
-  var space = Space.new(geometry, addresses)
+  var space = Space.new(geometry, addresses_outside(geometry, committed, spare), mirror)
   space.purge(dirty_blocks.keys())
   Recovered { space, versions: committed.map(version_of) }
 }
@@ -149,14 +148,45 @@ fn version_of(found: Found?) -> u64 { found?.head.version else 0 }
 // Returns a block that doesn't hold the only copy of any committed page. If the power failed while
 // a block was being reclaimed, that may just be the one that its pages were going to.
 fn find_spare(geometry: Geometry, committed: [Found?]) -> Block? {
+  claim if result is some(spare) {
+    spare < geometry.block_count and can_spare(geometry, committed, spare)
+  }
+
+  claim if result is none {
+    every block in 0..geometry.block_count { not can_spare(geometry, committed, block) }
+  }
+
   var is_needed = List.filled(geometry.block_count, false)
-  for kept in committed {
+  for done, kept in committed {
+    invariant is_needed.size == geometry.block_count
+    invariant every block, needed in is_needed {
+      needed != can_spare(geometry, committed[..done], block)
+    }
+
     found = kept else continue
     block = geometry.block_of(found.address)
     if found.address_outside(geometry, block) is none { is_needed[block] = true }
   }
 
   is_needed.find(false)
+}
+
+// Chooses a copy of each page, so as to leave the spare block free.
+fn addresses_outside(geometry: Geometry, committed: [Found?], spare: Block) -> List<Address?> {
+  proved require can_spare(geometry, committed, spare)
+
+  claim result.size == committed.size and avoids(geometry, result, spare)
+  claim every key, kept in committed {
+    if kept is some(found) {
+      result[key] is some(at) and (at == found.address or at == found.twin)
+    } else {
+      result[key] is none
+    }
+  }
+
+  committed.map(kept => kept.map(found => {
+    found.address_outside(geometry, spare) else panic("no page is only in the spare block")
+  }))
 }
 
 // Returns where there's a copy that isn't in this block.

@@ -1,10 +1,11 @@
 import random
 import ../chip { Chip }
+import ../flash { Flash }
 
 const small = Geometry { page_size: 1, pages_per_block: 4, block_count: 5 }
 
 fn empty_space(key_count: Size) -> Space {
-  Space.new(small, List<Address?>.filled(key_count, none))
+  Space.new(small, List<Address?>.filled(key_count, none), Mirror.new())
 }
 
 fn Space.put(edit self, key: u32, byte: u8) {
@@ -39,7 +40,7 @@ test "a block that's wholly stale is reused without any copying" with Flash = Ch
 
 test "purging a live block and the next free one keeps the live page" with Flash = Chip.new(small) {
   Flash.program(0, [7])
-  var space = Space.new(small, [some(0)])
+  var space = Space.new(small, [some(0)], Mirror.new())
   space.purge([0, 1])
   expect byte_at(0) == 0xff
   expect byte_at(space.address_of(0)) == 7

@@ -19,8 +19,10 @@ spec fn Space.has_matching_tables(self) -> Bool {
         key < @addresses.size and @addresses[key] is some(home) and home == at
       }
     })
-    and (every at in @pending { at < @keys.size and @keys[at] is none })
-    and @pending.all_distinct(at => at)
+    and (every draft in @pending {
+      0 <= draft.address < @keys.size and @keys[draft.address] is none
+    })
+    and @pending.all_distinct(draft => draft.address)
 }
 
 spec fn Space.has_true_counts(self) -> Bool {
@@ -31,11 +33,11 @@ spec fn Space.has_true_counts(self) -> Bool {
 }
 
 spec fn live_in(geometry: Geometry, addresses: [Address?], block: Int) -> Int {
-  addresses.count(found => found is some(at) and geometry.block_of(at) == block)
+  addresses.count(found => found is some(at) and block_at(geometry, at) == block)
 }
 
-spec fn pending_in(geometry: Geometry, pending: [Address], block: Int) -> Int {
-  pending.count(at => geometry.block_of(at) == block)
+spec fn pending_in(geometry: Geometry, pending: [Draft], block: Int) -> Int {
+  pending.count(draft => block_at(geometry, draft.address) == block)
 }
 
 // The cursor runs to the end of the open block, and nothing is kept beyond it.
@@ -44,7 +46,76 @@ spec fn Space.has_clear_cursor(self) -> Bool {
   0 < @pages_left <= @geometry.pages_per_block - @blocks.live[block]
     and @cursor + @pages_left == (block + 1) * @geometry.pages_per_block
     and @cursor + @pages_left <= @keys.size
-    and every at in @cursor..@cursor + @pages_left { @keys[at] is none and not @pending.has(at) }
+    and (every at in @cursor..@cursor + @pages_left { @keys[at] is none })
+    and every draft in @pending { not @cursor <= draft.address < @cursor + @pages_left }
+}
+
+// Whether each key's page is whole, at the address that's recorded for it.
+spec fn are_at(pages: Pages, addresses: [Address?], cells: [Cell]) -> Bool {
+  pages.size == addresses.size and every key, found in addresses {
+    if found is some(at) {
+      pages[key] is some(page) and cells.get(at) == Cell.whole(page)
+    } else {
+      pages[key] is none
+    }
+  }
+}
+
+spec fn Space.is_erased_ahead(self) -> Bool {
+  every at in @cursor..@cursor + @pages_left { @mirror.cells.get(at) == Cell.erased }
+}
+
+// Whether each whole page is still there, unless its block had nothing live.
+spec fn Space.is_undisturbed_in(self, cells: [Cell]) -> Bool {
+  every at, cell in @mirror.cells {
+    if cell is :whole(_) and @blocks.live.get(block_at(@geometry, at)) != 0 {
+      cells.get(at) == cell
+    }
+  }
+}
+
+// Whether the blocks that were closed, and had something live, are as they were.
+spec fn Space.has_same_closed_blocks(self, earlier: Space, except_block: Block?) -> Bool {
+  @blocks.live.size == earlier.blocks.live.size and every block, count in earlier.blocks.live {
+    if count > 0 and except_block != block {
+      @blocks.live[block] >= count
+        and (earlier.blocks.open == block
+          or (@blocks.live[block] == count and @blocks.open != block))
+    }
+  }
+}
+
+// A space that has its spare block could lose it, and still have every page.
+proof fn spare_is_not_needed(space: Space, cells: [Cell]) {
+  require space.is_valid()
+    and space.has_its_pages()
+    and space.room() >= 0
+    and space.is_undisturbed_in(cells)
+
+  claim survive(space.pages, Image { geometry: space.geometry, cells })
+
+  spare = space.spare()
+  image = Image { geometry: space.geometry, cells }
+  prove every key, found in space.addresses {
+    if found is some(at) {
+      space.pages[key] is some(page) and cells.get(at) == Cell.whole(page)
+    }
+  } by {
+    if found is some(at) { empty_block_is_avoided(space, block_at(space.geometry, at)) }
+  }
+
+  prove survive_without(space.pages, image, spare)
+  unfold survive(space.pages, image)
+}
+
+proof fn some_block_is_empty(space: Space) {
+  require space.is_valid() and space.room() >= 0
+
+  claim any block in 0..space.geometry.block_count { space.blocks.live[block] == 0 }
+
+  prove space.pages_left == space.geometry.pages_per_block or space.blocks.free_count > 0
+
+  if space.blocks.open is some(open) { count_with(space.blocks.live, open, 1, count => count == 0) }
 }
 
 proof fn empty_block_is_avoided(space: Space, block: Int) {

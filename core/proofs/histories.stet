@@ -46,3 +46,13 @@ spec fn Found.describes(self, cells: [Cell], key: Int) -> Bool {
       }
     }
 }
+
+// Whether each of these pages has a copy outside the block.
+spec fn can_spare(geometry: Geometry, committed: [Found?], block: Int) -> Bool {
+  every kept in committed {
+    if kept is some(found) {
+      block_at(geometry, found.address) != block
+        or block_at(geometry, found.twin else found.address) != block
+    }
+  }
+}
