@@ -7,9 +7,15 @@
 
 pub module
 
+import ./core/mirror { Record, cell_of }
 import ./core/page { Page, Stamp }
+import ./core/protocol {
+  are_current, closed_ring_is_present, copies_are_harmless, doubt_is_harmless, holds, is_ring,
+  is_start_of, ring_is_atomic, version_in, will_stand_for_either, with_ring,
+}
 import ./core/recovery
 import ./core/space { Space }
+import ./core/survival { Pages }
 import ./flash { Address, Flash, Geometry, PowerLost }
 
 // The page format gives 32 bits to a key, and 32 to a page's count of zero bits.
@@ -55,7 +61,8 @@ pub unique type Store {
   versions: List<u64>,
   is_interrupted: Bool = false,
 }
-  claim @space.addresses.size == @key_count and @versions.size == @key_count
+  claim @space.addresses.size == @key_count and are_current(@versions, @space.pages)
+  claim @space.pages.size == @key_count
   claim @key_count <= max_key_count and @key_count + @max_writes <= space.capacity(@space.geometry)
   // Between commits, a block is always spare.
   claim @is_interrupted or @space.is_ready()
@@ -101,6 +108,28 @@ pub fn Store.get(self, key: Int) -> List<u8>? fails Problem | PowerLost uses Fla
 // A Problem changes nothing. After PowerLost, open the store again and read it to learn whether the
 // transaction committed.
 pub fn Store.commit(edit self, writes: [Write]) fails Problem | PowerLost uses Flash {
+  spec earlier = (old @space).pages
+  spec ring = ring_for(earlier, writes)
+  spec later = with_ring(earlier, ring)
+
+  // The transaction gives each of its keys the value that was asked for, and changes no other.
+  claim if not fails Problem(_) { has_applied(writes, earlier, later) }
+
+  // Once it returns, the flash stands for the new pages.
+  claim if succeeds { @space.pages == later and not @is_interrupted }
+  claim if succeeds and (old self).is_sound() { @is_sound() }
+
+  // Wherever the power fails, and however that tears a page or a block, the flash stands for all of
+  // the transaction or none of it.
+  claim if fails PowerLost(_) and (old self).is_sound() {
+    will_stand_for_either(@space.image(), earlier, later)
+  } by {
+    if @space.has_kept(old @space) {
+      copies_are_harmless(@space.image(), (old @space).image(), earlier, [])
+      doubt_is_harmless(@space.image(), earlier, [])
+    }
+  }
+
   // There's no commit record.
   claim never uses Flash except [Space.make_room, Store.write_ring]
   claim if succeeds { Store.write_ring.calls.size == 1 }
@@ -108,25 +137,35 @@ pub fn Store.commit(edit self, writes: [Write]) fails Problem | PowerLost uses F
   // Nothing is written between a power failure and the recovery from it.
   claim if fails PowerLost(_) { @is_interrupted }
   claim if old @is_interrupted { fails Problem(_) }
+
+  // A transaction is never refused for lack of room, and one that's refused changes nothing.
+  claim (fails Problem(_)) == (old @is_interrupted or not (old self).allows(writes))
   claim if fails Problem(_) { Flash.program never called and Flash.erase never called }
   claim if fails Problem(_) { identical(self, old self) }
 
   if @refusal(writes) is some(problem) { fail problem }
+  proof writes_form_a_ring(earlier, writes)
 
   // If this stops partway, another commit could supersede a missing page, and so make the broken
   // ring look committed.
   @is_interrupted = true
   @space.make_room(writes.size)
+  proof if (old self).is_sound() {
+    copies_are_harmless(@space.image(), (old @space).image(), earlier, [])
+  }
+
   addresses = @write_ring(writes)
 
   // The old pages had to stay live until now, as recovery would have gone back to them.
+  spec written = @space
   for at, write in writes {
-    invariant @space.is_valid()
-      and @space.room() >= 0
-      and @space.is_mirrored()
-      and @space.pending.map(draft => draft.address) == addresses[at..]
-    invariant @space.geometry == (old @space).geometry and @space.addresses.size == @key_count
+    invariant @space.is_valid() and @space.is_mirrored() and @space.room() >= 0
+    invariant @space.image() == written.image() and @space.addresses.size == @key_count
+    invariant @space.pending == written.pending[at..]
+      and @space.pages == with_ring(earlier, ring[..at])
+    invariant are_current(@versions, @space.pages)
 
+    prove @space.pages[write.key] == earlier[write.key]
     @space.assign(u32(write.key), addresses[at])
     @versions[write.key] += 1
   }
@@ -135,11 +174,18 @@ pub fn Store.commit(edit self, writes: [Write]) fails Problem | PowerLost uses F
 }
 
 fn Store.refusal(self, writes: [Write]) -> Problem? {
+  claim (result is none) == (not @is_interrupted and @allows(writes))
+
   if @is_interrupted { return :needs_recovery }
   if writes.size > @max_writes { return :too_many_writes(@max_writes) }
 
   var keys = Set<Int>()
-  for write in writes {
+  for done, write in writes {
+    invariant @allows(writes[..done])
+    invariant every key: Int {
+      keys.has(key) == writes[..done].any(earlier => earlier.key == key)
+    }
+
     if not 0 <= write.key < @key_count { return :no_such_key(write.key) }
     if write.value.size > @max_value_size { return :value_too_large(@max_value_size) }
     if keys.has(write.key) { return :repeated_key(write.key) }
@@ -151,32 +197,62 @@ fn Store.refusal(self, writes: [Write]) -> Problem? {
 
 // Programs a page for each write, and returns their addresses.
 fn Store.write_ring(edit self, writes: [Write]) -> List<Address> {
-  proved require @is_interrupted and @space.is_ready() and @space.room() >= writes.size
+  spec earlier = old @space
+  spec ring = ring_for(earlier.pages, writes)
+  spec later = with_ring(earlier.pages, ring)
+
+  proved require @is_interrupted and @allows(writes)
+  proved require @space.is_ready() and @space.room() >= writes.size
 
   claim if succeeds { Flash.program.calls.size == writes.size }
+  claim identical(self, Store { ..old self, space: @space }) and @space.pages == earlier.pages
+  claim is_start_of(ring, @space.pending) and @space.has_appended_to(earlier)
   claim if succeeds {
-    @space.is_valid()
-      and @space.room() >= 0
-      and @space.is_mirrored()
-      and @space.pending.map(draft => draft.address) == result
+    @space.is_mirrored()
       and result.size == writes.size
+      and @space.pending.map(draft => draft.address) == result
   }
 
-  claim @space.geometry == (old @space).geometry
+  claim if (old self).is_sound() {
+    if succeeds {
+      holds(@space.image(), later, [])
+    } else {
+      will_stand_for_either(@space.image(), earlier.pages, later)
+    }
+  } by {
+    writes_form_a_ring(earlier.pages, writes)
+    space.has_a_spare(@space)
+    ring_is_atomic(
+      @space.image(),
+      earlier.image(),
+      earlier.pages,
+      ring,
+      @space.pending,
+      @space.spare(),
+    )
+    if succeeds {
+      closed_ring_is_present(
+        @space.image(),
+        earlier.image(),
+        earlier.pages,
+        ring,
+        @space.pending,
+        @space.spare(),
+      )
+    }
+  }
 
   var addresses = List<Address>(), bytes = @page_buffer()
   for at, write in writes {
-    invariant @space.is_valid()
-      and @space.room() >= writes.size - at
-      and @space.is_mirrored()
-      and @space.pending.map(draft => draft.address) == addresses
-      and addresses.size == at
-    invariant @space.geometry == (old @space).geometry
-      and @space.addresses == (old @space).addresses
+    invariant identical(self, Store { ..old self, space: @space }) and @space.pages == earlier.pages
+    invariant is_start_of(ring, @space.pending) and @space.has_appended_to(earlier)
+    invariant @space.is_mirrored() and @space.room() >= writes.size - at
+    invariant @space.pending.map(draft => draft.address) == addresses and addresses.size == at
 
     stamp = @new_stamp(write.key)
     next = @new_stamp(writes[(at + 1) % writes.size].key)
     page.encode(Page { stamp, next, value: write.value }, edit bytes)
+    prove cell_of(bytes) == :whole(ring[at])
     addresses.push(@space.append(bytes))
   }
 
@@ -186,3 +262,43 @@ fn Store.write_ring(edit self, writes: [Write]) -> List<Address> {
 fn Store.new_stamp(self, key: Int) -> Stamp { Stamp { key: u32(key), version: @versions[key] + 1 } }
 
 fn Store.page_buffer(self) -> List<u8> { List.filled(page.header_size + @max_value_size, u8(0)) }
+
+// Whether the flash stands for this store's pages, and has no unfinished ones.
+pub spec fn Store.is_sound(self) -> Bool { holds(@space.image(), @space.pages, []) }
+
+spec fn Store.allows(self, writes: [Write]) -> Bool {
+  writes.size <= @max_writes and writes.all_distinct(write => write.key) and every write in writes {
+    0 <= write.key < @key_count and write.value.size <= @max_value_size
+  }
+}
+
+spec fn has_applied(writes: [Write], earlier: Pages, later: Pages) -> Bool {
+  later.size == earlier.size
+    and (every write in writes {
+      later.get(write.key) is some(some(page)) and page.value == write.value
+    })
+    and every key, page in earlier { writes.any(write => write.key == key) or later[key] == page }
+}
+
+// The pages that a transaction should write.
+spec fn ring_for(pages: Pages, writes: [Write]) -> [Record] {
+  range_list(0, writes.size).map(at => {
+    Write { key, value } = writes[at]
+    next_key = writes[if at + 1 < writes.size { at + 1 } else { 0 }].key
+    Record {
+      key,
+      version: version_in(pages, key) + 1,
+      next_key,
+      next_version: version_in(pages, next_key) + 1,
+      value,
+    }
+  })
+}
+
+proof fn writes_form_a_ring(pages: Pages, writes: [Write]) {
+  require writes.all_distinct(write => write.key),
+    every write in writes { 0 <= write.key < pages.size }
+
+  claim is_ring(pages, ring_for(pages, writes))
+  claim has_applied(writes, pages, with_ring(pages, ring_for(pages, writes)))
+}

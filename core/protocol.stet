@@ -41,8 +41,22 @@ pub spec fn may_turn_out(image: Image, found: Image) -> Bool {
     }
 }
 
+// Whether the next scan is sure to find a flash that stands for one or the other.
+pub spec fn will_stand_for_either(image: Image, these: Pages, those: Pages) -> Bool {
+  every found: Image {
+    if may_turn_out(image, found) { stands_for(found, these) or stands_for(found, those) }
+  }
+}
+
 pub spec fn version_in(pages: Pages, key: Int) -> Int {
   if 0 <= key < pages.size and pages[key] is some(page) { page.version } else { 0 }
+}
+
+// Whether each key has its own page, at this version.
+pub spec fn are_current(versions: [u64], pages: Pages) -> Bool {
+  versions.size == pages.size and every key, found in pages {
+    versions[key] == version_in(pages, key) and if found is some(page) { page.key == key }
+  }
 }
 
 // Whether each committed page links to a version that has been committed too.

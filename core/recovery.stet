@@ -5,6 +5,7 @@ part proofs/histories
 import ../flash { Address, Block, Flash, Geometry }
 import ./mirror { Cell, Image, Mirror, block_at, was_found }
 import ./page { Page }
+import ./protocol { are_current }
 import ./rings { Head }
 import ./space { Space, avoids }
 
@@ -41,7 +42,7 @@ pub fn recover(geometry: Geometry, key_count: Size) -> Recovered {
   }
 
   claim if succeeds {
-    result.space.addresses.size == key_count and result.versions.size == key_count
+    result.space.addresses.size == key_count and are_current(result.versions, result.space.pages)
   }
 
   Scan { histories, torn_blocks, mirror } = scan(geometry, key_count)

@@ -75,6 +75,12 @@ pub spec fn Space.spare(self) -> Int {
   block
 }
 
+pub proof fn has_a_spare(space: Space) {
+  require space.is_valid() and space.has_its_pages() and space.room() >= 0
+
+  claim survive_without(space.pages, space.image(), space.spare())
+}
+
 // What reclamation keeps to, wherever the power fails: no live page is lost, a block can be spared,
 // and nothing is written but copies of live pages.
 pub spec fn Space.has_kept(self, earlier: Space) -> Bool {
@@ -83,6 +89,18 @@ pub spec fn Space.has_kept(self, earlier: Space) -> Bool {
     and @pages == earlier.pages
     and survive(@pages, @image())
     and has_only_copies(@mirror.cells, earlier.mirror.cells, @pages)
+}
+
+// What appending keeps to, wherever the power fails: no live page is lost, a block can be spared,
+// and nothing is written but the pending pages, of which only the last may be torn.
+pub spec fn Space.has_appended_to(self, earlier: Space) -> Bool {
+  @geometry == earlier.geometry
+    and @addresses == earlier.addresses
+    and @is_valid()
+    and @has_its_pages()
+    and @room() >= 0
+    and has_only_drafts(@mirror.cells, earlier.mirror.cells, @pending)
+    and are_whole(@pending[..max(@pending.size - 1, 0)], @mirror.cells)
 }
 
 // Takes the address of each key's live page. No block is open at first, since the blank pages of a
