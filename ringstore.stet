@@ -7,7 +7,7 @@
 
 pub module
 
-import ./core/mirror { Record, cell_of }
+import ./core/mirror { Record, cell_of, reads_agree_with, record_in }
 import ./core/page { Page, Stamp }
 import ./core/protocol {
   are_current, closed_ring_is_present, copies_are_harmless, doubt_is_harmless, holds, is_ring,
@@ -91,6 +91,25 @@ pub fn Store.open(key_count: Size) -> Store fails Problem | Unrecoverable | Powe
 
 // Reads a key's value from the flash, or returns none if it has never had one.
 pub fn Store.get(self, key: Int) -> List<u8>? fails Problem | PowerLost uses Flash {
+  claim never uses Flash except [Flash.read]
+
+  // Whatever the flash returns, a value only comes from a whole page of the key's current version.
+  claim if succeeds and result is some(value) {
+    any Flash.read(_, bytes) returned _ {
+      record_in(bytes) is some(found)
+        and found.key == key
+        and found.version == version_in(@space.pages, key)
+        and found.value == value
+    }
+  }
+
+  // If the flash has kept its pages, the result is the committed value.
+  claim if not @is_interrupted and 0 <= key < @key_count and reads_agree_with(@space.image()) {
+    fails PowerLost(_) or (succeeds and result == @space.pages[key]?.value)
+  }
+
+  claim if @is_interrupted { fails Problem.needs_recovery }
+
   if @is_interrupted { fail Problem.needs_recovery }
   if not 0 <= key < @key_count { fail Problem.no_such_key(key) }
 

@@ -58,6 +58,11 @@ pub spec fn was_found(image: Image) -> Bool {
   every Mirror.survey(_, address, bytes) returned _ { image.cells.get(address) == cell_of(bytes) }
 }
 
+// The same, of every read.
+pub spec fn reads_agree_with(image: Image) -> Bool {
+  every Flash.read(address, bytes) returned _ { image.cells.get(address) == cell_of(bytes) }
+}
+
 pub type Mirror { pub readonly cells: ProofOnly<List<Cell>> = proof_only([]) }
 
 pub fn Mirror.new() -> Mirror { Mirror {} }
