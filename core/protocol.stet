@@ -1,6 +1,7 @@
 // Says which flashes the store can leave, and which committed pages each one stands for. `commit`
 // is proved to leave only such flashes, and `recover` to find those pages on them.
 
+import ../flash { Block }
 import ./mirror { Image, Record, block_at }
 import ./survival {
   Draft, Pages, are_whole, has_only_copies, has_only_drafts, survive, survive_without,
@@ -76,6 +77,15 @@ pub spec fn was_committed(pages: Pages, page: Record) -> Bool {
   0 <= page.key < pages.size
     and 0 <= page.next_key < pages.size
     and (pages[page.key] == page or 0 < page.version < version_in(pages, page.key))
+}
+
+// Whether any unfinished page is in one of these blocks.
+pub spec fn is_committed_outside(image: Image, pages: Pages, blocks: [Block]) -> Bool {
+  every at, cell in image.cells {
+    if cell.page() is some(page) {
+      was_committed(pages, page) or blocks.any(block => block == block_at(image.geometry, at))
+    }
+  }
 }
 
 // Whether this page, and the one that it links to, are their keys' next versions.

@@ -1,13 +1,17 @@
 // Scans the flash for each key's committed page, and clears away what a power failure left behind.
 
-part proofs/histories
+part proofs/histories, proofs/verdicts
 
 import ../flash { Address, Block, Flash, Geometry }
-import ./mirror { Cell, Image, Mirror, block_at, was_found }
+import ./mirror { Cell, Image, Mirror, Record, block_at, was_found }
 import ./page { Page }
-import ./protocol { are_current }
-import ./rings { Head }
+import ./protocol {
+  BrokenRing, are_closed, are_current, holds, is_broken_ring, is_committed_outside, version_in,
+  was_committed,
+}
+import ./rings { Group, Head, is_committed, obeys_link }
 import ./space { Space, avoids }
+import ./survival { Draft, Pages, survive }
 
 // No power failure causes these. Carrying on could erase someone's data, so the flash is left
 // alone.
@@ -46,18 +50,77 @@ pub fn recover(geometry: Geometry, key_count: Size) -> Recovered {
   }
 
   Scan { histories, torn_blocks, mirror } = scan(geometry, key_count)
-  heads =
-    List.filled_by(key_count, key => histories[key].newest?.head else Head.unwritten(u32(key)))
-  unfinished = rings.find_unfinished(heads)
+  var dirty_blocks = copy torn_blocks
+  committed = find_committed(geometry, histories, edit dirty_blocks, proof_only(mirror.cells))
+  spare = find_spare(geometry, committed) else fail Unrecoverable.no_spare_block
+  var space = Space.new(geometry, addresses_outside(geometry, committed, spare), mirror)
+  space.purge(dirty_blocks.keys())
+  Recovered { space, versions: committed.map(version_of) }
+}
 
-  var committed = List<Found?>(), dirty_blocks = copy torn_blocks
+// Returns each key's committed page, and adds the blocks that have an unfinished one.
+fn find_committed(
+  geometry: Geometry,
+  histories: [History],
+  edit dirty_blocks: Set<Block>,
+  cells: ProofOnly<List<Cell>>,
+) -> List<Found?> {
+  spec image = Image { geometry, cells }
+
+  proved require describes(histories, cells)
+    and cells.size == geometry.pages_per_block * geometry.block_count
+
+  // Even on a damaged flash, no key goes back by more than one version.
+  claim if succeeds {
+    result.size == histories.size and every key, history in histories {
+      result[key] == history.newest
+        or (result[key] == history.previous
+          and version_of(history.previous) + 1 == version_of(history.newest))
+    }
+  }
+
+  claim every block in dirty_blocks {
+    (old dirty_blocks).has(block) or block < geometry.block_count
+  }
+
+  claim every pages: Pages, ring: BrokenRing {
+    if is_scan_of(histories, image, pages, ring.drafts) {
+      succeeds
+        and (every key, kept in result { locates(kept, pages[key], cells) })
+        and is_committed_outside(image, pages, dirty_blocks.keys())
+    }
+  }
+
+  heads =
+    List.filled_by(histories.size, key => histories[key].newest?.head else Head.unwritten(u32(key)))
+  unfinished = rings.find_unfinished(heads)
+  prove are_heads_of(heads, histories)
+  prove every pages: Pages, ring: BrokenRing {
+    if is_scan_of(histories, image, pages, ring.drafts) {
+      lead_to(histories, unfinished, pages, cells)
+    }
+  } by {
+    if is_scan_of(histories, image, pages, ring.drafts) {
+      verdicts_lead_to_pages(histories, image, pages, ring.drafts, heads, unfinished)
+    }
+  }
+
+  var committed = List<Found?>()
   for key, history in histories {
     invariant committed.size == key
     invariant every k, kept in committed {
-      kept == histories[k].newest or kept == histories[k].previous
+      if histories[k].newest is some(newest) and unfinished[k] {
+        kept == histories[k].previous
+          and version_of(kept) + 1 == newest.head.version
+          and dirty_blocks.has(geometry.block_of(newest.address))
+      } else {
+        kept == histories[k].newest
+      }
     }
 
-    invariant every block in dirty_blocks { block < geometry.block_count }
+    invariant every block in dirty_blocks {
+      (old dirty_blocks).has(block) or block < geometry.block_count
+    }
 
     if history.newest is some(newest) and unfinished[key] {
       if version_of(history.previous) + 1 != newest.head.version {
@@ -72,10 +135,7 @@ pub fn recover(geometry: Geometry, key_count: Size) -> Recovered {
     }
   }
 
-  spare = find_spare(geometry, committed) else fail Unrecoverable.no_spare_block
-  var space = Space.new(geometry, addresses_outside(geometry, committed, spare), mirror)
-  space.purge(dirty_blocks.keys())
-  Recovered { space, versions: committed.map(version_of) }
+  committed
 }
 
 fn scan(geometry: Geometry, key_count: Size) -> Scan {

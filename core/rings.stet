@@ -35,7 +35,7 @@ pub fn find_unfinished(heads: [Head]) -> List<Bool> {
   claim every key in 0..heads.size { obeys_link(heads, result, key) }
 
   // No committed page is thrown away.
-  claim every group: Set<Int> {
+  claim every group: Group {
     if is_committed(heads, group) {
       every key in 0..heads.size { not (group.has(key) and result[key]) }
     }
@@ -49,7 +49,7 @@ pub fn find_unfinished(heads: [Head]) -> List<Bool> {
       if seen[k] { is_settled(heads, unfinished, seen, k) } else { not unfinished[k] }
     }
 
-    invariant every group: Set<Int> {
+    invariant every group: Group {
       if is_committed(heads, group) {
         every k in 0..heads.size { not (group.has(k) and unfinished[k]) }
       }
@@ -72,7 +72,7 @@ pub fn find_unfinished(heads: [Head]) -> List<Bool> {
           or (link_from(heads, k) == link and heads[k].next.key == key)
       }
 
-      invariant every group: Set<Int> {
+      invariant every group: Group {
         if is_committed(heads, group) and path.any(k => group.has(k)) {
           link == :superseded or (link == :present and group.has(key))
         }
@@ -102,7 +102,7 @@ fn mark_all(edit marks: [Bool], keys: [Int]) {
 
 // A page shares the verdict of the page that it links to. If that isn't its key's newest, the page
 // is unfinished just when that version was never reached.
-spec fn obeys_link(heads: [Head], unfinished: [Bool], key: Int) -> Bool {
+pub spec fn obeys_link(heads: [Head], unfinished: [Bool], key: Int) -> Bool {
   next = heads[key].next
   next.key < heads.size
     and if heads[next.key].version == next.version {
@@ -112,9 +112,14 @@ spec fn obeys_link(heads: [Head], unfinished: [Bool], key: Int) -> Bool {
     }
 }
 
+// Any set of keys.
+pub spec data Group { members: List<Bool> }
+
+pub spec fn Group.has(self, key: Int) -> Bool { @members.get(key) == true }
+
 // Whether each of these keys links to another of them, or to a superseded version. That's true of a
 // closed ring, and stays true of what's left of it as its pages are superseded.
-spec fn is_committed(heads: [Head], group: Set<Int>) -> Bool {
+pub spec fn is_committed(heads: [Head], group: Group) -> Bool {
   every key, head in heads {
     if group.has(key) {
       head.next.key < heads.size
