@@ -7,11 +7,11 @@
 
 pub module
 
-import ./core/mirror { Record, cell_of, reads_agree_with, record_in }
+import ./core/mirror { Image, Record, cell_of, reads_agree_with, record_in }
 import ./core/page { Page, Stamp }
 import ./core/protocol {
   are_current, closed_ring_is_present, copies_are_harmless, doubt_is_harmless, holds, is_ring,
-  is_start_of, ring_is_atomic, version_in, will_stand_for_either, with_ring,
+  is_start_of, ring_is_atomic, stands_for, version_in, will_stand_for_either, with_ring,
 }
 import ./core/recovery
 import ./core/space { Space }
@@ -70,6 +70,23 @@ pub unique type Store {
 // Opens the store on the flash, with the keys 0..key_count, and clears away any unfinished
 // transaction. A blank flash is an empty store. A later call may ask for more keys.
 pub fn Store.open(key_count: Size) -> Store fails Problem | Unrecoverable | PowerLost uses Flash {
+  claim never uses Flash except [Flash.geometry, recovery.recover]
+  claim if succeeds { result.key_count == key_count and not result.is_interrupted }
+
+  // If the flash stands for some pages, the store has just those, and no unfinished page is left.
+  // If the power fails first, the flash still stands for them.
+  claim every image: Image, pages: Pages {
+    if (every Flash.geometry() returned shape { recovery.is_scanned(image, shape) })
+        and stands_for(image, pages)
+        and pages.size == key_count {
+      if succeeds {
+        result.space.pages == pages and result.is_sound()
+      } else {
+        not fails Unrecoverable(_) and recovery.has_left(pages)
+      }
+    }
+  }
+
   geometry = Flash.geometry()
   if not page.header_size <= geometry.page_size <= max_page_size {
     fail Problem.bad_page_size(geometry.page_size)

@@ -42,7 +42,14 @@ pub spec fn may_turn_out(image: Image, found: Image) -> Bool {
     }
 }
 
-// Whether the next scan is sure to find a flash that stands for one or the other.
+// Whether the next scan is sure to find a flash that stands for these pages.
+pub spec fn will_stand_for(image: Image, pages: Pages) -> Bool {
+  every found: Image {
+    if may_turn_out(image, found) { stands_for(found, pages) }
+  }
+}
+
+// The same, for one or the other.
 pub spec fn will_stand_for_either(image: Image, these: Pages, those: Pages) -> Bool {
   every found: Image {
     if may_turn_out(image, found) { stands_for(found, these) or stands_for(found, those) }
@@ -185,6 +192,21 @@ pub proof fn copies_are_harmless(image: Image, earlier: Image, pages: Pages, dra
 
   unfold holds(earlier, pages, drafts)
   unfold holds(image, pages, drafts)
+}
+
+pub proof fn copies_change_nothing(image: Image, earlier: Image, pages: Pages) {
+  require survive(pages, image) and has_only_copies(image.cells, earlier.cells, pages)
+
+  claim if stands_for(earlier, pages) { will_stand_for(image, pages) }
+
+  prove every ring: BrokenRing {
+    if holds(earlier, pages, ring.drafts) { will_stand_for(image, pages) }
+  } by {
+    if holds(earlier, pages, ring.drafts) {
+      copies_are_harmless(image, earlier, pages, ring.drafts)
+      doubt_is_harmless(image, pages, ring.drafts)
+    }
+  }
 }
 
 // Until its last page is whole, a ring changes nothing.

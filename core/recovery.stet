@@ -2,16 +2,16 @@
 
 part proofs/histories, proofs/verdicts
 
-import ../flash { Address, Block, Flash, Geometry }
+import ../flash { Address, Block, Flash, Geometry, PowerLost }
 import ./mirror { Cell, Image, Mirror, Record, block_at, was_found }
 import ./page { Page }
 import ./protocol {
-  BrokenRing, are_closed, are_current, holds, is_broken_ring, is_committed_outside, version_in,
-  was_committed,
+  BrokenRing, are_closed, are_current, copies_change_nothing, stands_for, will_stand_for, holds,
+  is_broken_ring, is_committed_outside, version_in, was_committed,
 }
 import ./rings { Group, Head, is_committed, obeys_link }
 import ./space { Space, avoids }
-import ./survival { Draft, Pages, survive }
+import ./survival { Draft, Pages, survive, survive_without }
 
 // No power failure causes these. Carrying on could erase someone's data, so the flash is left
 // alone.
@@ -39,8 +39,13 @@ data History { newest: Found? = none, previous: Found? = none }
 
 data Scan { histories: List<History>, torn_blocks: Set<Block>, mirror: Mirror }
 
+// What recovery has decided, before it changes anything.
+data Plan { space: Space, versions: List<u64>, dirty_blocks: List<Block> }
+
 // It's safe to interrupt, since erasing part of a broken ring leaves the rest broken.
 pub fn recover(geometry: Geometry, key_count: Size) -> Recovered {
+  claim never uses Flash except [Mirror.survey, Plan.carry_out]
+  claim if fails Unrecoverable(_) { Plan.carry_out never called }
   claim if succeeds {
     result.space.is_ready() and result.space.geometry == geometry
   }
@@ -49,13 +54,112 @@ pub fn recover(geometry: Geometry, key_count: Size) -> Recovered {
     result.space.addresses.size == key_count and are_current(result.versions, result.space.pages)
   }
 
-  Scan { histories, torn_blocks, mirror } = scan(geometry, key_count)
-  var dirty_blocks = copy torn_blocks
+  claim every image: Image, pages: Pages {
+    if is_scanned(image, geometry) and stands_for(image, pages) and pages.size == key_count {
+      if succeeds {
+        result.space.pages == pages and holds(result.space.image(), pages, [])
+      } else {
+        fails PowerLost(_) and has_left(pages)
+      }
+    }
+  }
+
+  var plan = Plan.new(geometry, scan(geometry, key_count))
+  plan.carry_out()
+  Recovered { space: plan.space, versions: plan.versions }
+}
+
+// Whether this is the flash that the scan read.
+pub spec fn is_scanned(image: Image, geometry: Geometry) -> Bool {
+  was_found(image)
+    and image.geometry == geometry
+    and image.cells.size == geometry.pages_per_block * geometry.block_count
+}
+
+// Whether the flash still stands for these pages, if the power failed while recovery was changing
+// it.
+pub spec fn has_left(pages: Pages) -> Bool {
+  every Plan.carry_out(plan) failed _ { will_stand_for(plan.space.image(), pages) }
+}
+
+fn Plan.new(geometry: Geometry, take found: Scan) -> Plan {
+  spec image = Image { geometry, cells: (old found).mirror.cells }
+  spec key_count = (old found).histories.size
+
+  proved require describes(found.histories, image.cells)
+    and image.cells.size == geometry.pages_per_block * geometry.block_count
+  proved require every block in found.torn_blocks { block < geometry.block_count }
+
+  claim if succeeds {
+    result.can_start()
+      and result.space.image() == image
+      and result.space.addresses.size == key_count
+      and are_current(result.versions, result.space.pages)
+  }
+
+  claim every pages: Pages {
+    if stands_for(image, pages) and pages.size == key_count {
+      succeeds
+        and result.space.pages == pages
+        and is_committed_outside(image, pages, result.dirty_blocks)
+    }
+  }
+
+  Scan { histories, torn_blocks, mirror } = take found
+  var dirty_blocks = torn_blocks
   committed = find_committed(geometry, histories, edit dirty_blocks, proof_only(mirror.cells))
+  prove every pages: Pages {
+    if stands_for(image, pages) and pages.size == key_count {
+      (every key, kept in committed { locates(kept, pages[key], image.cells) })
+        and any block in 0..geometry.block_count { can_spare(geometry, committed, block) }
+    }
+  } by {
+    if stands_for(image, pages) and pages.size == key_count {
+      spare_is_found(committed, image, pages)
+    }
+  }
+
   spare = find_spare(geometry, committed) else fail Unrecoverable.no_spare_block
-  var space = Space.new(geometry, addresses_outside(geometry, committed, spare), mirror)
-  space.purge(dirty_blocks.keys())
-  Recovered { space, versions: committed.map(version_of) }
+  Plan {
+    space: Space.new(geometry, addresses_outside(geometry, committed, spare), mirror),
+    versions: committed.map(version_of),
+    dirty_blocks: dirty_blocks.keys(),
+  }
+}
+
+spec fn Plan.can_start(self) -> Bool {
+  @space.is_ready()
+    and @space.pages_left == 0
+    and @dirty_blocks.all_distinct(block => block)
+    and every block in @dirty_blocks { block < @space.geometry.block_count }
+}
+
+fn Plan.carry_out(edit self) {
+  spec earlier = old @space
+
+  proved require @can_start()
+
+  claim @versions == old @versions
+    and @space.has_kept(earlier)
+    and if succeeds { @space.is_ready() }
+  claim if stands_for(earlier.image(), earlier.pages) {
+    will_stand_for(@space.image(), earlier.pages)
+  } by {
+    copies_change_nothing(@space.image(), earlier.image(), earlier.pages)
+  }
+
+  // No unfinished page is left, so none can come back.
+  claim if succeeds
+      and stands_for(earlier.image(), earlier.pages)
+      and is_committed_outside(earlier.image(), earlier.pages, old @dirty_blocks) {
+    holds(@space.image(), earlier.pages, [])
+  } by {
+    unfold stands_for(earlier.image(), earlier.pages)
+    prove are_closed(earlier.pages)
+    unfold holds(@space.image(), earlier.pages, [])
+  }
+
+  @space.purge(@dirty_blocks)
 }
 
 // Returns each key's committed page, and adds the blocks that have an unfinished one.

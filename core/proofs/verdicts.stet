@@ -203,3 +203,18 @@ proof fn verdicts_lead_to_pages(
     }
   }
 }
+
+// A block that has no page's only copy is one that the scan's copies can all avoid.
+proof fn spare_is_found(committed: [Found?], image: Image, pages: Pages) {
+  require stands_for(image, pages) and committed.size == pages.size
+  require every key, kept in committed { locates(kept, pages[key], image.cells) }
+
+  claim any block in 0..image.geometry.block_count { can_spare(image.geometry, committed, block) }
+
+  prove survive(pages, image)
+
+  unfold survive(pages, image)
+  prove every block in 0..image.geometry.block_count {
+    if survive_without(pages, image, block) { can_spare(image.geometry, committed, block) }
+  }
+}
