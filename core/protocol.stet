@@ -2,7 +2,7 @@
 // is proved to leave only such flashes, and `recover` to find those pages on them.
 
 import ../flash { Block }
-import ./mirror { Image, Record, block_at }
+import ./mirror { Cell, Image, Record, block_at }
 import ./survival {
   Draft, Pages, are_whole, has_only_copies, has_only_drafts, survive, survive_without,
 }
@@ -84,6 +84,14 @@ pub spec fn was_committed(pages: Pages, page: Record) -> Bool {
   0 <= page.key < pages.size
     and 0 <= page.next_key < pages.size
     and (pages[page.key] == page or 0 < page.version < version_in(pages, page.key))
+}
+
+pub spec fn has_keys_below(cells: [Cell], key_count: Int) -> Bool {
+  every cell in cells {
+    if cell.page() is some(record) {
+      0 <= record.key < key_count and 0 <= record.next_key < key_count
+    }
+  }
 }
 
 // Whether any unfinished page is in one of these blocks.
@@ -303,4 +311,49 @@ pub proof fn blank_flash_is_empty(image: Image, pages: Pages) {
   prove survive(pages, image)
 
   is_witness(image, pages, BrokenRing { drafts: [] })
+}
+
+// The same pages, in a store that has another number of keys.
+pub spec fn with_key_count(pages: Pages, key_count: Size) -> Pages {
+  range_list(0, key_count).map(key => if key < pages.size { pages[key] } else { none })
+}
+
+// A flash can be opened with more keys, or with fewer if no page on it names the rest.
+pub proof fn key_count_can_change(image: Image, pages: Pages, key_count: Size) {
+  require key_count >= pages.size or has_keys_below(image.cells, key_count)
+
+  resized = with_key_count(pages, key_count)
+  claim if stands_for(image, pages) {
+    stands_for(image, resized)
+      and every page in pages[min(key_count, pages.size)..] { page is none }
+  }
+
+  prove every ring: BrokenRing {
+    if holds(image, pages, ring.drafts) {
+      stands_for(image, resized)
+        and every page in pages[min(key_count, pages.size)..] { page is none }
+    }
+  } by {
+    if holds(image, pages, ring.drafts) {
+      unfold holds(image, pages, ring.drafts)
+      unfold survive(pages, image)
+      prove has_keys_below(image.cells, key_count)
+      prove every key, found in pages {
+        if found is some(page) { key < key_count and page.next_key < key_count }
+      }
+
+      prove every key in 0..key_count { version_in(resized, key) == version_in(pages, key) }
+      prove every spare in 0..image.geometry.block_count {
+        if survive_without(pages, image, spare) { survive_without(resized, image, spare) }
+      }
+
+      prove survive(resized, image)
+      drafts =
+        ring.drafts.filter(draft => draft.page.key < key_count and draft.page.next_key < key_count)
+      prove is_broken_ring(resized, drafts)
+      prove are_closed(resized)
+      prove holds(image, resized, drafts) by { unfold holds(image, resized, drafts) }
+      is_witness(image, resized, BrokenRing { drafts })
+    }
+  }
 }

@@ -6,8 +6,8 @@ import ../flash { Address, Block, Flash, Geometry, PowerLost }
 import ./mirror { Cell, Image, Mirror, Record, block_at, was_found }
 import ./page { Page }
 import ./protocol {
-  BrokenRing, are_closed, are_current, copies_change_nothing, stands_for, will_stand_for, holds,
-  is_broken_ring, is_committed_outside, version_in, was_committed,
+  BrokenRing, are_closed, are_current, copies_change_nothing, stands_for, will_stand_for,
+  has_keys_below, holds, is_broken_ring, is_committed_outside, version_in, was_committed,
 }
 import ./rings { Group, Head, is_committed, obeys_link }
 import ./space { Space, avoids }

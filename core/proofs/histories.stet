@@ -8,14 +8,6 @@ spec fn describes(histories: [History], cells: [Cell]) -> Bool {
     and every key, history in histories { history.describes(cells, key) }
 }
 
-spec fn has_keys_below(cells: [Cell], key_count: Int) -> Bool {
-  every cell in cells {
-    if cell.page() is some(record) {
-      0 <= record.key < key_count and 0 <= record.next_key < key_count
-    }
-  }
-}
-
 spec fn History.describes(self, cells: [Cell], key: Int) -> Bool {
   (if @newest is some(found) { found.describes(cells, key) })
     and (if @previous is some(found) {
