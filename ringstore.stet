@@ -7,7 +7,7 @@
 
 pub module
 
-import ./core/mirror { Image, Record, cell_of, reads_agree_with, record_in }
+import ./core/mirror { Image, Mirror, Record, cell_of, reads_agree_with, record_in }
 import ./core/page { Page, Stamp }
 import ./core/protocol {
   are_current, closed_ring_is_present, copies_are_harmless, doubt_is_harmless, holds, is_ring,
@@ -71,6 +71,15 @@ pub unique type Store {
 // transaction. A blank flash is an empty store. A later call may ask for more keys.
 pub fn Store.open(key_count: Size) -> Store fails Problem | Unrecoverable | PowerLost uses Flash {
   claim never uses Flash except [Flash.geometry, recovery.recover]
+  claim never uses Flash except [Flash.geometry, Mirror.survey, Mirror.duplicate, Mirror.erase]
+  claim if not (succeeds or fails PowerLost(_)) {
+    Flash.program never called and Flash.erase never called
+  }
+
+  claim every Flash.geometry() returned shape {
+    (fails Problem(_)) == not can_hold(shape, key_count)
+  }
+
   claim if succeeds { result.key_count == key_count and not result.is_interrupted }
 
   // If the flash stands for some pages, the store has just those, and no unfinished page is left.
@@ -168,6 +177,7 @@ pub fn Store.commit(edit self, writes: [Write]) fails Problem | PowerLost uses F
 
   // There's no commit record.
   claim never uses Flash except [Space.make_room, Store.write_ring]
+  claim never uses Flash except [Mirror.program, Mirror.duplicate, Mirror.erase]
   claim if succeeds { Store.write_ring.calls.size == 1 }
 
   // Nothing is written between a power failure and the recovery from it.
@@ -301,6 +311,13 @@ fn Store.page_buffer(self) -> List<u8> { List.filled(page.header_size + @max_val
 
 // Whether the flash stands for this store's pages, and has no unfinished ones.
 pub spec fn Store.is_sound(self) -> Bool { holds(@space.image(), @space.pages, []) }
+
+// Whether these keys leave room for a write, outside the spare block and the open one.
+spec fn can_hold(geometry: Geometry, key_count: Int) -> Bool {
+  page.header_size <= geometry.page_size <= max_page_size
+    and key_count <= max_key_count
+    and (key_count == 0 or key_count < (geometry.block_count - 2) * geometry.pages_per_block)
+}
 
 spec fn Store.allows(self, writes: [Write]) -> Bool {
   writes.size <= @max_writes and writes.all_distinct(write => write.key) and every write in writes {

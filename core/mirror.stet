@@ -71,6 +71,7 @@ pub fn Mirror.new() -> Mirror { Mirror {} }
 pub fn Mirror.survey(edit self, address: Address, edit bytes: [u8]) {
   proved require address == @cells.size
 
+  claim never uses Flash except [Flash.read]
   claim if succeeds { @cells == old @cells + [cell_of(bytes)] }
   claim if succeeds {
     last Flash.read(at, found) returned _ and at == address and found == bytes
@@ -83,7 +84,8 @@ pub fn Mirror.survey(edit self, address: Address, edit bytes: [u8]) {
 pub fn Mirror.program(edit self, address: Address, bytes: [u8]) {
   proved require @cells.get(address) == Cell.erased and cell_of(bytes) is :whole(_)
 
-  claim Flash.program.calls.size == 1
+  claim never uses Flash.erase
+  claim Flash.program.calls.size == 1 and if succeeds { Flash.program returned _ }
   claim before Flash.program(at, written) { at == address and written == bytes }
   claim @cells == (old @cells).with_item_at(
     address,
@@ -103,7 +105,8 @@ pub fn Mirror.duplicate(edit self, from: Address, to: Address, edit buffer: [u8]
     at == to and last Flash.read(source, found) returned _ and source == from and found == written
   }
 
-  claim if succeeds { Flash.program returned _ }
+  claim never uses Flash.erase
+  claim Flash.program.calls.size <= 1 and if succeeds { Flash.program returned _ }
   claim @cells == (old @cells).with_item_at(
     to,
     if succeeds { (old @cells)[from] } else { (old @cells)[from].in_doubt() },
@@ -116,7 +119,9 @@ pub fn Mirror.duplicate(edit self, from: Address, to: Address, edit buffer: [u8]
 }
 
 pub fn Mirror.erase(edit self, geometry: Geometry, block: Block) {
+  claim never uses Flash.program
   claim Flash.erase.calls.size == 1 and Flash.erase(block) called
+  claim if succeeds { Flash.erase returned _ }
   claim @cells.size == old @cells.size
   claim every at, cell in old @cells {
     @cells[at]
