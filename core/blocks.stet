@@ -44,9 +44,21 @@ pub fn Blocks.new(geometry: Geometry) -> Blocks {
   Blocks { pages_per_block, live: List.filled(block_count, 0), queues, free_count: block_count }
 }
 
-pub fn Blocks.add_page(edit self, block: Block) { @set_live(block, @live[block] + 1) }
+pub fn Blocks.add_page(edit self, block: Block) {
+  require block < @live.size and @live[block] < @pages_per_block
 
-pub fn Blocks.remove_page(edit self, block: Block) { @set_live(block, @live[block] - 1) }
+  claim never panics
+
+  @set_live(block, @live[block] + 1)
+}
+
+pub fn Blocks.remove_page(edit self, block: Block) {
+  require block < @live.size and @live[block] > 0
+
+  claim never panics
+
+  @set_live(block, @live[block] - 1)
+}
 
 // Opens the block that has been free the longest, which spreads the wear.
 pub fn Blocks.open_free(edit self) -> Block {

@@ -340,6 +340,7 @@ fn find_spare(geometry: Geometry, committed: [Found?]) -> Block? {
 fn addresses_outside(geometry: Geometry, committed: [Found?], spare: Block) -> List<Address?> {
   proved require can_spare(geometry, committed, spare)
 
+  claim never panics
   claim result.size == committed.size and avoids(geometry, result, spare)
   claim every key, kept in committed {
     if kept is some(found) {

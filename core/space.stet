@@ -6,6 +6,9 @@
 
 part proofs/bookkeeping
 
+// Running out of room would show as a panic, which the other claims say nothing about.
+must only panic explicitly
+
 import ../flash { Address, Block, Geometry }
 import ./blocks { Blocks }
 import ./mirror { Cell, Image, Mirror, Record, block_at, cell_of }
@@ -33,7 +36,7 @@ pub type Space {
 // leaves out the spare block, and the open one, whose stale pages can't be reclaimed until it's
 // full.
 pub fn capacity(geometry: Geometry) -> Size {
-  max(geometry.block_count - 2, 0) * geometry.pages_per_block
+  max(geometry.page_count() - 2 * geometry.pages_per_block, 0)
 }
 
 // How many pages can be appended without touching the spare. It's negative if there's no spare.
@@ -108,9 +111,10 @@ pub spec fn Space.has_appended_to(self, earlier: Space) -> Bool {
 pub fn Space.new(geometry: Geometry, addresses: [Address?], take mirror: Mirror) -> Space {
   spec cells = (old mirror).cells
 
+  require addresses.size <= 1 << 32
   proved require cells.size == geometry.pages_per_block * geometry.block_count
-  proved require every found in addresses {
-    if found is some(at) { cells.get(at) is some(:whole(_)) }
+  proved require every key, found in addresses {
+    if found is some(at) { cells.get(at) is some(:whole(page)) and page.key == key }
   }
 
   claim result.geometry == geometry and result.addresses == addresses and result.pages_left == 0
@@ -141,7 +145,7 @@ pub fn Space.new(geometry: Geometry, addresses: [Address?], take mirror: Mirror)
     }
 
     address = found else continue
-    if space.keys[address] is not none { panic("no two keys share a page") }
+    proof unused_page_leaves_room(space, address)
     space.keep(address, proof_only(cells[address].record()))
     space.assign(u32(key), address)
   }
@@ -156,7 +160,11 @@ pub spec fn avoids(geometry: Geometry, addresses: [Address?], block: Int) -> Boo
   }
 }
 
-pub fn Space.address_of(self, key: u32) -> Address? { @addresses[key] }
+pub fn Space.address_of(self, key: u32) -> Address? {
+  require key < @addresses.size
+
+  @addresses[key]
+}
 
 // Reclaims blocks until this many pages can be appended without touching the spare.
 pub fn Space.make_room(edit self, pages: Size) {
@@ -242,6 +250,9 @@ fn Space.allocate(edit self, page: ProofOnly<Record>) -> Address {
 
 // Counts a page as live, so that its block isn't reused.
 fn Space.keep(edit self, address: Address, page: ProofOnly<Record>) {
+  proved require @blocks.live.get(block_at(@geometry, address)) is some(count)
+    and count < @blocks.pages_per_block
+
   @blocks.add_page(@geometry.block_of(address))
   @pending = proof_only(@pending + [Draft { address, page }])
 }
@@ -306,8 +317,6 @@ pub fn Space.purge(edit self, blocks: [Block]) {
     }
 
     if @blocks.live[block] > 0 { @evacuate(block) }
-
-    // allow(slow-guard): an erase costs far more than its check.
     @erase(block)
   }
 }
@@ -424,14 +433,11 @@ fn Space.open_block(edit self) {
   proof empty_block_is_avoided(old self, block)
   @cursor = @geometry.start_of(block)
   @pages_left = @geometry.pages_per_block
-
-  // allow(slow-guard): an erase costs far more than its check.
   @erase(block)
 }
 
 // Erases a block that has no live or pending page.
 fn Space.erase(edit self, block: Block) {
-  require @keys[@geometry.start_of(block)..@geometry.start_of(block + 1)].all(key => key is none)
   proved require @is_valid() and @has_its_pages() and are_whole(@pending, @mirror.cells)
   proved require @blocks.live.get(block) == 0
 

@@ -142,3 +142,23 @@ proof fn full_blocks_hold_their_pages(live: [Size], open: Block?, pages_per_bloc
     full_blocks_hold_their_pages(live[..live.size - 1], open, pages_per_block)
   }
 }
+
+// A block's live pages all have different addresses, so it isn't full while one is unused.
+proof fn unused_page_leaves_room(space: Space, address: Address) {
+  require space.is_valid() and space.pending.is_empty()
+  require address < space.keys.size and space.keys[address] is none
+
+  block = block_at(space.geometry, address)
+  claim block < space.blocks.live.size and space.blocks.live[block] < space.geometry.pages_per_block
+
+  start = block * space.geometry.pages_per_block
+  inside =
+    space.addresses.filter(found => found is some(at) and block_at(space.geometry, at) == block)
+  prove inside.size == live_in(space.geometry, space.addresses, block)
+  pigeonhole_in_range(
+    inside + [some(address)],
+    found => found else 0,
+    start,
+    start + space.geometry.pages_per_block,
+  )
+}
