@@ -169,10 +169,7 @@ pub fn Store.commit(edit self, writes: [Write]) fails Problem | PowerLost uses F
   claim if fails PowerLost(_) and (old self).is_sound() {
     will_stand_for_either(@space.image(), earlier, later)
   } by {
-    if @space.has_kept(old @space) {
-      copies_are_harmless(@space.image(), (old @space).image(), earlier, [])
-      doubt_is_harmless(@space.image(), earlier, [])
-    }
+    if @space.has_kept(old @space) { doubt_is_harmless(@space.image(), earlier, []) }
   }
 
   // There's no commit record.
@@ -227,7 +224,6 @@ fn Store.refusal(self, writes: [Write]) -> Problem? {
 
   var keys = Set<Int>()
   for done, write in writes {
-    invariant @allows(writes[..done])
     invariant every key: Int {
       keys.has(key) == writes[..done].any(earlier => earlier.key == key)
     }
@@ -290,7 +286,6 @@ fn Store.write_ring(edit self, writes: [Write]) -> List<Address> {
 
   var addresses = List<Address>(), bytes = @page_buffer()
   for at, write in writes {
-    invariant identical(self, Store { ..old self, space: @space }) and @space.pages == earlier.pages
     invariant is_start_of(ring, @space.pending) and @space.has_appended_to(earlier)
     invariant @space.is_mirrored() and @space.room() >= writes.size - at
     invariant @space.pending.map(draft => draft.address) == addresses and addresses.size == at

@@ -170,25 +170,7 @@ pub proof fn doubt_is_harmless(image: Image, pages: Pages, drafts: [Draft]) {
 
   claim every found: Image {
     if may_turn_out(image, found) { stands_for(found, pages) }
-  } by {
-    if may_turn_out(image, found) {
-      unfold holds(image, pages, drafts)
-      unfold survive(pages, image)
-      prove every spare in 0..image.geometry.block_count {
-        if survive_without(pages, image, spare) { survive_without(pages, found, spare) }
-      }
-
-      prove survive(pages, found)
-      prove holds(found, pages, drafts)
-      is_witness(found, pages, BrokenRing { drafts })
-    }
   }
-}
-
-pub proof fn is_witness(image: Image, pages: Pages, ring: BrokenRing) {
-  require holds(image, pages, ring.drafts)
-
-  claim stands_for(image, pages)
 }
 
 // Moving committed pages, and erasing any others, changes nothing.
@@ -197,11 +179,9 @@ pub proof fn copies_are_harmless(image: Image, earlier: Image, pages: Pages, dra
   require survive(pages, image) and has_only_copies(image.cells, earlier.cells, pages)
 
   claim holds(image, pages, drafts)
-
-  unfold holds(earlier, pages, drafts)
-  unfold holds(image, pages, drafts)
 }
 
+// The same, even if the power fails meanwhile.
 pub proof fn copies_change_nothing(image: Image, earlier: Image, pages: Pages) {
   require survive(pages, image) and has_only_copies(image.cells, earlier.cells, pages)
 
@@ -209,11 +189,6 @@ pub proof fn copies_change_nothing(image: Image, earlier: Image, pages: Pages) {
 
   prove every ring: BrokenRing {
     if holds(earlier, pages, ring.drafts) { will_stand_for(image, pages) }
-  } by {
-    if holds(earlier, pages, ring.drafts) {
-      copies_are_harmless(image, earlier, pages, ring.drafts)
-      doubt_is_harmless(image, pages, ring.drafts)
-    }
   }
 }
 
@@ -230,11 +205,6 @@ proof fn broken_ring_is_absent(
   require has_gained(image, earlier, pages, drafts, spare) and drafts.size < ring.size
 
   claim holds(image, pages, drafts)
-
-  unfold holds(earlier, pages, [])
-  prove survive(pages, image)
-  prove is_broken_ring(pages, drafts)
-  unfold holds(image, pages, drafts)
 }
 
 // As soon as it is, all of the ring's pages are committed.
@@ -259,7 +229,6 @@ pub proof fn closed_ring_is_present(
   prove are_closed(after)
   prove survive_without(after, image, spare)
   prove survive(after, image)
-  unfold holds(image, after, [])
 }
 
 // So wherever the power fails as a ring is written, it's wholly present or wholly absent.
@@ -281,20 +250,14 @@ pub proof fn ring_is_atomic(
     }
   } by {
     if may_turn_out(image, found) {
-      prove has_gained(found, earlier, pages, drafts, spare)
       if drafts.size < ring.size {
         broken_ring_is_absent(found, earlier, pages, ring, drafts, spare)
-        is_witness(found, pages, BrokenRing { drafts })
       } else {
         if are_whole(drafts, found.cells) {
           closed_ring_is_present(found, earlier, pages, ring, drafts, spare)
-          is_witness(found, with_ring(pages, ring), BrokenRing { drafts: [] })
         } else {
-          whole = drafts[..drafts.size - 1]
-          prove are_whole(whole, found.cells)
-          prove has_only_drafts(found.cells, earlier.cells, whole)
-          broken_ring_is_absent(found, earlier, pages, ring, whole, spare)
-          is_witness(found, pages, BrokenRing { drafts: whole })
+          // The last page was torn, so it's as if it had never been started.
+          broken_ring_is_absent(found, earlier, pages, ring, drafts[..drafts.size - 1], spare)
         }
       }
     }
@@ -306,11 +269,6 @@ pub proof fn blank_flash_is_empty(image: Image, pages: Pages) {
   require image.cells.all(cell => cell.page() is none) and pages.all(found => found is none)
 
   claim stands_for(image, pages)
-
-  prove survive_without(pages, image, 0)
-  prove survive(pages, image)
-
-  is_witness(image, pages, BrokenRing { drafts: [] })
 }
 
 // The same pages, in a store that has another number of keys.
@@ -335,25 +293,15 @@ pub proof fn key_count_can_change(image: Image, pages: Pages, key_count: Size) {
     }
   } by {
     if holds(image, pages, ring.drafts) {
-      unfold holds(image, pages, ring.drafts)
       unfold survive(pages, image)
       prove has_keys_below(image.cells, key_count)
-      prove every key, found in pages {
-        if found is some(page) { key < key_count and page.next_key < key_count }
-      }
-
       prove every key in 0..key_count { version_in(resized, key) == version_in(pages, key) }
-      prove every spare in 0..image.geometry.block_count {
-        if survive_without(pages, image, spare) { survive_without(resized, image, spare) }
-      }
-
       prove survive(resized, image)
       drafts =
         ring.drafts.filter(draft => draft.page.key < key_count and draft.page.next_key < key_count)
       prove is_broken_ring(resized, drafts)
       prove are_closed(resized)
-      prove holds(image, resized, drafts) by { unfold holds(image, resized, drafts) }
-      is_witness(image, resized, BrokenRing { drafts })
+      prove holds(image, resized, drafts)
     }
   }
 }

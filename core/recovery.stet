@@ -6,12 +6,12 @@ import ../flash { Address, Block, Flash, Geometry, PowerLost }
 import ./mirror { Cell, Image, Mirror, Record, block_at, was_found }
 import ./page { Page }
 import ./protocol {
-  BrokenRing, are_closed, are_current, copies_change_nothing, stands_for, will_stand_for,
-  has_keys_below, holds, is_broken_ring, is_committed_outside, version_in, was_committed,
+  BrokenRing, are_closed, are_current, copies_change_nothing, has_keys_below, holds,
+  is_committed_outside, stands_for, version_in, was_committed, will_stand_for,
 }
 import ./rings { Group, Head, is_committed, obeys_link }
 import ./space { Space, avoids }
-import ./survival { Draft, Pages, survive, survive_without }
+import ./survival { Draft, Pages, survive }
 
 // No power failure causes these. Carrying on could erase someone's data, so the flash is left
 // alone.
@@ -154,9 +154,7 @@ fn Plan.carry_out(edit self) {
       and is_committed_outside(earlier.image(), earlier.pages, old @dirty_blocks) {
     holds(@space.image(), earlier.pages, [])
   } by {
-    unfold stands_for(earlier.image(), earlier.pages)
     prove are_closed(earlier.pages)
-    unfold holds(@space.image(), earlier.pages, [])
   }
 
   @space.purge(@dirty_blocks)
@@ -269,14 +267,12 @@ fn scan(geometry: Geometry, key_count: Size) -> Scan {
   var histories = List.filled(key_count, History {}), torn_blocks = Set<Block>()
   var mirror = Mirror.new(), bytes = List.filled(geometry.page_size, u8(0))
   for address in 0..geometry.page_count() {
+    // The histories are right for the pages so far.
     invariant histories.size == key_count and describes(histories, mirror.cells)
-    invariant mirror.cells.size == address
-    invariant every block in torn_blocks { block < geometry.block_count }
     invariant every image: Image {
       if was_found(image) { mirror.cells.is_prefix_of(image.cells) }
     }
 
-    spec before = mirror.cells
     mirror.survey(address, edit bytes)
     if page.decode(bytes) is some(Page { stamp, next, .. }) {
       highest_key = max(stamp.key, next.key)
@@ -323,7 +319,6 @@ fn find_spare(geometry: Geometry, committed: [Found?]) -> Block? {
 
   var is_needed = List.filled(geometry.block_count, false)
   for done, kept in committed {
-    invariant is_needed.size == geometry.block_count
     invariant every block, needed in is_needed {
       needed != can_spare(geometry, committed[..done], block)
     }

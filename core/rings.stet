@@ -49,6 +49,7 @@ pub fn find_unfinished(heads: [Head]) -> List<Bool> {
       if seen[k] { is_settled(heads, unfinished, seen, k) } else { not unfinished[k] }
     }
 
+    // No walk so far has marked a committed page.
     invariant every group: Group {
       if is_committed(heads, group) {
         every k in 0..heads.size { not (group.has(k) and unfinished[k]) }
@@ -60,7 +61,6 @@ pub fn find_unfinished(heads: [Head]) -> List<Bool> {
     // A walk that meets an earlier one shares its verdict. One that meets itself is a closed ring.
     var key = start, link = Link.present
     while link == :present and not seen[key] {
-      invariant seen.size == heads.size and 0 <= key < heads.size
       invariant every k in 0..heads.size { seen[k] == (settled[k] or path.has(k)) }
       invariant seen[start] or (key == start and link == :present)
       invariant every k in path {

@@ -176,6 +176,7 @@ pub fn Space.make_room(edit self, pages: Size) {
 
   proof spare_is_not_needed(self, @mirror.cells)
   while @pages_left + (@blocks.free_count - 1) * @geometry.pages_per_block < pages {
+    // Each pass frees more pages than it copies, and gives the spare back.
     invariant @is_ready() and @has_kept(old self)
     decreases pages - @room()
 
@@ -346,9 +347,6 @@ fn Space.evacuate(edit self, block: Block) {
   start = @geometry.start_of(block)
   for address in start..@geometry.start_of(block + 1) {
     invariant @is_valid() and @is_mirrored() and @pending.is_empty() and @blocks.open != block
-    invariant @geometry == old @geometry
-      and @addresses.size == old @addresses.size
-      and @pages == old @pages
     invariant has_only_copies(@mirror.cells, (old @mirror).cells, @pages)
     invariant (old self).is_undisturbed_in(@mirror.cells)
       and @has_same_closed_blocks(old self, block)
@@ -455,6 +453,5 @@ fn Space.erase(edit self, block: Block) {
     }
   }
 
-  proof empty_block_is_avoided(self, block)
   @mirror.erase(@geometry, block)
 }

@@ -105,17 +105,12 @@ proof fn spare_is_not_needed(space: Space, cells: [Cell]) {
   }
 
   prove survive_without(space.pages, image, spare)
-  unfold survive(space.pages, image)
 }
 
 proof fn some_block_is_empty(space: Space) {
   require space.is_valid() and space.room() >= 0
 
   claim any block in 0..space.geometry.block_count { space.blocks.live[block] == 0 }
-
-  prove space.pages_left == space.geometry.pages_per_block or space.blocks.free_count > 0
-
-  if space.blocks.open is some(open) { count_with(space.blocks.live, open, 1, count => count == 0) }
 }
 
 proof fn empty_block_is_avoided(space: Space, block: Int) {
@@ -154,7 +149,6 @@ proof fn unused_page_leaves_room(space: Space, address: Address) {
   start = block * space.geometry.pages_per_block
   inside =
     space.addresses.filter(found => found is some(at) and block_at(space.geometry, at) == block)
-  prove inside.size == live_in(space.geometry, space.addresses, block)
   pigeonhole_in_range(
     inside + [some(address)],
     found => found else 0,

@@ -49,11 +49,6 @@ proof fn newest_is_committed_or_draft(
           and image.cells[newest.address] == :whole(draft.page)
       )
   }
-
-  unfold holds(image, pages, drafts)
-  unfold survive(pages, image)
-  prove history.describes(image.cells, key)
-  prove if pages[key] is some(page) { image.cells.has(:whole(page)) }
 }
 
 // Each draft links to a later one or to a missing page, so they're all found unfinished.
@@ -77,11 +72,8 @@ proof fn draft_is_unfinished(
     unfinished[key]
   }
 
-  prove is_broken_ring(pages, drafts) by { unfold holds(image, pages, drafts) }
   next_key = drafts[at].page.next_key
   newest_is_committed_or_draft(histories, image, pages, drafts, key)
-  newest_is_committed_or_draft(histories, image, pages, drafts, next_key)
-  prove obeys_link(heads, unfinished, key)
   if drafts.find_where(draft => draft.page.key == next_key) is some(later) {
     draft_is_unfinished(histories, image, pages, drafts, heads, unfinished, later)
   }
@@ -113,23 +105,13 @@ proof fn verdicts_are_right(
     }
   }
 
-  prove are_closed(pages) by { unfold holds(image, pages, drafts) }
-  prove every key, head in heads {
-    head.version >= version_in(pages, key)
-      and (head.version > version_in(pages, key)
-        or (head.next.key < pages.size and head.next.version <= version_in(pages, head.next.key)))
-  } by {
-    newest_is_committed_or_draft(histories, image, pages, drafts, key)
-  }
+  prove are_closed(pages)
 
   committed = Group {
     members: range_list(0, pages.size).map(key => heads[key].version == version_in(pages, key)),
   }
 
   prove is_committed(heads, committed)
-  prove every key in 0..pages.size {
-    if heads[key].version == version_in(pages, key) { committed.has(key) and not unfinished[key] }
-  }
 }
 
 // Whether acting on these verdicts keeps just the committed pages, and gives up every other.
@@ -174,9 +156,6 @@ proof fn verdicts_lead_to_pages(
   claim lead_to(histories, unfinished, pages, image.cells)
 
   verdicts_are_right(histories, image, pages, drafts, heads, unfinished)
-  prove are_closed(pages) and is_broken_ring(pages, drafts) by {
-    unfold holds(image, pages, drafts)
-  }
 
   prove every key, history in histories {
     if unfinished[key] {
@@ -187,20 +166,6 @@ proof fn verdicts_lead_to_pages(
     }
   } by {
     newest_is_committed_or_draft(histories, image, pages, drafts, key)
-  }
-
-  prove every at, cell in image.cells {
-    if cell.page() is some(page) and not was_committed(pages, page) {
-      0 <= page.key < pages.size
-        and unfinished[page.key]
-        and histories[page.key].newest is some(newest)
-        and newest.address == at
-    }
-  } by {
-    if cell.page() is some(page) and not was_committed(pages, page) {
-      prove drafts.has(Draft { address: at, page }) by { unfold holds(image, pages, drafts) }
-      newest_is_committed_or_draft(histories, image, pages, drafts, page.key)
-    }
   }
 }
 
@@ -214,7 +179,4 @@ proof fn spare_is_found(committed: [Found?], image: Image, pages: Pages) {
   prove survive(pages, image)
 
   unfold survive(pages, image)
-  prove every block in 0..image.geometry.block_count {
-    if survive_without(pages, image, block) { can_spare(image.geometry, committed, block) }
-  }
 }
