@@ -81,6 +81,13 @@ pub fn Store.open(key_count: Size) -> Store fails Problem | Unrecoverable | Powe
   }
 
   claim if succeeds { result.key_count == key_count and not result.is_interrupted }
+  claim if succeeds {
+    any Flash.geometry() returned shape {
+      result.space.geometry == shape
+        and result.max_value_size == shape.page_size - page.header_size
+        and result.max_writes == max(shape.block_count - 2, 0) * shape.pages_per_block - key_count
+    }
+  }
 
   // If the flash stands for some pages, the store has just those, and no unfinished page is left.
   // If the power fails first, the flash still stands for them.
@@ -185,6 +192,8 @@ pub fn Store.commit(edit self, writes: [Write]) fails Problem | PowerLost uses F
   claim (fails Problem(_)) == (old @is_interrupted or not (old self).allows(writes))
   claim if fails Problem(_) { Flash.program never called and Flash.erase never called }
   claim if fails Problem(_) { identical(self, old self) }
+  claim @max_writes == old @max_writes and @max_value_size == old @max_value_size
+  claim @space.geometry == (old @space).geometry
 
   if @refusal(writes) is some(problem) { fail problem }
   proof writes_form_a_ring(earlier, writes)
