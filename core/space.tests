@@ -44,4 +44,5 @@ test "purging a live block and the next free one keeps the live page" with Flash
   space.purge([0, 1])
   expect byte_at(0) == 0xff
   expect byte_at(space.address_of(0)) == 7
+  expect Flash.programs == 2  // It's moved once, into a block that has already had its turn.
 }
