@@ -77,19 +77,45 @@ The store assumes that a whole page stays as it was written. If one decays, `get
 recovery takes it for a torn page, and may undo all or part of its transaction.
 
 ## What's proved, and what's tested
-Proved, for calls that don't panic:
+The proofs are about the real `open`, `commit` and `get`, for every geometry and transaction.
+core/protocol.stet says which committed values a flash *stands for*. A blank one stands for none.
+
+Proved of a flash that stands for some values:
+- **Opening** finds just those values, and leaves no page of an unfinished transaction. It never
+  calls such a flash damaged or short of room. If the power fails meanwhile, the flash still stands
+  for the same values. It also does for more keys, or for fewer if no page names the rest.
+- **A commit that returns** leaves the flash standing for the new values, with every other key as it
+  was. Its pages form one ring, each at its key's next version.
+- **A commit that loses power** leaves the flash standing for all of the transaction or none of it.
+  That holds at any read, program or erase, however that's torn, and during reclamation too.
+- **`get`** returns the committed value, unless the power fails or a commit has been interrupted.
+
+Proved whatever the flash held when it was opened:
+- Reclamation ends, and leaves a block spare. It writes only copies of live pages. No block is erased
+  while it has a live page, or one of the ring that's being written.
+- A commit is refused only for a bad or repeated key, a value or a transaction that's over its limit,
+  or an earlier commit that lost power. It then changes nothing. None is refused for lack of room.
+- Apart from reclamation's copies, a commit that succeeds programs exactly one page for each write.
+- `get` only returns a value from a page that passes its checks, and has the right key and version.
+- Recovery takes no key back more than one version from its newest whole page. If it refuses a
+  flash, it has written nothing.
 - A page decodes to what was encoded. If any of its zero bits are left as ones, as by an interrupted
   program or erase, it's rejected.
-- Given each key's newest page, the pages of a chain get one verdict. It's unfinished if the chain ends
-  at a missing version, and committed if it closes or ends at a superseded one. Finding those pages and
-  acting on the verdict are only tested.
-- Apart from reclamation's copies, a commit that succeeds programs exactly one page for each write.
-- A refused commit changes nothing. Once a commit has lost power, that `Store` refuses the next.
 
-Checked on every erase: the block has no page that the store knows to be live.
+Where the proofs stop:
+- **They assume that the device behaves** as core/mirror.stet says. A whole page stays as it was until
+  its block is erased. An interrupted program or erase leaves each page that it touches whole or
+  unreadable, makes no torn page whole, and touches no other. Its geometry is fixed, its calls return,
+  and only one `Store` writes to it.
+- **Each is about one call.** What one call leaves is what the next one needs, so rules 1 to 3 and 6
+  of NOTES.md follow for any series of calls. The prover doesn't check that last step.
+- **They say nothing of a call that panics.** Placing and reclaiming pages are proved not to panic for
+  lack of room. Other indexes and sums may be checked at run time, such as that a version fits in 64
+  bits.
 
-Only tested: that transactions are atomic, that acknowledged ones are never lost, that unfinished ones
-never come back, and that there's always room to recover. tests/power_loss.tests compares the store
-with a plain list. It cuts the power at every operation of a small workload, with each kind of tear,
-and again at every operation of the recovery. It also makes long runs of cuts on random geometries.
-test/full_size.sh runs the demo for 500,000 moves.
+Only tested: whole series of calls, that recovery erases torn pages, that a block's pages are
+programmed in order, which block is reclaimed or reused next, the simulated chip and the demo.
+tests/power_loss.tests compares the store with a plain list. It cuts the power at every read, program
+and erase of a small workload, with each kind of tear. After a torn one it cuts again at every
+operation of the recovery, and reopens with more keys and with fewer. It also makes long runs of cuts
+on random geometries. test/full_size.sh runs the demo for 500,000 moves.
