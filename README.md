@@ -83,7 +83,7 @@ core/protocol.stet says which committed values a flash *stands for*. A blank one
 Proved of a flash that stands for some values:
 - **Opening** finds just those values, and leaves no page of an unfinished transaction. It never
   calls such a flash damaged or short of room. If the power fails meanwhile, the flash still stands
-  for the same values. It also does for more keys, or for fewer if no page names the rest.
+  for the same values. It can be opened with more keys, or with fewer if no page names the rest.
 - **A commit that returns** leaves the flash standing for the new values, with every other key as it
   was. Its pages form one ring, each at its key's next version.
 - **A commit that loses power** leaves the flash standing for all of the transaction or none of it.

@@ -10,8 +10,8 @@ pub module
 import ./core/mirror { Image, Mirror, Record, cell_of, reads_agree_with, record_in }
 import ./core/page { Page, Stamp }
 import ./core/protocol {
-  are_current, closed_ring_is_present, copies_are_harmless, doubt_is_harmless, holds, is_ring,
-  is_start_of, ring_is_atomic, stands_for, version_in, will_stand_for_either, with_ring,
+  are_current, are_recent, closed_ring_is_present, copies_are_harmless, doubt_is_harmless, holds,
+  is_ring, is_start_of, ring_is_atomic, stands_for, version_in, will_stand_for_either, with_ring,
 }
 import ./core/recovery
 import ./core/space { Space }
@@ -100,6 +100,13 @@ pub fn Store.open(key_count: Size) -> Store fails Problem | Unrecoverable | Powe
       } else {
         not fails Unrecoverable(_) and recovery.has_left(pages)
       }
+    }
+  }
+
+  // Even if it's damaged, no key goes back by more than one version.
+  claim every image: Image {
+    if succeeds and recovery.is_scanned(image, result.space.geometry) {
+      are_recent(result.space.pages, image)
     }
   }
 

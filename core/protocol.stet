@@ -94,6 +94,13 @@ pub spec fn has_keys_below(cells: [Cell], key_count: Int) -> Bool {
   }
 }
 
+// Whether no key is more than one version behind any of its pages on the flash.
+pub spec fn are_recent(pages: Pages, image: Image) -> Bool {
+  every cell in image.cells {
+    if cell.page() is some(page) { page.version <= version_in(pages, page.key) + 1 }
+  }
+}
+
 // Whether any unfinished page is in one of these blocks.
 pub spec fn is_committed_outside(image: Image, pages: Pages, blocks: [Block]) -> Bool {
   every at, cell in image.cells {

@@ -6,7 +6,7 @@ import ../flash { Address, Block, Flash, Geometry, PowerLost }
 import ./mirror { Cell, Image, Mirror, Record, block_at, was_found }
 import ./page { Page }
 import ./protocol {
-  BrokenRing, are_closed, are_current, copies_change_nothing, has_keys_below, holds,
+  BrokenRing, are_closed, are_current, are_recent, copies_change_nothing, has_keys_below, holds,
   is_committed_outside, stands_for, version_in, was_committed, will_stand_for,
 }
 import ./rings { Group, Head, is_committed, obeys_link }
@@ -54,6 +54,10 @@ pub fn recover(geometry: Geometry, key_count: Size) -> Recovered {
     result.space.addresses.size == key_count and are_current(result.versions, result.space.pages)
   }
 
+  claim every image: Image {
+    if succeeds and is_scanned(image, geometry) { are_recent(result.space.pages, image) }
+  }
+
   claim every image: Image, pages: Pages {
     if is_scanned(image, geometry) and stands_for(image, pages) and pages.size == key_count {
       if succeeds {
@@ -95,6 +99,7 @@ fn Plan.new(geometry: Geometry, take found: Scan) -> Plan {
       and result.space.image() == image
       and result.space.addresses.size == key_count
       and are_current(result.versions, result.space.pages)
+      and are_recent(result.space.pages, image)
   }
 
   claim every pages: Pages {
