@@ -300,7 +300,6 @@ pub proof fn key_count_can_change(image: Image, pages: Pages, key_count: Size) {
     }
   } by {
     if holds(image, pages, ring.drafts) {
-      unfold survive(pages, image)
       prove has_keys_below(image.cells, key_count)
       prove every key in 0..key_count { version_in(resized, key) == version_in(pages, key) }
       prove survive(resized, image)
@@ -308,7 +307,6 @@ pub proof fn key_count_can_change(image: Image, pages: Pages, key_count: Size) {
         ring.drafts.filter(draft => draft.page.key < key_count and draft.page.next_key < key_count)
       prove is_broken_ring(resized, drafts)
       prove are_closed(resized)
-      prove holds(image, resized, drafts)
     }
   }
 }

@@ -177,6 +177,4 @@ proof fn spare_is_found(committed: [Found?], image: Image, pages: Pages) {
   claim any block in 0..image.geometry.block_count { can_spare(image.geometry, committed, block) }
 
   prove survive(pages, image)
-
-  unfold survive(pages, image)
 }
