@@ -4,63 +4,8 @@
 import random
 import ../chip { Chip, Tear }
 import ../flash { Address, Block, Flash, Geometry, PowerLost }
-import ../ringstore { Store, Unrecoverable, Write }
-
-type Values = List<List<u8>?>
-
-type Model {
-  // What the store has acknowledged, and what it would hold if the commit in flight went through.
-  acknowledged: Values,
-  attempted: Values,
-  commits: Int = 0,
-  rng: random.Rng,
-}
-
-fn Model.new(key_count: Size, seed: Int) -> Model {
-  empty: Values = List.filled(key_count, none)
-  Model { acknowledged: empty, attempted: empty, rng: random.new(seed) }
-}
-
-fn values_in(store: Store) -> Values { List.filled_by(store.key_count, key => store.get(key)) }
-
-// Whichever way recovery settles an interrupted commit, it has to stay that way.
-fn Model.open(edit self) -> Store {
-  store = Store.open(@acknowledged.size)
-  found = values_in(store)
-  expect found == @acknowledged or found == @attempted
-  @acknowledged = found
-  @attempted = found
-  store
-}
-
-fn Model.commit(edit self, edit store: Store, keys: [Int]) {
-  @commits += 1
-  values = keys.map(key => "{key}:{@commits}")
-  for at, key in keys { @attempted[key] = copy values[at].bytes }
-  store.commit(List.filled_by(keys.size, at => Write { key: keys[at], value: values[at].bytes }))
-  @acknowledged = @attempted
-}
-
-// Opens the store and makes random commits, until they're done or the power fails.
-fn Model.run(edit self, edit chip: Chip, commits: Size) {
-  with Flash = edit chip {
-    @work(commits) catch PowerLost(_) {}
-  }
-}
-
-fn Model.work(edit self, commits: Size) {
-  var store = @open()
-  for _ in 0..commits {
-    // High keys are seldom written, so their pages outlive their rings, and get moved.
-    candidates = List.filled_by(1 + @rng.below(store.key_count), key => key)
-    size = 1 + @rng.below(min(candidates.size, store.max_writes))
-    keys = @rng.sample(candidates, size)
-    @commit(edit store, keys)
-  }
-
-  found = values_in(store)
-  expect found == @acknowledged
-}
+import ../ringstore { Store, Unrecoverable }
+import ./model { Model, Values, expect_to_carry_on, tiny }
 
 // Runs from the same start with a cut at each operation in turn, and passes on what each one left.
 // Returns the number of operations.
@@ -83,15 +28,6 @@ fn cut_everywhere<E>(
     operations += 1
   }
 }
-
-// A page that recovery had missed would come back once these commits superseded its link.
-fn expect_to_carry_on(crashed_chip: Chip, crashed_model: Model) {
-  var chip = copy crashed_chip, model = copy crashed_model
-  model.run(edit chip, 2)
-  model.run(edit chip, 0)
-}
-
-const tiny = Geometry { page_size: 48, pages_per_block: 3, block_count: 6 }
 
 test "a cut at any operation of a commit or a reclamation" {
   commits = 40
