@@ -10,8 +10,9 @@ pub module
 import ./core/mirror { Image, Mirror, Record, cell_of, reads_agree_with, record_in }
 import ./core/page { Page, Stamp }
 import ./core/protocol {
-  are_current, are_recent, closed_ring_is_present, copies_are_harmless, doubt_is_harmless, holds,
-  is_ring, is_start_of, ring_is_atomic, stands_for, version_in, will_stand_for_either, with_ring,
+  are_current, are_recent, closed_ring_is_present, copies_are_harmless, doubt_is_harmless,
+  has_one_page_per_version, holds, is_ring, is_start_of, ring_is_atomic, stands_for, version_in,
+  will_stand_for_either, with_ring,
 }
 import ./core/recovery
 import ./core/space { Space }
@@ -107,6 +108,16 @@ pub fn Store.open(key_count: Size) -> Store fails Problem | Unrecoverable | Powe
   claim every image: Image {
     if succeeds and recovery.is_scanned(image, result.space.geometry) {
       are_recent(result.space.pages, image)
+    }
+  }
+
+  // However many pages it has lost, a flash that opens stands for what was found. So every later
+  // commit is as safe as on any other.
+  claim every image: Image {
+    if succeeds
+        and recovery.is_scanned(image, result.space.geometry)
+        and has_one_page_per_version(image.cells) {
+      result.is_sound()
     }
   }
 

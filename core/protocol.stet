@@ -94,6 +94,19 @@ pub spec fn has_keys_below(cells: [Cell], key_count: Int) -> Bool {
   }
 }
 
+// Whether versions start at 1, and pages that share a key and a version are copies of each other.
+pub spec fn has_one_page_per_version(cells: [Cell]) -> Bool {
+  every cell in cells {
+    if cell.page() is some(page) {
+      page.version > 0 and every other in cells {
+        if other.page() is some(rival) and rival.key == page.key and rival.version == page.version {
+          rival == page
+        }
+      }
+    }
+  }
+}
+
 // Whether no key is more than one version behind any of its pages on the flash.
 pub spec fn are_recent(pages: Pages, image: Image) -> Bool {
   every cell in image.cells {

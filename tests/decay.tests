@@ -1,10 +1,11 @@
 // Damages pages that were written in full. No power failure does that, and their values may be
 // lost, but the damage mustn't spread to what happens after the store is opened.
 
+import random
 import ../chip { Chip }
 import ../flash { Address, Flash, Geometry }
 import ../ringstore { Store, Unrecoverable, Write }
-import ./model { tiny }
+import ./model { Model, expect_to_carry_on, tiny, values_in }
 
 const geometry = Geometry { ..tiny, block_count: 4 }
 
@@ -60,4 +61,38 @@ test "a page that reclamation has copied isn't taken for an unfinished one" {
   // The ring straddles the first two blocks, and the last commit reclaims the first of them.
   commit_each(edit chip, 4, [[2], [2], [0, 1], [3], [2], [2], [2], [2], [2]])
   expect_refusal(decayed(chip, [3]), 4, key: 0)
+}
+
+// Whatever values are found, they and the moves that follow have to last.
+fn expect_refusal_or_a_working_store(damaged: Chip, earlier: Model, commits: Size) {
+  var chip = copy damaged, model = copy earlier, is_refused = false
+  with Flash = edit chip {
+    model.take_over(commits) catch Unrecoverable(_) { is_refused = true }
+  }
+
+  if is_refused {
+    expect chip.programs == damaged.programs and chip.erases == damaged.erases
+  } else {
+    expect_to_carry_on(chip, model)
+  }
+}
+
+fn Model.take_over(edit self, commits: Size) {
+  var store = Store.open(@acknowledged.size)
+  @acknowledged = values_in(store)
+  @attempted = @acknowledged
+  @commit_at_random(edit store, commits)
+}
+
+test "whichever pages decay, the flash is refused or keeps every later move" (seed: Int) {
+  var rng = random.new(seed), chip = Chip.new(geometry, seed)
+  var model = Model.new(2 + rng.below(3), seed)
+  for _ in 0..50 {
+    chip.cut_power_after(rng.below(40))
+    model.run(edit chip, rng.below(8))
+    chip.restore_power()
+
+    addresses = List.filled_by(1 + rng.below(3), _ => Address(rng.below(geometry.page_count())))
+    expect_refusal_or_a_working_store(decayed(chip, addresses), model, rng.below(3))
+  }
 }
