@@ -17,7 +17,8 @@
 - A key can't be deleted, though its value can be empty.
 - A store can be reopened with more keys, but not with too few for the pages on the flash.
 - After a commit loses power, `get` is refused as well as `commit`, until the store is opened again.
-- If a broken ring has no earlier version to go back to, or no block is spare, the flash is damaged.
-  Opening then fails, and changes nothing.
+- Opening fails, and changes nothing, on these signs of damage: a broken ring has no earlier version
+  to go back to, or only one whose own ring is broken; a page of a broken ring has a copy; or no block
+  is spare.
 - The first write after opening starts a freshly erased block. The rest of a partly written block is
   unused until it's reclaimed.

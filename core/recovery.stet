@@ -6,8 +6,9 @@ import ../flash { Address, Block, Flash, Geometry, PowerLost }
 import ./mirror { Cell, Image, Mirror, Record, block_at, was_found }
 import ./page { Page }
 import ./protocol {
-  BrokenRing, are_closed, are_current, are_recent, copies_change_nothing, has_keys_below, holds,
-  is_committed_outside, stands_for, version_in, was_committed, will_stand_for,
+  BrokenRing, are_closed, are_current, are_recent, copies_change_nothing, has_keys_below,
+  has_one_page_per_version, holds, is_committed_outside, stands_for, version_in, was_committed,
+  will_stand_for,
 }
 import ./rings { Group, Head, is_committed, obeys_link }
 import ./space { Space, avoids }
@@ -58,6 +59,12 @@ pub fn recover(geometry: Geometry, key_count: Size) -> Recovered {
     if succeeds and is_scanned(image, geometry) { are_recent(result.space.pages, image) }
   }
 
+  claim every image: Image {
+    if succeeds and is_scanned(image, geometry) and has_one_page_per_version(image.cells) {
+      holds(result.space.image(), result.space.pages, [])
+    }
+  }
+
   claim every image: Image, pages: Pages {
     if is_scanned(image, geometry) and stands_for(image, pages) and pages.size == key_count {
       if succeeds {
@@ -102,6 +109,11 @@ fn Plan.new(geometry: Geometry, take found: Scan) -> Plan {
       and are_recent(result.space.pages, image)
   }
 
+  claim if succeeds and has_one_page_per_version(image.cells) {
+    are_closed(result.space.pages)
+      and is_committed_outside(image, result.space.pages, result.dirty_blocks)
+  }
+
   claim every pages: Pages {
     if stands_for(image, pages) and pages.size == key_count {
       succeeds
@@ -123,6 +135,10 @@ fn Plan.new(geometry: Geometry, take found: Scan) -> Plan {
       spare_is_found(committed, image, pages)
     }
   }
+
+  // A key may have gone back to a page whose own ring is broken. The next recovery would give that
+  // one up too.
+  if find_broken_link(committed) is some(key) { fail Unrecoverable.lost_page(u32(key)) }
 
   spare = find_spare(geometry, committed) else fail Unrecoverable.no_spare_block
   Plan {
@@ -155,11 +171,9 @@ fn Plan.carry_out(edit self) {
 
   // No unfinished page is left, so none can come back.
   claim if succeeds
-      and stands_for(earlier.image(), earlier.pages)
+      and are_closed(earlier.pages)
       and is_committed_outside(earlier.image(), earlier.pages, old @dirty_blocks) {
     holds(@space.image(), earlier.pages, [])
-  } by {
-    prove are_closed(earlier.pages)
   }
 
   @space.purge(@dirty_blocks)
@@ -183,6 +197,15 @@ fn find_committed(
       result[key] == history.newest
         or (result[key] == history.previous
           and version_of(history.previous) + 1 == version_of(history.newest))
+    }
+  }
+
+  // A page that's given up has no copy that would outlast the dirty blocks.
+  claim if succeeds {
+    every key, history in histories {
+      if history.newest is some(newest) and result[key] != history.newest {
+        newest.twin is none and dirty_blocks.has(geometry.block_of(newest.address))
+      }
     }
   }
 
@@ -219,6 +242,7 @@ fn find_committed(
       if histories[k].newest is some(newest) and unfinished[k] {
         kept == histories[k].previous
           and version_of(kept) + 1 == newest.head.version
+          and newest.twin is none
           and dirty_blocks.has(geometry.block_of(newest.address))
       } else {
         kept == histories[k].newest
@@ -230,11 +254,11 @@ fn find_committed(
     }
 
     if history.newest is some(newest) and unfinished[key] {
-      if version_of(history.previous) + 1 != newest.head.version {
+      // Only committed pages are copied, so one that has a twin has lost part of its ring.
+      if newest.twin is not none or version_of(history.previous) + 1 != newest.head.version {
         fail Unrecoverable.lost_page(u32(key))
       }
 
-      // An unfinished page is never live, so it has no copies.
       dirty_blocks.add(geometry.block_of(newest.address))
       committed.push(history.previous)
     } else {
@@ -243,6 +267,14 @@ fn find_committed(
   }
 
   committed
+}
+
+// Returns a key whose page links to a later version than the one that's being kept.
+fn find_broken_link(committed: [Found?]) -> Int? {
+  committed.find_where(
+    kept => kept is some(found)
+      and found.head.next.version > version_of(committed[found.head.next.key])
+  )
 }
 
 fn scan(geometry: Geometry, key_count: Size) -> Scan {

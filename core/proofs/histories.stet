@@ -30,6 +30,7 @@ spec fn Found.describes(self, cells: [Cell], key: Int) -> Bool {
     and first.next_key == @head.next.key
     and first.next_version == @head.next.version
     and cells.get(last) is some(:whole(twin))
+    and @twin != @address
     and twin.key == key
     and twin.version == @head.version
     and every at, cell in cells {

@@ -122,6 +122,7 @@ spec fn lead_to(histories: [History], unfinished: [Bool], pages: Pages, cells: [
       if unfinished[key] {
         locates(history.previous, pages[key], cells)
           and version_of(history.previous) + 1 == version_of(history.newest)
+          and history.newest?.twin is none
       } else {
         locates(history.newest, pages[key], cells)
       }
