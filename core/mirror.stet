@@ -63,7 +63,9 @@ pub spec fn reads_agree_with(image: Image) -> Bool {
   every Flash.read(address, bytes) returned _ { image.cells.get(address) == cell_of(bytes) }
 }
 
-pub type Mirror { pub readonly cells: ProofOnly<List<Cell>> = proof_only([]) }
+// It can't be copied, and a new one can't write until it has surveyed the flash. Otherwise a write
+// could be noted in one mirror while the claims spoke of another.
+pub unique type Mirror { pub readonly cells: ProofOnly<List<Cell>> = proof_only([]) }
 
 pub fn Mirror.new() -> Mirror { Mirror {} }
 
@@ -119,6 +121,8 @@ pub fn Mirror.duplicate(edit self, from: Address, to: Address, edit buffer: [u8]
 }
 
 pub fn Mirror.erase(edit self, geometry: Geometry, block: Block) {
+  proved require @cells.size == geometry.pages_per_block * geometry.block_count
+
   claim never uses Flash.program
   claim Flash.erase.calls.size == 1 and Flash.erase(block) called
   claim if succeeds { Flash.erase returned _ }

@@ -160,6 +160,7 @@ fn Plan.carry_out(edit self) {
 
   proved require @can_start()
 
+  claim never uses Flash except [Mirror.duplicate, Mirror.erase]
   claim @versions == old @versions
     and @space.has_kept(earlier)
     and if succeeds { @space.is_ready() }
