@@ -71,6 +71,7 @@ pub unique type Store {
 // Opens the store on the flash, with the keys 0..key_count, and clears away any unfinished
 // transaction. A blank flash is an empty store. A later call may ask for more keys.
 pub fn Store.open(key_count: Size) -> Store fails Problem | Unrecoverable | PowerLost uses Flash {
+  claim terminates
   claim never uses Flash except [Flash.geometry, recovery.recover]
   claim never uses Flash except [Flash.geometry, Mirror.survey, Mirror.duplicate, Mirror.erase]
   claim if not (succeeds or fails PowerLost(_)) {
@@ -181,6 +182,8 @@ pub fn Store.commit(edit self, writes: [Write]) fails Problem | PowerLost uses F
   spec earlier = (old @space).pages
   spec ring = ring_for(earlier, writes)
   spec later = with_ring(earlier, ring)
+
+  claim terminates
 
   // The transaction gives each of its keys the value that was asked for, and changes no other.
   claim if not fails Problem(_) { has_applied(writes, earlier, later) }

@@ -78,6 +78,8 @@ pub fn find_unfinished(heads: [Head]) -> List<Bool> {
         }
       }
 
+      decreases seen.count(is_seen => not is_seen)
+
       seen[key] = true
       path.push(key)
       link = link_from(heads, key)
