@@ -1,7 +1,16 @@
 # Notes
 ## Open questions
 - Can a page go bad after it was written in full? SPEC.md speaks only of power loss, so the store
-  assumes not. With no commit record, recovery can't always tell such a page from a torn one.
+  assumes not, and recovery usually drops such a page without warning, as if it were torn. Refusing
+  every unreadable page would refuse ordinary power failures too, so surviving decay would take error
+  correction or second copies.
+- Should opening erase a flash that it can't read? It does, so that a used chip needs no formatting,
+  but a driver that reports the wrong page size wipes the store. The alternative is a separate call to
+  format, and a mark on the flash that opening checks.
+- Should a second `Store` on one flash be refused? It isn't, and the two erase each other's commits.
+  Preventing it would take a lock in the `Flash` port.
+- Does wear matter? The simulated chip never wears out. A store that's reopened for every commit puts
+  all of its erases on the lowest free blocks. The alternative is to start from a different one each time.
 
 ## Rules that must always hold
 1. A move is wholly present or wholly absent, wherever the power fails, even during recovery or
@@ -11,6 +20,7 @@
 4. A torn page is never returned as data.
 5. A commit writes the move's own pages, and no commit record.
 6. No run of power failures leaves the store without room to recover and carry on.
+7. Once a flash has opened, damage that it had before never affects a later move.
 
 ## Other rules
 - A transaction that names a key twice is refused. One with no writes does nothing.

@@ -45,11 +45,14 @@ This prints `the power failed`, `1: MSKU 907032` and `2: empty`.
 | `chip.cut_power_after(n, tear)` | Lets n programs and erases finish, and tears the next. |
 
 - A commit that fails with `PowerLost` may or may not have happened. Open the store again and read it.
-- Use one `Store` at a time on a flash, and give it the whole device. It erases what it doesn't recognize.
+- Use one `Store` at a time on a flash. Nothing checks this, and two will erase each other's commits.
+- Give it the whole device, always with the same geometry. Opening erases what it doesn't recognize,
+  which under another page size is everything.
 - A value can have `page_size - 36` bytes (`store.max_value_size`).
 - The keys and one transaction share all but two blocks (`store.max_writes`), so a store is never
   full. The fewer pages are left over, the more copying reclamation does.
-- To use another device, provide the `Flash` port of flash.stet.
+- To use another device, provide the `Flash` port of flash.stet. Its calls may block, but not wait
+  as `io.read` does, and can only fail with `PowerLost`.
 
 ## The demo
 demo/yard.stet keeps a yard of 12,000 containers, where a move between stacks changes four pages.
@@ -69,12 +72,15 @@ The moves account for 1,188,000 of those pages, and nearly all the rest are recl
   (core/rings.stet). Unfinished pages are erased before any new write, which could otherwise supersede
   their links and make them look committed (core/recovery.stet).
 - **Reclamation** copies the live pages out of the block that has fewest. One block is kept spare, so
-  recovery has room to work (core/space.stet). Data isn't moved just to level the wear.
+  recovery has room to work (core/space.stet). Data isn't moved just to level the wear, and each
+  opening starts again from the lowest free block.
 - **Torn pages** are caught by a count of the page's zero bits, and other damage by a CRC
   (core/page.stet).
 
 The store assumes that a whole page stays as it was written. If one decays, `get` fails, but the next
-recovery takes it for a torn page, and may undo all or part of its transaction.
+recovery takes it for a torn page, **usually without warning**. Its key goes back to whichever older
+value is still on the flash, or to none. That can undo all or part of its transaction, and of earlier
+ones that wrote the key. Where the links still show the damage, opening fails with `lost_page`.
 
 ## What's proved, and what's tested
 The proofs are about the real `open`, `commit` and `get`, for every geometry and transaction.
@@ -91,14 +97,18 @@ Proved of a flash that stands for some values:
 - **`get`** returns the committed value, unless the power fails or a commit has been interrupted.
 
 Proved whatever the flash held when it was opened:
-- Reclamation ends, and leaves a block spare. It writes only copies of live pages. No block is erased
-  while it has a live page, or one of the ring that's being written.
+- Opening and committing come to an end.
+- If opening succeeds, the flash stands for the values that it found, so all of the above holds from
+  then on. This leaves out a flash with pages that one `Store` never writes: two different ones with
+  the same key and version, or one at version 0.
+- Reclamation leaves a block spare. It writes only copies of live pages. No block is erased while it
+  has a live page, or one of the ring that's being written.
 - A commit is refused only for a bad or repeated key, a value or a transaction that's over its limit,
   or an earlier commit that lost power. It then changes nothing. None is refused for lack of room.
 - Apart from reclamation's copies, a commit that succeeds programs exactly one page for each write.
 - `get` only returns a value from a page that passes its checks, and has the right key and version.
-- Recovery takes no key back more than one version from its newest whole page. If it refuses a
-  flash, it has written nothing.
+- Recovery takes no key back more than one version from its newest page that's still readable. If it
+  refuses a flash, it has written nothing.
 - A page decodes to what was encoded. If any of its zero bits are left as ones, as by an interrupted
   program or erase, it's rejected.
 
@@ -113,9 +123,12 @@ Where the proofs stop:
   lack of room. Other indexes and sums may be checked at run time, such as that a version fits in 64
   bits.
 
-Only tested: whole series of calls, that recovery erases torn pages, that a block's pages are
-programmed in order, which block is reclaimed or reused next, the simulated chip and the demo.
+Only tested: whole series of calls, that recovery erases torn pages, that each read is of a whole
+page, that a block's pages are programmed in order, which block is reclaimed or reused next, the
+simulated chip and the demo.
+
 tests/power_loss.tests compares the store with a plain list. It cuts the power at every read, program
 and erase of a small workload, with each kind of tear. After a torn one it cuts again at every
 operation of the recovery, and reopens with more keys and with fewer. It also makes long runs of cuts
-on random geometries. test/full_size.sh runs the demo for 500,000 moves.
+on random geometries. tests/decay.tests damages random pages, and goes on using any flash that opens.
+test/full_size.sh runs the demo for 500,000 moves.

@@ -60,7 +60,7 @@ pub fn Blocks.remove_page(edit self, block: Block) {
   @set_live(block, @live[block] - 1)
 }
 
-// Opens the block that has been free the longest, which spreads the wear.
+// Opens the block that has been free the longest, which spreads the wear until the next recovery.
 pub fn Blocks.open_free(edit self) -> Block {
   require @open is none, @free_count > 0
 
