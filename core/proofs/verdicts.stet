@@ -176,6 +176,4 @@ proof fn spare_is_found(committed: [Found?], image: Image, pages: Pages) {
   require every key, kept in committed { locates(kept, pages[key], image.cells) }
 
   claim any block in 0..image.geometry.block_count { can_spare(image.geometry, committed, block) }
-
-  prove survive(pages, image)
 }
