@@ -20,7 +20,7 @@
 4. A torn page is never returned as data.
 5. A commit writes the move's own pages, and no commit record.
 6. No run of power failures leaves the store without room to recover and carry on.
-7. Once a flash has opened, damage that it had before never affects a later move.
+7. Once a damaged flash has opened, that damage never changes a value again, or loses a later move.
 
 ## Other rules
 - A transaction that names a key twice is refused. One with no writes does nothing.
