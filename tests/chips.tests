@@ -1,0 +1,52 @@
+// Moves bytes on and off simulated chips, so that a test can damage them or divide them up anew.
+
+import ../chip { Chip }
+import ../flash { Flash, Geometry, erased_byte }
+import ../ringstore { Store, Write }
+
+pub const usual = Geometry { page_size: 512, pages_per_block: 64, block_count: 16 }
+pub const usual_keys = 100
+
+pub fn byte_count(geometry: Geometry) -> Size { geometry.page_count() * geometry.page_size }
+
+pub fn bytes_on(chip: Chip) -> List<u8> {
+  var source = copy chip
+  with Flash = edit source {
+    geometry = Flash.geometry()
+    size = geometry.page_size
+    var bytes = List.filled(byte_count(geometry), u8(0))
+    for address in 0..geometry.page_count() {
+      Flash.read(address, edit bytes[address * size..(address + 1) * size])
+    }
+
+    bytes
+  }
+}
+
+// Returns a chip that has as many of these bytes as fit, and is blank after them.
+pub fn chip_with(geometry: Geometry, bytes: [u8]) -> Chip {
+  var chip = Chip.new(geometry), cells = copy bytes.first_items(byte_count(geometry))
+  cells.grow_to(byte_count(geometry), erased_byte)
+  size = geometry.page_size
+  with Flash = edit chip {
+    for address in 0..geometry.page_count() {
+      Flash.program(address, cells[address * size..(address + 1) * size])
+    }
+  }
+
+  chip
+}
+
+// The usual flash, after each key has been given "1" in turn, then "2", and so on to "7".
+pub fn chip_of_sevens() -> Chip {
+  var chip = Chip.new(usual)
+  with Flash = edit chip {
+    var store = Store.open(usual_keys)
+    for round in 1..=7 {
+      value = "{round}"
+      for key in 0..usual_keys { store.commit([Write { key, value: value.bytes }]) }
+    }
+  }
+
+  chip
+}
