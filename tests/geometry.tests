@@ -1,10 +1,11 @@
 // Opens flashes that hold something other than a store of the geometry that the driver reports.
 
+import random
 import ../chip { Chip }
-import ../flash { Flash, Geometry }
+import ../flash { Flash, Geometry, erased_byte }
 import ../ringstore { Store, Write }
 import ./chips { byte_count, bytes_on, chip_of_sevens, chip_with, usual, usual_keys }
-import ./model { values_in }
+import ./model { Model, expect_to_carry_on, tiny, values_in }
 
 const wrong_geometries = [
   Geometry { page_size: 256, pages_per_block: 128, block_count: 16 },
@@ -42,4 +43,47 @@ test "a store with one commit is refused under another geometry" {
 
 test "a flash that's full of other data is refused" {
   expect_refusal(usual, List.filled(byte_count(usual), u8(0x5a)), usual_keys)
+}
+
+// Changes any of the three measures, or none.
+fn resembling(geometry: Geometry, edit rng: random.Rng) -> Geometry {
+  var other = geometry
+  if rng.chance(0.5) { other.page_size = rng.between(44, 100) }
+  if rng.chance(0.5) { other.pages_per_block = rng.between(2, 8) }
+  if rng.chance(0.5) { other.block_count = rng.between(5, 12) }
+  other
+}
+
+test "whatever a store has been through, it only opens under its own geometry" (seed: Int) {
+  var rng = random.new(seed)
+  own = resembling(tiny, edit rng)
+  var chip = Chip.new(own, seed), model = Model.new(1 + rng.below(3), seed)
+  model.run(edit chip, 0)
+  for _ in 0..20 {
+    reported = resembling(own, edit rng)
+    if reported == own {
+      expect_to_carry_on(chip_with(reported, bytes_on(chip)), model)
+    } else {
+      expect_refusal(reported, bytes_on(chip), model.acknowledged.size)
+    }
+
+    chip.cut_power_after(rng.below(40))
+    model.run(edit chip, rng.below(8))
+    chip.restore_power()
+  }
+}
+
+test "other data is refused, however little there is and wherever it lies" (seed: Int) {
+  var rng = random.new(seed)
+  geometry = resembling(tiny, edit rng)
+  var bytes = List.filled(byte_count(geometry), erased_byte)
+
+  // It may be one bit, but it doesn't all lie where a first opening could have left a torn header.
+  last = rng.between(36, bytes.size - 1)
+  bytes[last] ^= u8(1) << rng.below(8)
+  if rng.chance(0.5) {
+    for at in rng.below(last)..last { bytes[at] = u8.wrap(rng.next()) }
+  }
+
+  expect_refusal(geometry, bytes, 1)
 }
