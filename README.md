@@ -49,7 +49,7 @@ This prints `the power failed`, `1: MSKU 907032` and `2: empty`.
 - Give it the whole device, always with the same geometry. Opening erases what it doesn't recognize,
   which under another page size is everything.
 - A value can have `page_size - 36` bytes (`store.max_value_size`).
-- The keys and one transaction share all but two blocks (`store.max_writes`), so a store is never
+- The keys and one transaction share all but three blocks (`store.max_writes`), so a store is never
   full. The fewer pages are left over, the more copying reclamation does.
 - To use another device, provide the `Flash` port of flash.stet. Its calls may block, but not wait
   as `io.read` does, and can only fail with `PowerLost`.

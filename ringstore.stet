@@ -7,7 +7,9 @@
 
 pub module
 
-import ./core/mirror { Image, Mirror, Record, cell_of, reads_agree_with, record_in }
+import ./core/mirror {
+  Image, Mirror, Record, cell_of, data_blocks, device_address, reads_agree_with, record_in,
+}
 import ./core/page { Page, Stamp }
 import ./core/protocol {
   are_current, are_recent, closed_ring_is_present, copies_are_harmless, doubt_is_harmless,
@@ -30,6 +32,7 @@ pub type Unrecoverable = recovery.Unrecoverable
 pub type Problem =
   | bad_page_size(Size)
   | too_many_keys(Size)
+  | too_few_blocks
   | no_such_key(Int)
   | repeated_key(Int)
   | value_too_large(Size)
@@ -42,6 +45,7 @@ Problem is Shown {
     match self {
       :bad_page_size(size) => "a page needs {page.header_size} to {max_page_size} bytes, not {size}"
       :too_many_keys(limit) => "this flash has room for at most {limit} keys"
+      :too_few_blocks => "even a store with no keys needs two blocks"
       :no_such_key(key) => "the store has no key {key}"
       :repeated_key(key) => "key {key} is written twice in one transaction"
       :value_too_large(limit) => "a value can have at most {limit} bytes"
@@ -85,16 +89,18 @@ pub fn Store.open(key_count: Size) -> Store fails Problem | Unrecoverable | Powe
   claim if succeeds { result.key_count == key_count and not result.is_interrupted }
   claim if succeeds {
     any Flash.geometry() returned shape {
-      result.space.geometry == shape
+      result.space.geometry == data_blocks(shape)
         and result.max_value_size == shape.page_size - page.header_size
-        and result.max_writes == max(shape.block_count - 2, 0) * shape.pages_per_block - key_count
+        and result.max_writes == max(shape.block_count - 3, 0) * shape.pages_per_block - key_count
     }
   }
 
   // If the flash stands for some pages, the store has just those, and no unfinished page is left.
   // If the power fails first, the flash still stands for them.
   claim every image: Image, pages: Pages {
-    if (every Flash.geometry() returned shape { recovery.is_scanned(image, shape) })
+    if (every Flash.geometry() returned shape {
+      shape.block_count > 1 and recovery.is_scanned(image, data_blocks(shape))
+    })
         and stands_for(image, pages)
         and pages.size == key_count {
       if succeeds {
@@ -127,11 +133,12 @@ pub fn Store.open(key_count: Size) -> Store fails Problem | Unrecoverable | Powe
     fail Problem.bad_page_size(geometry.page_size)
   }
 
-  capacity = space.capacity(geometry)
+  capacity = if geometry.block_count > 1 { space.capacity(data_blocks(geometry)) } else { 0 }
   key_limit = min(max(capacity - 1, 0), max_key_count)
   if key_count > key_limit { fail Problem.too_many_keys(key_limit) }
+  if geometry.block_count == 1 { fail Problem.too_few_blocks }
 
-  recovered = recovery.recover(geometry, key_count)
+  recovered = recovery.recover(data_blocks(geometry), key_count)
   Store {
     key_count,
     max_value_size: geometry.page_size - page.header_size,
@@ -167,7 +174,7 @@ pub fn Store.get(self, key: Int) -> List<u8>? fails Problem | PowerLost uses Fla
 
   address = try @space.address_of(u32(key))
   var bytes = @page_buffer()
-  Flash.read(address, edit bytes)
+  Flash.read(device_address(@space.geometry, address), edit bytes)
   found = page.decode(bytes) else fail Problem.damaged_page(key)
   expected = Stamp { key: u32(key), version: @versions[key] }
   if found.stamp != expected { fail Problem.damaged_page(key) }
@@ -337,11 +344,12 @@ fn Store.page_buffer(self) -> List<u8> { List.filled(page.header_size + @max_val
 // Whether the flash stands for this store's pages, and has no unfinished ones.
 pub spec fn Store.is_sound(self) -> Bool { holds(@space.image(), @space.pages, []) }
 
-// Whether these keys leave room for a write, outside the spare block and the open one.
+// Whether these keys leave room for a write, outside the first block, the spare and the open one.
 spec fn can_hold(geometry: Geometry, key_count: Int) -> Bool {
   page.header_size <= geometry.page_size <= max_page_size
     and key_count <= max_key_count
-    and (key_count == 0 or key_count < (geometry.block_count - 2) * geometry.pages_per_block)
+    and geometry.block_count > 1
+    and (key_count == 0 or key_count < (geometry.block_count - 3) * geometry.pages_per_block)
 }
 
 spec fn Store.allows(self, writes: [Write]) -> Bool {

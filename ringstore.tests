@@ -1,7 +1,7 @@
 import ./chip { Chip }
 import ./flash { Geometry }
 
-const small = Geometry { page_size: 40, pages_per_block: 4, block_count: 4 }
+const small = Geometry { page_size: 40, pages_per_block: 4, block_count: 5 }
 
 with Flash = Chip.new(small)
 
@@ -31,9 +31,9 @@ test "a commit programs one ring of pages, and nothing else" {
 test "a page stays committed after the rest of its ring is erased" {
   var store = Store.open(2)
   for _ in 0..3 { store.commit(same_value([1], "pad")) }
-  store.commit(same_value([0, 1], "cold"))  // This ring straddles the first two blocks.
+  store.commit(same_value([0, 1], "cold"))  // This ring straddles the first two data blocks.
   for _ in 0..50 { store.commit(same_value([1], "hot")) }
-  expect Flash.erase.calls.count(call => call.args.block == 1) > 1
+  expect Flash.erase.calls.count(call => call.args.block == 2) > 1
   expect Store.open(2).get(0) == "cold".bytes
 }
 
@@ -66,8 +66,12 @@ test "a bad transaction is refused, and changes nothing" {
 
 test "a flash that's too small is refused" {
   expect Store.open(8) fails Problem.too_many_keys(7)
-  with Flash = Chip.new(Geometry { ..small, block_count: each(1, 2) }) {
+  with Flash = Chip.new(Geometry { ..small, block_count: each(1, 2, 3) }) {
     expect Store.open(1) fails Problem.too_many_keys(0)
+  }
+
+  with Flash = Chip.new(Geometry { ..small, block_count: 1 }) {
+    expect Store.open(0) fails Problem.too_few_blocks
   }
 
   with Flash = Chip.new(Geometry { ..small, page_size: 35 }) {
@@ -78,7 +82,7 @@ test "a flash that's too small is refused" {
 test "a page that's changed behind the store's back isn't returned" {
   var store = Store.open(2)
   store.commit(same_value([0], "mine"))
-  Flash.erase(0)
+  Flash.erase(1)
   expect store.get(0) fails Problem.damaged_page(0)
 
   var intruder = Store.open(2)
@@ -94,7 +98,7 @@ test "another version of the right key isn't returned" {
   stamp = Stamp { key: 0, version: each(1, 3) }
   var bytes = store.page_buffer()
   page.encode(Page { stamp, next: stamp, value: "not" }, edit bytes)
-  Flash.erase(0)
-  for address in 0..2 { Flash.program(address, bytes) }
+  Flash.erase(1)
+  for address in 4..6 { Flash.program(address, bytes) }
   expect store.get(0) fails Problem.damaged_page(0)
 }

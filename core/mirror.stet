@@ -6,6 +6,18 @@
 import ../flash { Address, Block, Flash, Geometry }
 import ./page
 
+// The device's first block is set aside. The store's pages go in the others, which are the only
+// ones that a Mirror or its callers know of, and which they number from 0.
+pub fn data_blocks(device: Geometry) -> Geometry {
+  require device.block_count > 1
+
+  Geometry { ..device, block_count: device.block_count - 1 }
+}
+
+pub fn device_address(geometry: Geometry, address: Address) -> Address {
+  geometry.pages_per_block + address
+}
+
 // What a whole page says.
 pub spec data Record { key: Int, version: Int, next_key: Int, next_version: Int, value: List<u8> }
 
@@ -55,12 +67,16 @@ pub spec data Image { geometry: Geometry, cells: List<Cell> }
 
 // Whether every page that has been surveyed is as it is in this image.
 pub spec fn was_found(image: Image) -> Bool {
-  every Mirror.survey(_, address, bytes) returned _ { image.cells.get(address) == cell_of(bytes) }
+  every Mirror.survey(_, _, address, bytes) returned _ {
+    image.cells.get(address) == cell_of(bytes)
+  }
 }
 
 // The same, of every read.
 pub spec fn reads_agree_with(image: Image) -> Bool {
-  every Flash.read(address, bytes) returned _ { image.cells.get(address) == cell_of(bytes) }
+  every Flash.read(at, bytes) returned _ {
+    image.cells.get(at - image.geometry.pages_per_block) == cell_of(bytes)
+  }
 }
 
 // It can't be copied, and a new one can't write until it has surveyed the flash. Otherwise a write
@@ -70,41 +86,55 @@ pub unique type Mirror { pub readonly cells: ProofOnly<List<Cell>> = proof_only(
 pub fn Mirror.new() -> Mirror { Mirror {} }
 
 // Reads the first page that the mirror doesn't have yet.
-pub fn Mirror.survey(edit self, address: Address, edit bytes: [u8]) {
+pub fn Mirror.survey(edit self, geometry: Geometry, address: Address, edit bytes: [u8]) {
   proved require address == @cells.size
 
   claim never uses Flash except [Flash.read]
   claim if succeeds { @cells == old @cells + [cell_of(bytes)] }
   claim if succeeds {
-    last Flash.read(at, found) returned _ and at == address and found == bytes
+    last Flash.read(at, found) returned _
+      and at == geometry.pages_per_block + address
+      and found == bytes
   }
 
-  Flash.read(address, edit bytes)
+  Flash.read(device_address(geometry, address), edit bytes)
   @cells = proof_only(@cells + [cell_of(bytes)])
 }
 
-pub fn Mirror.program(edit self, address: Address, bytes: [u8]) {
+pub fn Mirror.program(edit self, geometry: Geometry, address: Address, bytes: [u8]) {
   proved require @cells.get(address) == Cell.erased and cell_of(bytes) is :whole(_)
 
   claim never uses Flash.erase
   claim Flash.program.calls.size == 1 and if succeeds { Flash.program returned _ }
-  claim before Flash.program(at, written) { at == address and written == bytes }
+  claim before Flash.program(at, written) {
+    at == geometry.pages_per_block + address and written == bytes
+  }
+
   claim @cells == (old @cells).with_item_at(
     address,
     if succeeds { cell_of(bytes) } else { cell_of(bytes).in_doubt() },
   )
 
   @cells = proof_only(@cells.with_item_at(address, cell_of(bytes).in_doubt()))
-  Flash.program(address, bytes)
+  Flash.program(device_address(geometry, address), bytes)
   @cells = proof_only(@cells.with_item_at(address, cell_of(bytes)))
 }
 
 // Reads a whole page into `buffer`, and programs it somewhere else.
-pub fn Mirror.duplicate(edit self, from: Address, to: Address, edit buffer: [u8]) {
+pub fn Mirror.duplicate(
+  edit self,
+  geometry: Geometry,
+  from: Address,
+  to: Address,
+  edit buffer: [u8],
+) {
   proved require @cells.get(from) is some(:whole(_)) and @cells.get(to) == Cell.erased
 
   claim before Flash.program(at, written) {
-    at == to and last Flash.read(source, found) returned _ and source == from and found == written
+    at == geometry.pages_per_block + to
+      and last Flash.read(source, found) returned _
+      and source == geometry.pages_per_block + from
+      and found == written
   }
 
   claim never uses Flash.erase
@@ -115,8 +145,8 @@ pub fn Mirror.duplicate(edit self, from: Address, to: Address, edit buffer: [u8]
   )
 
   @cells = proof_only(@cells.with_item_at(to, @cells[from].in_doubt()))
-  Flash.read(from, edit buffer)
-  Flash.program(to, buffer)
+  Flash.read(device_address(geometry, from), edit buffer)
+  Flash.program(device_address(geometry, to), buffer)
   @cells = proof_only(@cells.with_item_at(to, @cells[from]))
 }
 
@@ -124,7 +154,7 @@ pub fn Mirror.erase(edit self, geometry: Geometry, block: Block) {
   proved require @cells.size == geometry.pages_per_block * geometry.block_count
 
   claim never uses Flash.program
-  claim Flash.erase.calls.size == 1 and Flash.erase(block) called
+  claim Flash.erase.calls.size == 1 and Flash.erase(block + 1) called
   claim if succeeds { Flash.erase returned _ }
   claim @cells.size == old @cells.size
   claim every at, cell in old @cells {
@@ -143,7 +173,7 @@ pub fn Mirror.erase(edit self, geometry: Geometry, block: Block) {
     range_list(0, earlier.size)
       .map(at => if block_at(geometry, at) == block { earlier[at].in_doubt() } else { earlier[at] })
   )
-  Flash.erase(block)
+  Flash.erase(block + 1)
   @cells = proof_only(
     range_list(0, earlier.size)
       .map(at => if block_at(geometry, at) == block { Cell.erased } else { earlier[at] })

@@ -311,7 +311,7 @@ fn scan(geometry: Geometry, key_count: Size) -> Scan {
       if was_found(image) { mirror.cells.is_prefix_of(image.cells) }
     }
 
-    mirror.survey(address, edit bytes)
+    mirror.survey(geometry, address, edit bytes)
     if page.decode(bytes) is some(Page { stamp, next, .. }) {
       highest_key = max(stamp.key, next.key)
       if highest_key >= key_count { fail Unrecoverable.unknown_key(highest_key) }

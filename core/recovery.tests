@@ -1,9 +1,10 @@
 import ../chip { Chip }
+import ./mirror { device_address }
 import ./page { Stamp }
 
 const small = Geometry { page_size: 40, pages_per_block: 4, block_count: 3 }
 
-with Flash = Chip.new(small)
+with Flash = Chip.new(Geometry { ..small, block_count: small.block_count + 1 })
 
 // Each stamp is a key and a version.
 fn place(address: Address, own: (u32, u64), following: (u32, u64)) {
@@ -11,12 +12,12 @@ fn place(address: Address, own: (u32, u64), following: (u32, u64)) {
   stamp = Stamp { key: own.0, version: own.1 }
   next = Stamp { key: following.0, version: following.1 }
   page.encode(Page { stamp, next, value: [] }, edit bytes)
-  Flash.program(address, bytes)
+  Flash.program(device_address(small, address), bytes)
 }
 
 fn bytes_at(address: Address) -> [u8; 40] {
   var bytes = [u8(0); 40]
-  Flash.read(address, edit bytes)
+  Flash.read(device_address(small, address), edit bytes)
   bytes
 }
 
@@ -45,7 +46,7 @@ test "an unfinished page is erased, and the version before it is saved" {
 }
 
 test "a torn page is erased" {
-  Flash.program(4, [0xfe; 40])
+  Flash.program(device_address(small, 4), [0xfe; 40])
   expect recover(small, 1).versions == [0]
   expect page.is_blank(bytes_at(4))
 }

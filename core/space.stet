@@ -217,7 +217,7 @@ pub fn Space.append(edit self, bytes: [u8]) -> Address {
       and draft.page == page)
 
   address = @allocate(proof_only(page))
-  @mirror.program(address, bytes)
+  @mirror.program(@geometry, address, bytes)
   address
 }
 
@@ -408,7 +408,7 @@ fn Space.relocate(edit self, key: u32, from: Address, edit buffer: [u8]) {
   }
 
   to = @allocate(proof_only(@mirror.cells[from].record()))
-  @mirror.duplicate(from, to, edit buffer)
+  @mirror.duplicate(@geometry, from, to, edit buffer)
   @assign(key, to)
 }
 

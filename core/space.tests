@@ -1,8 +1,11 @@
 import random
 import ../chip { Chip }
 import ../flash { Flash }
+import ./mirror { device_address }
 
 const small = Geometry { page_size: 1, pages_per_block: 4, block_count: 5 }
+
+with Flash = Chip.new(Geometry { ..small, block_count: small.block_count + 1 })
 
 fn empty_space(key_count: Size) -> Space {
   Space.new(small, List<Address?>.filled(key_count, none), Mirror.new())
@@ -16,11 +19,11 @@ fn Space.put(edit self, key: u32, byte: u8) {
 
 fn byte_at(address: Address?) -> u8? {
   var bytes = [u8(0)]
-  Flash.read(try address, edit bytes)
+  Flash.read(device_address(small, try address), edit bytes)
   bytes[0]
 }
 
-test "live pages survive reclamation at full capacity" (seed: Int) with Flash = Chip.new(small) {
+test "live pages survive reclamation at full capacity" (seed: Int) {
   key_count = capacity(small) - 1
   var space = empty_space(key_count), model = Map<u32, u8>(), rng = random.new(seed)
   for turn in 0..200 {
@@ -32,14 +35,14 @@ test "live pages survive reclamation at full capacity" (seed: Int) with Flash = 
   }
 }
 
-test "a block that's wholly stale is reused without any copying" with Flash = Chip.new(small) {
+test "a block that's wholly stale is reused without any copying" {
   var space = empty_space(2)
   for turn in 0..100 { space.put(u32(turn % 2), u8(turn)) }
   expect Flash.programs == 100 and Flash.erases == 25
 }
 
-test "purging a live block and the next free one keeps the live page" with Flash = Chip.new(small) {
-  Flash.program(0, [7])
+test "purging a live block and the next free one keeps the live page" {
+  Flash.program(device_address(small, 0), [7])
   var space = Space.new(small, [some(0)], Mirror.new())
   space.purge([0, 1])
   expect byte_at(0) == 0xff

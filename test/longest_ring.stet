@@ -6,7 +6,7 @@ import ../flash { Flash, Geometry, PowerLost }
 import ../ringstore { Store, Write }
 
 const ring_blocks = 8192
-const geometry = Geometry { page_size: 48, pages_per_block: 64, block_count: 2 * ring_blocks + 2 }
+const geometry = Geometry { page_size: 48, pages_per_block: 64, block_count: 2 * ring_blocks + 3 }
 const key_count = ring_blocks * geometry.pages_per_block
 
 fn write_every_key(value: [u8]) {

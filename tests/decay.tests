@@ -7,7 +7,7 @@ import ../flash { Address, Flash, Geometry }
 import ../ringstore { Store, Unrecoverable, Write }
 import ./model { Model, expect_to_carry_on, tiny, values_in }
 
-const geometry = Geometry { ..tiny, block_count: 4 }
+const geometry = Geometry { ..tiny, block_count: 5 }
 
 // Returns a chip with the same pages, except that one bit is flipped in each of these.
 fn decayed(original: Chip, addresses: [Address]) -> Chip {
@@ -52,15 +52,15 @@ test "a key doesn't go back to a page whose own ring is broken" {
   commit_each(edit chip, 3, [[2]])  // This reuses the block that had key 0's first page.
 
   // Without key 0's second page, both of the pages that key 1 has left are in broken rings.
-  expect_refusal(decayed(chip, [4]), 3, key: 1)
+  expect_refusal(decayed(chip, [7]), 3, key: 1)
 }
 
 test "a page that reclamation has copied isn't taken for an unfinished one" {
   var chip = Chip.new(geometry)
 
-  // The ring straddles the first two blocks, and the last commit reclaims the first of them.
+  // The ring straddles the first two data blocks, and the last commit reclaims the first of them.
   commit_each(edit chip, 4, [[2], [2], [0, 1], [3], [2], [2], [2], [2], [2]])
-  expect_refusal(decayed(chip, [3]), 4, key: 0)
+  expect_refusal(decayed(chip, [6]), 4, key: 0)
 }
 
 // Whatever values are found, they and the moves that follow have to last.

@@ -72,4 +72,4 @@ pub fn expect_to_carry_on(crashed_chip: Chip, crashed_model: Model) {
   model.run(edit chip, 0)
 }
 
-pub const tiny = Geometry { page_size: 48, pages_per_block: 3, block_count: 6 }
+pub const tiny = Geometry { page_size: 48, pages_per_block: 3, block_count: 7 }

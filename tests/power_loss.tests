@@ -143,19 +143,21 @@ fn cut_at_every_read(chip: Chip, model: Model, commits: Size) -> Int {
   }
 }
 
+const scan_reads = tiny.page_count() - tiny.pages_per_block
+
 test "a cut at any read of a scan, a get or a reclamation" {
   key_count = each(6, 9, 11)
   reads = cut_at_every_read(Chip.new(tiny), Model.new(key_count, seed: 1), 40)
 
   // Apart from the scan and the gets at the end, each read is for a copy.
-  expect reads > tiny.page_count() + key_count
+  expect reads > scan_reads + key_count
 }
 
 test "a cut at any operation, and another at any read of the recovery" {
   var copies = 0
   _ = cut_everywhere(Chip.new(tiny), Model.new(8, 2), 20, each(Tear.all), (chip, model) => {
     most_gets = 2 * model.attempted.count(value => value is not none)
-    copies += max(cut_at_every_read(chip, model, 0) - tiny.page_count() - most_gets, 0)
+    copies += max(cut_at_every_read(chip, model, 0) - scan_reads - most_gets, 0)
   })
 
   expect copies > 0
@@ -163,8 +165,8 @@ test "a cut at any operation, and another at any read of the recovery" {
 
 test "a long run of cuts, on any geometry and at any fullness" (seed: Int) {
   var rng = random.new(seed)
-  geometry = Geometry { ..tiny, pages_per_block: 1 + rng.below(8), block_count: 4 + rng.below(5) }
-  most_keys = (geometry.block_count - 2) * geometry.pages_per_block - 1
+  geometry = Geometry { ..tiny, pages_per_block: 1 + rng.below(8), block_count: 5 + rng.below(5) }
+  most_keys = (geometry.block_count - 3) * geometry.pages_per_block - 1
   var chip = Chip.new(geometry, seed), model = Model.new(1 + rng.below(most_keys), seed)
   for _ in 0..300 {
     // Most cuts come so soon that they interrupt the recovery from the one before.
@@ -191,8 +193,8 @@ test "a long run of cuts, with a new number of keys at each recovery" (seed: Int
   expect_to_carry_on(chip, model)
 }
 
-test "three blocks are enough, however often the power fails" {
-  var chip = Chip.new(Geometry { ..tiny, pages_per_block: 6, block_count: 3 })
+test "four blocks are enough, however often the power fails" {
+  var chip = Chip.new(Geometry { ..tiny, pages_per_block: 6, block_count: 4 })
   var model = Model.new(each(1..=5), 3)
   for turn in 0..500 {
     chip.cut_power_after(turn % 23)
