@@ -1,12 +1,5 @@
 # Notes
 ## Open questions
-- Can a page go bad after it was written in full? SPEC.md speaks only of power loss, so the store
-  assumes not, and recovery usually drops such a page without warning, as if it were torn. Refusing
-  every unreadable page would refuse ordinary power failures too, so surviving decay would take error
-  correction or second copies.
-- Should opening erase a flash that it can't read? It does, so that a used chip needs no formatting,
-  but a driver that reports the wrong page size wipes the store. The alternative is a separate call to
-  format, and a mark on the flash that opening checks.
 - Should a second `Store` on one flash be refused? It isn't, and the two erase each other's commits.
   Preventing it would take a lock in the `Flash` port.
 - Does wear matter? The simulated chip never wears out. A store that's reopened for every commit puts
@@ -21,11 +14,17 @@
 5. A commit writes the move's own pages, and no commit record.
 6. No run of power failures leaves the store without room to recover and carry on.
 7. Once a damaged flash has opened, that damage never changes a value again, or loses a later move.
+8. Opening never destroys a store, or gives values from it, under a geometry other than its own,
+   within the limit that README.md gives.
+9. No run of power failures, from a blank chip onward, leaves a flash that has to be formatted.
 
 ## Other rules
 - A transaction that names a key twice is refused. One with no writes does nothing.
 - A key can't be deleted, though its value can be empty.
 - A store can be reopened with more keys, but not with too few for the pages on the flash.
+- A wrong geometry is reported ahead of too many keys, which it may be the cause of. A page size that
+  no store can have is still `bad_page_size`.
+- A flash of one block can't be opened, even with no keys.
 - After a commit loses power, `get` is refused as well as `commit`, until the store is opened again.
 - Opening fails, and changes nothing, on these signs of damage: a broken ring has no earlier version
   to go back to, or only one whose own ring is broken; a page of a broken ring has a copy; or no block

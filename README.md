@@ -46,13 +46,21 @@ This prints `the power failed`, `1: MSKU 907032` and `2: empty`.
 
 - A commit that fails with `PowerLost` may or may not have happened. Open the store again and read it.
 - Use one `Store` at a time on a flash. Nothing checks this, and two will erase each other's commits.
-- Give it the whole device, always with the same geometry. Opening erases what it doesn't recognize,
-  which under another page size is everything.
+- Give it the whole device. A store belongs to the geometry that it was made with. Under another,
+  opening fails with `Unrecognized.other_geometry`, which names the right one. If the flash holds
+  data but no store, it fails with `Unrecognized.not_a_store`, as it does for a store that was written
+  before there were labels. Neither programs or erases anything.
 - A value can have `page_size - 36` bytes (`store.max_value_size`).
 - The keys and one transaction share all but three blocks (`store.max_writes`), so a store is never
   full. The fewer pages are left over, the more copying reclamation does.
 - To use another device, provide the `Flash` port of flash.stet. Its calls may block, but not wait
   as `io.read` does, and can only fail with `PowerLost`.
+
+### What can't be told from a new chip
+A flash is taken for a new chip if every byte that the driver shows is 0xff, apart from any part of
+the 36-byte label that this opening would write at the start. So opening doesn't notice foreign data
+that's only some of those bits, or that lies beyond the last block that the driver reports. Nor does
+it notice a store if the driver doesn't start at the device's first byte, and shows only blank blocks.
 
 ## The demo
 demo/yard.stet keeps a yard of 12,000 containers, where a move between stacks changes four pages.
@@ -67,6 +75,8 @@ demo/main.stet works the yard while the power keeps failing, and checks every re
 The moves account for 1,188,000 of those pages, and nearly all the rest are reclamation's copies.
 
 ## How it works
+- **The label** in the first block gives the store's geometry. The first opening writes it, after
+  checking that the rest of the flash is blank (core/label.stet). Without it the store doesn't open.
 - **Recovery** follows the link from each key's newest page. A closed ring, or a link to a superseded
   version, means committed. A link to a version that was never reached means unfinished
   (core/rings.stet). Unfinished pages are erased before any new write, which could otherwise supersede
@@ -97,6 +107,10 @@ Proved of a flash that stands for some values:
 - **`get`** returns the committed value, unless the power fails or a commit has been interrupted.
 
 Proved whatever the flash held when it was opened:
+- Opening only succeeds, programs or erases if it has read a whole label of the reported geometry, or
+  has read every page and found a new chip. Neither of those is refused as `Unrecognized`, however
+  the first opening's label was torn.
+- A label decodes to the geometry that it was made for. Recovery and commits never touch its block.
 - Opening and committing come to an end.
 - If opening succeeds, the flash stands for the values that it found, so all of the above holds from
   then on. This leaves out a flash with pages that one `Store` never writes: two different ones with
@@ -131,4 +145,5 @@ tests/power_loss.tests compares the store with a plain list. It cuts the power a
 and erase of a small workload, with each kind of tear. After a torn one it cuts again at every
 operation of the recovery, and reopens with more keys and with fewer. It also makes long runs of cuts
 on random geometries. tests/decay.tests damages random pages, and goes on using any flash that opens.
+tests/geometry.tests opens stores under other geometries, and flashes that hold other data.
 test/full_size.sh runs the demo for 500,000 moves.

@@ -7,6 +7,7 @@
 
 pub module
 
+import ./core/label
 import ./core/mirror {
   Image, Mirror, Record, cell_of, data_blocks, device_address, reads_agree_with, record_in,
 }
@@ -27,6 +28,7 @@ const max_page_size = 1 << 29
 
 pub data Write { key: Int, value: [u8] }
 
+pub type Unrecognized = label.Unrecognized
 pub type Unrecoverable = recovery.Unrecoverable
 
 pub type Problem =
@@ -74,17 +76,40 @@ pub unique type Store {
 
 // Opens the store on the flash, with the keys 0..key_count, and clears away any unfinished
 // transaction. A blank flash is an empty store. A later call may ask for more keys.
-pub fn Store.open(key_count: Size) -> Store fails Problem | Unrecoverable | PowerLost uses Flash {
+//
+// It fails with Unrecognized if the flash holds a store of another geometry, or other data.
+pub fn Store.open(key_count: Size) -> Store fails Problem | Unrecognized | Unrecoverable | PowerLost
+    uses Flash {
   claim terminates
-  claim never uses Flash except [Flash.geometry, recovery.recover]
-  claim never uses Flash except [Flash.geometry, Mirror.survey, Mirror.duplicate, Mirror.erase]
+  claim never uses Flash except [Flash.geometry, label.inspect, label.write, recovery.recover]
+  claim never uses Flash except [
+    Flash.geometry,
+    label.inspect,
+    label.write,
+    Mirror.survey,
+    Mirror.duplicate,
+    Mirror.erase,
+  ]
   claim if not (succeeds or fails PowerLost(_)) {
     Flash.program never called and Flash.erase never called
   }
 
   claim every Flash.geometry() returned shape {
-    (fails Problem(_)) == not can_hold(shape, key_count)
+    (fails Problem(_)) == (not can_hold(shape, key_count) and label.inspect never failed _)
   }
+
+  // Nothing is recovered but a store of this geometry or a new chip, and only a new chip is
+  // labeled.
+  claim before label.inspect(geometry) { Flash.geometry returned geometry }
+  claim before label.write(geometry) { label.inspect(geometry) returned :nothing }
+  claim before recovery.recover(blocks, _) {
+    any label.inspect(geometry) returned _ {
+      geometry.block_count > 1 and blocks == data_blocks(geometry)
+    }
+  }
+
+  claim if succeeds { label.inspect returned :store or label.write returned _ }
+  claim if fails Unrecognized(_) { label.inspect failed Unrecognized(_) }
 
   claim if succeeds { result.key_count == key_count and not result.is_interrupted }
   claim if succeeds {
@@ -133,12 +158,16 @@ pub fn Store.open(key_count: Size) -> Store fails Problem | Unrecoverable | Powe
     fail Problem.bad_page_size(geometry.page_size)
   }
 
+  // This comes first, as a wrong geometry may also be too small for the keys.
+  contents = label.inspect(geometry)
+
   capacity = if geometry.block_count > 1 { space.capacity(data_blocks(geometry)) } else { 0 }
   key_limit = min(max(capacity - 1, 0), max_key_count)
   if key_count > key_limit { fail Problem.too_many_keys(key_limit) }
   if geometry.block_count == 1 { fail Problem.too_few_blocks }
 
   recovered = recovery.recover(data_blocks(geometry), key_count)
+  if contents == :nothing { label.write(geometry) }
   Store {
     key_count,
     max_value_size: geometry.page_size - page.header_size,
@@ -206,6 +235,10 @@ pub fn Store.commit(edit self, writes: [Write]) fails Problem | PowerLost uses F
   } by {
     if @space.has_kept(old @space) { doubt_is_harmless(@space.image(), earlier, []) }
   }
+
+  // The label is left alone.
+  claim before Flash.erase(block) { block > 0 }
+  claim before Flash.program(at, _) { at >= (old @space).geometry.pages_per_block }
 
   // There's no commit record.
   claim never uses Flash except [Space.make_room, Store.write_ring]

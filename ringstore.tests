@@ -2,6 +2,7 @@ import ./chip { Chip }
 import ./flash { Geometry }
 
 const small = Geometry { page_size: 40, pages_per_block: 4, block_count: 5 }
+const label_programs = 1
 
 with Flash = Chip.new(small)
 
@@ -19,13 +20,13 @@ test "a commit programs one ring of pages, and nothing else" {
   store.commit([])
   store.commit(same_value([1], "a"))
   store.commit(same_value([3, 1, 2], "b"))
-  links = Flash.program.calls.filter_map(call => {
+  links = Flash.program.calls[label_programs..].filter_map(call => {
     Page { stamp, next, .. } = try page.decode(call.args.bytes)
     some("{stamp.key}v{stamp.version}>{next.key}v{next.version}")
   })
 
   expect links.join(" ") == "1v1>1v1 3v1>1v2 1v2>2v1 2v1>3v1"
-  expect Flash.programs == 4
+  expect Flash.programs == label_programs + 4
 }
 
 test "a page stays committed after the rest of its ring is erased" {
@@ -60,7 +61,7 @@ test "a bad transaction is refused, and changes nothing" {
   expect store.commit(same_value([0, 1, 2, 3], "")) fails Problem.too_many_writes(3)
   expect store.get(5) fails Problem.no_such_key(5)
   expect store.get(-1) fails Problem.no_such_key(-1)
-  expect Flash.programs == 0 and store.get(0) is none
+  expect Flash.programs == label_programs and store.get(0) is none
   expect store.commit(same_value([0, 1, 2], "fits")) succeeds
 }
 

@@ -6,7 +6,7 @@
 import ../flash { Address, Block, Flash, Geometry }
 import ./page
 
-// The device's first block is set aside. The store's pages go in the others, which are the only
+// The device's first block is the label's. The store's pages go in the others, which are the only
 // ones that a Mirror or its callers know of, and which they number from 0.
 pub fn data_blocks(device: Geometry) -> Geometry {
   require device.block_count > 1

@@ -54,6 +54,15 @@ pub fn decode(bytes: [u8]) -> Page? {
 
 pub fn is_blank(bytes: [u8]) -> Bool { bytes.all(byte => byte == erased_byte) }
 
+// Whether an interrupted program or erase of `whole` could have left these bytes.
+pub fn could_be_torn_from(bytes: [u8], whole: [u8]) -> Bool {
+  require bytes.size == whole.size
+
+  claim result == is_part_of(bytes, whole)
+
+  every at in 0..whole.size { (bytes[at] & whole[at]) == whole[at] }
+}
+
 simd fn count_zeros(bytes: [u8]) -> Int {
   claim result == zero_bits(bytes)
 
@@ -76,7 +85,7 @@ fn load_stamp(bytes: [u8], at: Size) -> Stamp {
 spec fn zero_bits(bytes: [u8]) -> Int { bytes.sum(byte => (~byte).count_ones()) }
 
 // Whether `torn` is `whole` with some of its zeros left as ones, or turned back into them.
-spec fn is_part_of(torn: [u8], whole: [u8]) -> Bool {
+pub spec fn is_part_of(torn: [u8], whole: [u8]) -> Bool {
   torn.size == whole.size and every at in 0..whole.size { (torn[at] & whole[at]) == whole[at] }
 }
 

@@ -4,29 +4,17 @@
 import random
 import ../chip { Chip }
 import ../flash { Address, Flash, Geometry }
-import ../ringstore { Store, Unrecoverable, Write }
+import ../ringstore { Store, Unrecognized, Unrecoverable, Write }
+import ./chips { bytes_on, chip_with }
 import ./model { Model, expect_to_carry_on, tiny, values_in }
 
 const geometry = Geometry { ..tiny, block_count: 5 }
 
 // Returns a chip with the same pages, except that one bit is flipped in each of these.
 fn decayed(original: Chip, addresses: [Address]) -> Chip {
-  var source = copy original, pages = List<List<u8>>()
-  with Flash = edit source {
-    for address in 0..geometry.page_count() {
-      var bytes = List.filled(geometry.page_size, u8(0))
-      Flash.read(address, edit bytes)
-      if addresses.has(address) { bytes[0] ^= 1 }
-      pages.push(bytes)
-    }
-  }
-
-  var chip = Chip.new(geometry)
-  with Flash = edit chip {
-    for address, bytes in pages { Flash.program(address, bytes) }
-  }
-
-  chip
+  var bytes = bytes_on(original)
+  for address in Set.of(addresses) { bytes[address * geometry.page_size] ^= 1 }
+  chip_with(geometry, bytes)
 }
 
 // Opens the store, and commits each list of keys in turn.
@@ -63,11 +51,21 @@ test "a page that reclamation has copied isn't taken for an unfinished one" {
   expect_refusal(decayed(chip, [6]), 4, key: 0)
 }
 
+fn has_whole_label(chip: Chip) -> Bool {
+  var fresh = Chip.new(geometry)
+  commit_each(edit fresh, 1, [])
+  bytes_on(chip).starts_with(bytes_on(fresh)[..geometry.page_size])
+}
+
 // Whatever values are found, they and the moves that follow have to last.
 fn expect_refusal_or_a_working_store(damaged: Chip, earlier: Model, commits: Size) {
   var chip = copy damaged, model = copy earlier, is_refused = false
   with Flash = edit chip {
-    model.take_over(commits) catch Unrecoverable(_) { is_refused = true }
+    model.take_over(commits) catch refusal {
+      expect refusal is Unrecoverable(_)
+        or (refusal is Unrecognized(:not_a_store) and not has_whole_label(damaged))
+      is_refused = true
+    }
   }
 
   if is_refused {

@@ -3,7 +3,7 @@
 import random
 import ../chip { Chip }
 import ../flash { Flash, Geometry, erased_byte }
-import ../ringstore { Store, Write }
+import ../ringstore { Store, Unrecognized, Write }
 import ./chips { byte_count, bytes_on, chip_of_sevens, chip_with, usual, usual_keys }
 import ./model { Model, expect_to_carry_on, tiny, values_in }
 
@@ -14,17 +14,22 @@ const wrong_geometries = [
   Geometry { page_size: 512, pages_per_block: 64, block_count: 8 },
 ]
 
-fn expect_refusal(geometry: Geometry, bytes: [u8], key_count: Size) {
+fn expect_refusal(geometry: Geometry, bytes: [u8], key_count: Size, reason: Unrecognized) {
   before = chip_with(geometry, bytes)
   var chip = copy before
-  with Flash = edit chip { expect Store.open(key_count) fails _ }
+  with Flash = edit chip {
+    expect Store.open(key_count) fails Unrecognized(found) and found == reason
+  }
 
   expect chip.programs == before.programs and chip.erases == before.erases
 }
 
 test "a well-used store is refused under another geometry" {
   var chip = chip_of_sevens()
-  for geometry in wrong_geometries { expect_refusal(geometry, bytes_on(chip), usual_keys) }
+  for geometry in wrong_geometries {
+    expect_refusal(geometry, bytes_on(chip), usual_keys, :other_geometry(usual))
+  }
+
   with Flash = edit chip {
     expect values_in(Store.open(usual_keys)).all(value => value == "7".bytes)
   }
@@ -37,12 +42,33 @@ test "a store with one commit is refused under another geometry" {
     store.commit([Write { key: 1, value: "MSKU 907032" }])
   }
 
-  for geometry in wrong_geometries { expect_refusal(geometry, bytes_on(chip), usual_keys) }
+  for geometry in wrong_geometries {
+    expect_refusal(geometry, bytes_on(chip), usual_keys, :other_geometry(usual))
+  }
+
   with Flash = edit chip { expect Store.open(usual_keys).get(1) == "MSKU 907032".bytes }
 }
 
 test "a flash that's full of other data is refused" {
-  expect_refusal(usual, List.filled(byte_count(usual), u8(0x5a)), usual_keys)
+  expect_refusal(usual, List.filled(byte_count(usual), u8(0x5a)), usual_keys, :not_a_store)
+}
+
+test "a wrong geometry isn't blamed on the number of keys" {
+  too_small = Geometry { ..usual, block_count: each(1, 4) }
+  expect_refusal(too_small, bytes_on(chip_of_sevens()), usual_keys, :other_geometry(usual))
+}
+
+test "a flash from before there were labels is refused" {
+  bytes = bytes_on(chip_of_sevens())
+  block_size = usual.pages_per_block * usual.page_size
+  expect_refusal(usual, bytes[block_size..], usual_keys, :not_a_store)
+}
+
+test "a refusal says what to do" {
+  expect "{Unrecognized.other_geometry(usual)}"
+    == "the store was made with 512-byte pages, 64 pages a block and 16 blocks: "
+      + "set the driver to that geometry, and open it again"
+  expect "{Unrecognized.not_a_store}".contains("format it")
 }
 
 // Changes any of the three measures, or none.
@@ -64,7 +90,7 @@ test "whatever a store has been through, it only opens under its own geometry" (
     if reported == own {
       expect_to_carry_on(chip_with(reported, bytes_on(chip)), model)
     } else {
-      expect_refusal(reported, bytes_on(chip), model.acknowledged.size)
+      expect_refusal(reported, bytes_on(chip), model.acknowledged.size, :other_geometry(own))
     }
 
     chip.cut_power_after(rng.below(40))
@@ -78,12 +104,12 @@ test "other data is refused, however little there is and wherever it lies" (seed
   geometry = resembling(tiny, edit rng)
   var bytes = List.filled(byte_count(geometry), erased_byte)
 
-  // It may be one bit, but it doesn't all lie where a first opening could have left a torn header.
+  // It may be one bit, but it doesn't all lie where a first opening could have left a torn label.
   last = rng.between(36, bytes.size - 1)
   bytes[last] ^= u8(1) << rng.below(8)
   if rng.chance(0.5) {
     for at in rng.below(last)..last { bytes[at] = u8.wrap(rng.next()) }
   }
 
-  expect_refusal(geometry, bytes, 1)
+  expect_refusal(geometry, bytes, 1, :not_a_store)
 }

@@ -48,6 +48,19 @@ test "a cut at any operation, and another at any operation of the recovery" {
   expect recovery_cuts > 20
 }
 
+test "a cut at any operation of a first opening and commit, and at any of the next opening" {
+  first_tear = each(Tear.all)
+  second_tear = each(Tear.all)
+  var second_cuts = 0
+  first_cuts = cut_everywhere(Chip.new(tiny), Model.new(4, 2), 1, first_tear, (chip, model) => {
+    expect_to_carry_on(chip, model)
+    second_cuts += cut_everywhere(chip, model, 0, second_tear, expect_to_carry_on)
+  })
+
+  // The label takes an erase and a program, and so does the commit's first page.
+  expect first_cuts >= 4 and second_cuts >= 2
+}
+
 // Makes the next `open` ask for this many keys.
 fn Model.resize(edit self, key_count: Size) {
   @acknowledged = List.filled_by(key_count, key => @acknowledged.get(key) else none)
@@ -149,15 +162,19 @@ test "a cut at any read of a scan, a get or a reclamation" {
   key_count = each(6, 9, 11)
   reads = cut_at_every_read(Chip.new(tiny), Model.new(key_count, seed: 1), 40)
 
-  // Apart from the scan and the gets at the end, each read is for a copy.
-  expect reads > scan_reads + key_count
+  // Apart from the check that the chip is new, the scan and the gets at the end, each read is for a
+  // copy.
+  expect reads > tiny.page_count() + scan_reads + key_count
 }
 
 test "a cut at any operation, and another at any read of the recovery" {
   var copies = 0
   _ = cut_everywhere(Chip.new(tiny), Model.new(8, 2), 20, each(Tear.all), (chip, model) => {
     most_gets = 2 * model.attempted.count(value => value is not none)
-    copies += max(cut_at_every_read(chip, model, 0) - scan_reads - most_gets, 0)
+    reads = cut_at_every_read(chip, model, 0)
+
+    // Once a commit has been tried, the label is whole, and takes one read.
+    if most_gets > 0 { copies += max(reads - 1 - scan_reads - most_gets, 0) }
   })
 
   expect copies > 0
