@@ -1,5 +1,9 @@
 # Notes
 ## Open questions
+- Should a format be refused if the driver's blocks are larger than the old store's? Its first erase
+  then covers data as well as the label, so a power failure during it can leave part of the store for
+  the old geometry to open. It isn't refused, since a format has to work whatever the flash holds, and
+  a store that was made with a wrong geometry couldn't otherwise be replaced.
 - Should a second `Store` on one flash be refused? It isn't, and the two erase each other's commits.
   Preventing it would take a lock in the `Flash` port.
 - Does wear matter? The simulated chip never wears out. A store that's reopened for every commit puts
@@ -16,7 +20,10 @@
 7. Once a damaged flash has opened, that damage never changes a value again, or loses a later move.
 8. Opening never destroys a store, or gives values from it, under a geometry other than its own,
    within the limit that README.md gives.
-9. No run of power failures, from a blank chip onward, leaves a flash that has to be formatted.
+9. No run of power failures, from a blank chip onward, leaves a flash that has to be formatted, unless it
+   interrupted a format.
+10. No value from before a format comes back after it, and an interrupted one never leaves part of the
+    store, within the limit that README.md gives.
 
 ## Other rules
 - A transaction that names a key twice is refused. One with no writes does nothing.
@@ -24,6 +31,7 @@
 - A store can be reopened with more keys, but not with too few for the pages on the flash.
 - A wrong geometry is reported ahead of too many keys, which it may be the cause of. A page size that
   no store can have is still `bad_page_size`.
+- A format leaves the flash blank, so the next opening decides the new store's geometry.
 - A flash of one block can't be opened, even with no keys.
 - After a commit loses power, `get` is refused as well as `commit`, until the store is opened again.
 - Opening fails, and changes nothing, on these signs of damage: a broken ring has no earlier version

@@ -40,6 +40,7 @@ This prints `the power failed`, `1: MSKU 907032` and `2: empty`.
 | Call | What it does |
 |-|-|
 | `Store.open(key_count)` | Scans the flash and clears away unfinished transactions. A blank flash is an empty store. |
+| `Store.format()` | Erases the whole flash, whatever it holds. It then opens as an empty store. |
 | `store.commit(writes)` | Makes all of the writes or none. Once it returns, they survive any power failure. |
 | `store.get(key)` | Reads a key's value, or returns none if it has never had one. |
 | `chip.cut_power_after(n, tear)` | Lets n programs and erases finish, and tears the next. |
@@ -50,6 +51,9 @@ This prints `the power failed`, `1: MSKU 907032` and `2: empty`.
   opening fails with `Unrecognized.other_geometry`, which names the right one. If the flash holds
   data but no store, it fails with `Unrecognized.not_a_store`, as it does for a store that was written
   before there were labels. Neither programs or erases anything.
+- If the power fails during a format, opening finds the whole old store or an empty one, or fails with
+  `Unrecognized`. Format it again to finish. There's one exception: if the format's blocks are larger
+  than the old store's, and its first erase is cut short, the old geometry may open part of the store.
 - A value can have `page_size - 36` bytes (`store.max_value_size`).
 - The keys and one transaction share all but three blocks (`store.max_writes`), so a store is never
   full. The fewer pages are left over, the more copying reclamation does.
@@ -76,7 +80,8 @@ The moves account for 1,188,000 of those pages, and nearly all the rest are recl
 
 ## How it works
 - **The label** in the first block gives the store's geometry. The first opening writes it, after
-  checking that the rest of the flash is blank (core/label.stet). Without it the store doesn't open.
+  checking that the rest of the flash is blank (core/label.stet). Without it the store doesn't open,
+  so a format erases it first.
 - **Recovery** follows the link from each key's newest page. A closed ring, or a link to a superseded
   version, means committed. A link to a version that was never reached means unfinished
   (core/rings.stet). Unfinished pages are erased before any new write, which could otherwise supersede
@@ -111,7 +116,9 @@ Proved whatever the flash held when it was opened:
   has read every page and found a new chip. Neither of those is refused as `Unrecognized`, however
   the first opening's label was torn.
 - A label decodes to the geometry that it was made for. Recovery and commits never touch its block.
-- Opening and committing come to an end.
+- Opening, committing and formatting come to an end.
+- A format erases the label's block before any other, programs nothing, and only returns once it has
+  erased every block.
 - If opening succeeds, the flash stands for the values that it found, so all of the above holds from
   then on. This leaves out a flash with pages that one `Store` never writes: two different ones with
   the same key and version, or one at version 0.
@@ -137,7 +144,7 @@ Where the proofs stop:
   lack of room. Other indexes and sums may be checked at run time, such as that a version fits in 64
   bits.
 
-Only tested: whole series of calls, that recovery erases torn pages, that each read is of a whole
+Only tested: whole series of calls, what opening finds after a format, that recovery erases torn pages, that each read is of a whole
 page, that a block's pages are programmed in order, which block is reclaimed or reused next, the
 simulated chip and the demo.
 
@@ -146,4 +153,5 @@ and erase of a small workload, with each kind of tear. After a torn one it cuts 
 operation of the recovery, and reopens with more keys and with fewer. It also makes long runs of cuts
 on random geometries. tests/decay.tests damages random pages, and goes on using any flash that opens.
 tests/geometry.tests opens stores under other geometries, and flashes that hold other data.
+tests/format.tests cuts the power at every operation of a format.
 test/full_size.sh runs the demo for 500,000 moves.

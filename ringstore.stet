@@ -177,6 +177,29 @@ pub fn Store.open(key_count: Size) -> Store fails Problem | Unrecognized | Unrec
   }
 }
 
+// Erases the whole flash, whatever it holds, so that it opens as an empty store.
+//
+// After PowerLost, the flash has all of the old store, or is empty, or is Unrecognized. Format it
+// again to finish.
+pub fn Store.format() fails PowerLost uses Flash {
+  claim terminates
+  claim never uses Flash except [Flash.geometry, Flash.erase]
+
+  // The label is gone before any other block is touched, so what's left of a store never opens.
+  claim before Flash.erase(block) { block == 0 or Flash.erase(0) returned _ }
+  claim if succeeds {
+    any Flash.geometry() returned shape {
+      every block in 0..shape.block_count { Flash.erase(block) returned _ }
+    }
+  }
+
+  for block in 0..Flash.geometry().block_count {
+    invariant every earlier in 0..block { Flash.erase(earlier) returned _ }
+
+    Flash.erase(block)
+  }
+}
+
 // Reads a key's value from the flash, or returns none if it has never had one.
 pub fn Store.get(self, key: Int) -> List<u8>? fails Problem | PowerLost uses Flash {
   claim never uses Flash except [Flash.read]

@@ -12,7 +12,8 @@ import ./page { Page, Stamp }
 const label_size = page.header_size
 const mark: u32 = 0x676e_6972
 
-// No power failure causes these. The flash may hold something of value, so it's left alone.
+// No power failure causes these, except during a format. The flash may hold something of value, so
+// it's left alone.
 pub type Unrecognized = other_geometry(Geometry) | not_a_store
 
 Unrecognized is Shown {
