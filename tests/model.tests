@@ -23,7 +23,7 @@ pub fn Model.new(key_count: Size, seed: Int) -> Model {
 pub fn values_in(store: Store) -> Values { List.filled_by(store.key_count, key => store.get(key)) }
 
 // Whichever way recovery settles an interrupted commit, it has to stay that way.
-fn Model.open(edit self) -> Store {
+pub fn Model.open(edit self) -> Store {
   store = Store.open(@acknowledged.size)
   found = values_in(store)
   expect found == @acknowledged or found == @attempted

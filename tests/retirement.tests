@@ -1,9 +1,11 @@
 // Keeps stores after their flash has been opened or formatted again, and goes on using them.
 
+import random
 import ../chip { Chip }
-import ../flash { Flash }
+import ../flash { Flash, PowerLost }
 import ../ringstore { Problem, Store, Unrecoverable, Write }
 import ./chips { usual, usual_keys }
+import ./model { Model, tiny }
 
 with Flash = Chip.new(usual)
 
@@ -35,4 +37,41 @@ test "a refused opening retires a store, and so does a format" {
   var second = Store.open(usual_keys)
   Store.format()
   expect_retired(edit second, 3)
+}
+
+// These calls all fail, and leave the values alone.
+type FailedCall = too_many_keys | open_without_power | format_without_power
+
+test "however many stores are kept, only the newest works, and no move is lost" (seed: Int)
+    with Flash = Chip.new(tiny) {
+  var rng = random.new(seed), model = Model.new(2 + rng.below(8), seed), stores = List<Store>()
+  for _ in 0..20 {
+    Flash.cut_power_after(rng.below(30))
+    {
+      var newest = model.open()
+      for edit store in stores { expect_retired(edit store, rng.below(store.key_count)) }
+      model.commit_at_random(edit newest, rng.below(4)) catch PowerLost(_) {}
+      stores.push(newest)
+    } catch PowerLost(_) {}
+
+    Flash.restore_power()
+    if rng.chance(0.5) { continue }
+
+    call = FailedCall.all[rng.below(FailedCall.all.size)]
+    if call != :too_many_keys {
+      Flash.cut_power_after(0, :nothing)
+      expect Flash.erase(0) fails PowerLost {}
+    }
+
+    match call {
+      :too_many_keys => expect Store.open(tiny.page_count()) fails Problem.too_many_keys(_)
+      :open_without_power => expect Store.open(1) fails PowerLost {}
+      :format_without_power => expect Store.format() fails PowerLost {}
+    }
+
+    Flash.restore_power()
+    for edit store in stores { expect_retired(edit store, rng.below(store.key_count)) }
+  }
+
+  model.work(2)
 }
