@@ -4,15 +4,14 @@
   then covers data as well as the label, so a power failure during it can leave part of the store for
   the old geometry to open. It isn't refused, since a format has to work whatever the flash holds, and
   a store that was made with a wrong geometry couldn't otherwise be replaced.
-- Should a second `Store` on one flash be refused? It isn't, and the two erase each other's commits.
-  Preventing it would take a lock in the `Flash` port.
 - Does wear matter? The simulated chip never wears out. A store that's reopened for every commit puts
   all of its erases on the lowest free blocks. The alternative is to start from a different one each time.
 
 ## Rules that must always hold
 1. A move is wholly present or wholly absent, wherever the power fails, even during recovery or
    reclamation.
-2. An acknowledged move is never lost, however many blocks are erased later.
+2. An acknowledged move is never lost, however many blocks are erased later, and however many stores
+   a program has opened on the flash.
 3. A move that recovery found unfinished never comes back.
 4. A torn page is never returned as data.
 5. A commit writes the move's own pages, and no commit record.
@@ -34,6 +33,7 @@
 - A format leaves the flash blank, so the next opening decides the new store's geometry.
 - A flash of one block can't be opened, even with no keys.
 - After a commit loses power, `get` is refused as well as `commit`, until the store is opened again.
+- A retired store fails with `retired` ahead of any other problem, even for a transaction with no writes.
 - Opening fails, and changes nothing, on these signs of damage: a broken ring has no earlier version
   to go back to, or only one whose own ring is broken; a page of a broken ring has a copy; or no block
   is spare.

@@ -46,7 +46,9 @@ This prints `the power failed`, `1: MSKU 907032` and `2: empty`.
 | `chip.cut_power_after(n, tear)` | Lets n programs and erases finish, and tears the next. |
 
 - A commit that fails with `PowerLost` may or may not have happened. Open the store again and read it.
-- Use one `Store` at a time on a flash. Nothing checks this, and two will erase each other's commits.
+- The newest store wins. Each call that opens or formats a flash retires every earlier `Store` on it,
+  even if the call fails. A retired store's `commit` and `get` fail with `retired`, and write nothing.
+  Opening keeps all that it had committed.
 - Give it the whole device. A store belongs to the geometry that it was made with. Under another,
   opening fails with `Unrecognized.other_geometry`, which names the right one. If the flash holds
   data but no store, it fails with `Unrecognized.not_a_store`, as it does for a store that was written
@@ -57,8 +59,15 @@ This prints `the power failed`, `1: MSKU 907032` and `2: empty`.
 - A value can have `page_size - 36` bytes (`store.max_value_size`).
 - The keys and one transaction share all but three blocks (`store.max_writes`), so a store is never
   full. The fewer pages are left over, the more copying reclamation does.
-- To use another device, provide the `Flash` port of flash.stet. Its calls may block, but not wait
-  as `io.read` does, and can only fail with `PowerLost`.
+
+### Writing a driver
+To use another device, provide the `Flash` port of flash.stet. Its calls may block, but not wait as
+`io.read` does, and can only fail with `PowerLost`.
+
+Stores are retired by a counter that the driver keeps. `begin_session` adds one to it and returns it,
+and `session` returns it. Both have to work while the device has no power. Keep one counter for each
+device, and share it among all of that device's drivers. It needn't be saved, but it mustn't start
+again while any `Store` on the device still exists.
 
 ### What can't be told from a new chip
 A flash is taken for a new chip if every byte that the driver shows is 0xff, apart from any part of
@@ -109,7 +118,8 @@ Proved of a flash that stands for some values:
   was. Its pages form one ring, each at its key's next version.
 - **A commit that loses power** leaves the flash standing for all of the transaction or none of it.
   That holds at any read, program or erase, however that's torn, and during reclamation too.
-- **`get`** returns the committed value, unless the power fails or a commit has been interrupted.
+- **`get`** returns the committed value, unless the power fails, a commit has been interrupted or the
+  store is retired.
 
 Proved whatever the flash held when it was opened:
 - Opening only succeeds, programs or erases if it has read a whole label of the reported geometry, or
@@ -125,7 +135,10 @@ Proved whatever the flash held when it was opened:
 - Reclamation leaves a block spare. It writes only copies of live pages. No block is erased while it
   has a live page, or one of the ring that's being written.
 - A commit is refused only for a bad or repeated key, a value or a transaction that's over its limit,
-  or an earlier commit that lost power. It then changes nothing. None is refused for lack of room.
+  an earlier commit that lost power, or a retired store. It then changes nothing. None is refused for
+  lack of room.
+- Every opening and format begins a session before it touches the flash, even if it then fails.
+  `commit` and `get` fail with `retired` just when the driver's session isn't the store's own.
 - Apart from reclamation's copies, a commit that succeeds programs exactly one page for each write.
 - `get` only returns a value from a page that passes its checks, and has the right key and version.
 - Recovery takes no key back more than one version from its newest page that's still readable. If it
@@ -137,7 +150,7 @@ Where the proofs stop:
 - **They assume that the device behaves** as core/mirror.stet says. A whole page stays as it was until
   its block is erased. An interrupted program or erase leaves each page that it touches whole or
   unreadable, makes no torn page whole, and touches no other. Its geometry is fixed, its calls return,
-  and only one `Store` writes to it.
+  it never repeats a session number, and calls on it don't overlap.
 - **Each is about one call.** What one call leaves is what the next one needs, so rules 1 to 3 and 6
   of NOTES.md follow for any series of calls. The prover doesn't check that last step.
 - **They say nothing of a call that panics.** Placing and reclaiming pages are proved not to panic for
@@ -154,4 +167,5 @@ operation of the recovery, and reopens with more keys and with fewer. It also ma
 on random geometries. tests/decay.tests damages random pages, and goes on using any flash that opens.
 tests/geometry.tests opens stores under other geometries, and flashes that hold other data.
 tests/format.tests cuts the power at every operation of a format.
+tests/retirement.tests keeps every store that it opens, and goes on using them.
 test/full_size.sh runs the demo for 500,000 moves.

@@ -4,7 +4,7 @@
 pub module
 
 import random
-import ./flash { Address, Block, Flash, Geometry, PowerLost, erased_byte }
+import ./flash { Address, Block, Flash, Geometry, PowerLost, Session, erased_byte }
 
 // How much of a page an interrupted operation changes. With `mixed`, each page gets one of the
 // others at random, so an erase can leave whole, blank and torn pages side by side.
@@ -20,6 +20,8 @@ pub type Chip {
   // interrupted operation, even if it reads as blank, since its cells may be partly charged.
   writable: List<Address?>,
   power: Power = :on,
+  // A power cut leaves this alone, as it does the program's stores.
+  last_session: Session = 0,
   rng: random.Rng,
   // These count interrupted operations too.
   pub readonly programs: Int = 0,
@@ -49,6 +51,13 @@ pub fn Chip.has_power(self) -> Bool { @power is not :off }
 
 pub Chip is Flash {
   fn geometry(self) -> Geometry { @shape }
+
+  fn begin_session(edit self) -> Session {
+    @last_session += 1
+    @last_session
+  }
+
+  fn session(self) -> Session { @last_session }
 
   fn read(self, address: Address, edit bytes: [u8]) {
     if not @has_power() { fail PowerLost {} }

@@ -26,8 +26,18 @@ PowerLost is Shown {
   fn text(self) -> Text { "the flash lost power" }
 }
 
+// Tells one opening or format of a device from the others.
+pub type Session = Int
+
 pub port Flash {
   geometry() readonly -> Geometry
+
+  // Returns a number that this device hasn't given before, through any driver, even if it has no
+  // power. A counter in memory will do, so long as it outlives every Store.
+  begin_session() -> Session
+
+  // Returns the number that the device gave last.
+  session() readonly -> Session
 
   // Fills `bytes`, which is one page long.
   read(address: Address, edit bytes: [u8]) readonly fails PowerLost

@@ -20,7 +20,7 @@ import ./core/protocol {
 import ./core/recovery
 import ./core/space { Space }
 import ./core/survival { Pages }
-import ./flash { Address, Flash, Geometry, PowerLost }
+import ./flash { Address, Flash, Geometry, PowerLost, Session }
 
 // The page format gives 32 bits to a key, and 32 to a page's count of zero bits.
 const max_key_count = 1 << 32
@@ -41,6 +41,7 @@ pub type Problem =
   | too_many_writes(Size)
   | damaged_page(Int)
   | needs_recovery
+  | retired
 
 Problem is Shown {
   fn text(self) -> Text {
@@ -54,16 +55,19 @@ Problem is Shown {
       :too_many_writes(limit) => "a transaction can have at most {limit} writes"
       :damaged_page(key) => "the page of key {key} is damaged"
       :needs_recovery => "a commit was interrupted, so the store has to be opened again"
+      :retired => "the flash has been opened or formatted again since, so use the newest store"
     }
   }
 }
 
-// Use a store only with the flash that it was opened on, and only until that's opened again.
+// Use a store only with the flash that it was opened on. Any later call that opens or formats that
+// flash retires it, even one that fails.
 pub unique type Store {
   pub readonly key_count: Size,
   pub readonly max_value_size: Size,
   // The room that's left for a transaction once every key has a value. So a store is never full.
   pub readonly max_writes: Size,
+  session: Session,
   space: Space,
   versions: List<u64>,
   is_interrupted: Bool = false,
@@ -81,8 +85,15 @@ pub unique type Store {
 pub fn Store.open(key_count: Size) -> Store fails Problem | Unrecognized | Unrecoverable | PowerLost
     uses Flash {
   claim terminates
-  claim never uses Flash except [Flash.geometry, label.inspect, label.write, recovery.recover]
   claim never uses Flash except [
+    Flash.begin_session,
+    Flash.geometry,
+    label.inspect,
+    label.write,
+    recovery.recover,
+  ]
+  claim never uses Flash except [
+    Flash.begin_session,
     Flash.geometry,
     label.inspect,
     label.write,
@@ -96,6 +107,13 @@ pub fn Store.open(key_count: Size) -> Store fails Problem | Unrecognized | Unrec
 
   claim every Flash.geometry() returned shape {
     (fails Problem(_)) == (not can_hold(shape, key_count) and label.inspect never failed _)
+  }
+
+  // However it ends, earlier stores are retired before the flash is looked at.
+  claim Flash.begin_session called
+  claim before label.inspect(_) { Flash.begin_session called }
+  claim if succeeds {
+    last Flash.begin_session returned session and session == result.session
   }
 
   // Nothing is recovered but a store of this geometry or a new chip, and only a new chip is
@@ -153,6 +171,7 @@ pub fn Store.open(key_count: Size) -> Store fails Problem | Unrecognized | Unrec
     }
   }
 
+  session = Flash.begin_session()
   geometry = Flash.geometry()
   if not page.header_size <= geometry.page_size <= max_page_size {
     fail Problem.bad_page_size(geometry.page_size)
@@ -172,6 +191,7 @@ pub fn Store.open(key_count: Size) -> Store fails Problem | Unrecognized | Unrec
     key_count,
     max_value_size: geometry.page_size - page.header_size,
     max_writes: capacity - key_count,
+    session,
     space: recovered.space,
     versions: recovered.versions,
   }
@@ -183,7 +203,11 @@ pub fn Store.open(key_count: Size) -> Store fails Problem | Unrecognized | Unrec
 // again to finish.
 pub fn Store.format() fails PowerLost uses Flash {
   claim terminates
-  claim never uses Flash except [Flash.geometry, Flash.erase]
+  claim never uses Flash except [Flash.begin_session, Flash.geometry, Flash.erase]
+
+  // However it ends, earlier stores are retired before anything is erased.
+  claim Flash.begin_session called
+  claim before Flash.erase(_) { Flash.begin_session called }
 
   // The label is gone before any other block is touched, so what's left of a store never opens.
   claim before Flash.erase(block) { block == 0 or Flash.erase(0) returned _ }
@@ -193,6 +217,7 @@ pub fn Store.format() fails PowerLost uses Flash {
     }
   }
 
+  _ = Flash.begin_session()
   for block in 0..Flash.geometry().block_count {
     invariant every earlier in 0..block { Flash.erase(earlier) returned _ }
 
@@ -202,7 +227,8 @@ pub fn Store.format() fails PowerLost uses Flash {
 
 // Reads a key's value from the flash, or returns none if it has never had one.
 pub fn Store.get(self, key: Int) -> List<u8>? fails Problem | PowerLost uses Flash {
-  claim never uses Flash except [Flash.read]
+  claim never uses Flash except [Flash.session, Flash.read]
+  claim (fails Problem.retired) == not is_newest(@session)
 
   // Whatever the flash returns, a value only comes from a whole page of the key's current version.
   claim if succeeds and result is some(value) {
@@ -215,12 +241,16 @@ pub fn Store.get(self, key: Int) -> List<u8>? fails Problem | PowerLost uses Fla
   }
 
   // If the flash has kept its pages, the result is the committed value.
-  claim if not @is_interrupted and 0 <= key < @key_count and reads_agree_with(@space.image()) {
+  claim if is_newest(@session)
+      and not @is_interrupted
+      and 0 <= key < @key_count
+      and reads_agree_with(@space.image()) {
     fails PowerLost(_) or (succeeds and result == @space.pages[key]?.value)
   }
 
-  claim if @is_interrupted { fails Problem.needs_recovery }
+  claim if is_newest(@session) and @is_interrupted { fails Problem.needs_recovery }
 
+  if Flash.session() != @session { fail Problem.retired }
   if @is_interrupted { fail Problem.needs_recovery }
   if not 0 <= key < @key_count { fail Problem.no_such_key(key) }
 
@@ -259,13 +289,17 @@ pub fn Store.commit(edit self, writes: [Write]) fails Problem | PowerLost uses F
     if @space.has_kept(old @space) { doubt_is_harmless(@space.image(), earlier, []) }
   }
 
+  // Only the newest store gets as far as writing.
+  claim (fails Problem.retired) == not is_newest(@session)
+  claim @session == old @session
+
   // The label is left alone.
   claim before Flash.erase(block) { block > 0 }
   claim before Flash.program(at, _) { at >= (old @space).geometry.pages_per_block }
 
   // There's no commit record.
-  claim never uses Flash except [Space.make_room, Store.write_ring]
-  claim never uses Flash except [Mirror.program, Mirror.duplicate, Mirror.erase]
+  claim never uses Flash except [Flash.session, Space.make_room, Store.write_ring]
+  claim never uses Flash except [Flash.session, Mirror.program, Mirror.duplicate, Mirror.erase]
   claim if succeeds { Store.write_ring.calls.size == 1 }
 
   // Nothing is written between a power failure and the recovery from it.
@@ -273,12 +307,14 @@ pub fn Store.commit(edit self, writes: [Write]) fails Problem | PowerLost uses F
   claim if old @is_interrupted { fails Problem(_) }
 
   // A transaction is never refused for lack of room, and one that's refused changes nothing.
-  claim (fails Problem(_)) == (old @is_interrupted or not (old self).allows(writes))
+  claim (fails Problem(_))
+    == (not is_newest(@session) or old @is_interrupted or not (old self).allows(writes))
   claim if fails Problem(_) { Flash.program never called and Flash.erase never called }
   claim if fails Problem(_) { identical(self, old self) }
   claim @max_writes == old @max_writes and @max_value_size == old @max_value_size
   claim @space.geometry == (old @space).geometry
 
+  if Flash.session() != @session { fail Problem.retired }
   if @refusal(writes) is some(problem) { fail problem }
   proof writes_form_a_ring(earlier, writes)
 
@@ -311,6 +347,7 @@ pub fn Store.commit(edit self, writes: [Write]) fails Problem | PowerLost uses F
 
 fn Store.refusal(self, writes: [Write]) -> Problem? {
   claim (result is none) == (not @is_interrupted and @allows(writes))
+  claim result != Problem.retired
 
   if @is_interrupted { return :needs_recovery }
   if writes.size > @max_writes { return :too_many_writes(@max_writes) }
@@ -399,6 +436,9 @@ fn Store.page_buffer(self) -> List<u8> { List.filled(page.header_size + @max_val
 
 // Whether the flash stands for this store's pages, and has no unfinished ones.
 pub spec fn Store.is_sound(self) -> Bool { holds(@space.image(), @space.pages, []) }
+
+// Whether the flash has said that this session is its latest.
+spec fn is_newest(session: Session) -> Bool { Flash.session returned session }
 
 // Whether these keys leave room for a write, outside the first block, the spare and the open one.
 spec fn can_hold(geometry: Geometry, key_count: Int) -> Bool {

@@ -86,8 +86,10 @@ test "a page that's changed behind the store's back isn't returned" {
   Flash.erase(1)
   expect store.get(0) fails Problem.damaged_page(0)
 
-  var intruder = Store.open(2)
-  intruder.commit(same_value([1], "not"))
+  stamp = Stamp { key: 1, version: 1 }
+  var bytes = store.page_buffer()
+  page.encode(Page { stamp, next: stamp, value: "not" }, edit bytes)
+  Flash.program(4, bytes)
   expect store.get(0) fails Problem.damaged_page(0)
 }
 

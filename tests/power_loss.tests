@@ -116,7 +116,7 @@ fn ReadCut.after(reads: Int) -> ReadCut { ReadCut { at: Flash.read.calls.size + 
 fn ReadCut.has_struck(self) -> Bool { Flash.read.calls.size > @at }
 
 ReadCut is Flash {
-  forward geometry
+  forward geometry, begin_session, session
 
   fn read(self, address: Address, edit bytes: [u8]) {
     Flash.read(address, edit bytes)

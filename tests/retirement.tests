@@ -11,8 +11,9 @@ with Flash = Chip.new(usual)
 
 fn expect_retired(edit store: Store, key: Int) {
   before = (Flash.programs, Flash.erases)
-  expect store.commit([Write { key, value: "late" }]) fails Problem(_)
-  expect store.get(1) fails Problem(_)
+  expect store.commit([Write { key, value: "late" }]) fails Problem.retired
+  expect store.commit([]) fails Problem.retired
+  expect store.get(1) fails Problem.retired
   expect (Flash.programs, Flash.erases) == before
 }
 
