@@ -4,6 +4,10 @@
   then covers data as well as the label, so a power failure during it can leave part of the store for
   the old geometry to open. It isn't refused, since a format has to work whatever the flash holds, and
   a store that was made with a wrong geometry couldn't otherwise be replaced.
+- Should several cores be able to use one flash without holding it? A store checks its session once,
+  at the start of a call, so an opening on another core doesn't stop a commit that's under way. Callers
+  prevent that with `atomic Flash`. The alternative is for every driver to take a session with each
+  read, program and erase, and refuse an old one.
 - Does wear matter? The simulated chip never wears out. A store that's reopened for every commit puts
   all of its erases on the lowest free blocks. The alternative is to start from a different one each time.
 

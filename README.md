@@ -53,6 +53,8 @@ This prints `the power failed`, `1: MSKU 907032` and `2: empty`.
   opening fails with `Unrecognized.other_geometry`, which names the right one. If the flash holds
   data but no store, it fails with `Unrecognized.not_a_store`, as it does for a store that was written
   before there were labels. Neither programs or erases anything.
+- Calls on one flash mustn't overlap. Tasks on one core can't overlap them, but if several cores
+  share a flash, put each call in `atomic Flash { … }`, as tests/sharing.tests does.
 - If the power fails during a format, opening finds the whole old store or an empty one, or fails with
   `Unrecognized`. Format it again to finish. There's one exception: if the format's blocks are larger
   than the old store's, and its first erase is cut short, the old geometry may open part of the store.
