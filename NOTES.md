@@ -8,8 +8,6 @@
   at the start of a call, so an opening on another core doesn't stop a commit that's under way. Callers
   prevent that with `atomic Flash`. The alternative is for every driver to take a session with each
   read, program and erase, and refuse an old one.
-- Does wear matter? The simulated chip never wears out. A store that's reopened for every commit puts
-  all of its erases on the lowest free blocks. The alternative is to start from a different one each time.
 
 ## Rules that must always hold
 1. A move is wholly present or wholly absent, wherever the power fails, even during recovery or
@@ -43,3 +41,5 @@
   is spare.
 - The first write after opening starts a freshly erased block. The rest of a partly written block is
   unused until it's reclaimed.
+- Which free block an opening starts from depends only on what the flash holds. So while the power
+  fails before any commit can finish, the same few blocks are erased each time.

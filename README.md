@@ -98,8 +98,9 @@ The moves account for 1,188,000 of those pages, and nearly all the rest are recl
   (core/rings.stet). Unfinished pages are erased before any new write, which could otherwise supersede
   their links and make them look committed (core/recovery.stet).
 - **Reclamation** copies the live pages out of the block that has fewest. One block is kept spare, so
-  recovery has room to work (core/space.stet). Data isn't moved just to level the wear, and each
-  opening starts again from the lowest free block.
+  recovery has room to work (core/space.stet). Free blocks take turns, and each opening starts from one
+  that's picked by a hash of the number of writes so far, so restarts spread the wear too. Data isn't
+  moved just to level it.
 - **Torn pages** are caught by a count of the page's zero bits, and other damage by a CRC
   (core/page.stet).
 
@@ -160,7 +161,7 @@ Where the proofs stop:
   bits.
 
 Only tested: whole series of calls, what opening finds after a format, that recovery erases torn pages, that each read is of a whole
-page, that a block's pages are programmed in order, which block is reclaimed or reused next, the
+page, that a block's pages are programmed in order, which block is reclaimed or reused next, wear, the
 simulated chip and the demo.
 
 tests/power_loss.tests compares the store with a plain list. It cuts the power at every read, program
@@ -170,4 +171,5 @@ on random geometries. tests/decay.tests damages random pages, and goes on using 
 tests/geometry.tests opens stores under other geometries, and flashes that hold other data.
 tests/format.tests cuts the power at every operation of a format.
 tests/retirement.tests keeps every store that it opens, and goes on using them.
+tests/wear.tests and test/wear.stet count each block's erases over many restarts.
 test/full_size.sh runs the demo for 500,000 moves.

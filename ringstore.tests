@@ -8,6 +8,10 @@ with Flash = Chip.new(small)
 
 fn same_value(keys: [Int], value: [u8]) -> List<Write> { keys.map(key => Write { key, value }) }
 
+fn last_programmed() -> Address {
+  Flash.program.calls[Flash.program.calls.size - 1].args.address
+}
+
 test "committed values are read back, before and after reopening" {
   var store = Store.open(4)
   store.commit([Write { key: 0, value: "full" }, Write { key: 3, value: "" }])
@@ -32,9 +36,10 @@ test "a commit programs one ring of pages, and nothing else" {
 test "a page stays committed after the rest of its ring is erased" {
   var store = Store.open(2)
   for _ in 0..3 { store.commit(same_value([1], "pad")) }
-  store.commit(same_value([0, 1], "cold"))  // This ring straddles the first two data blocks.
+  store.commit(same_value([0, 1], "cold"))  // This ring straddles two blocks.
+  second_block = small.block_of(last_programmed())
   for _ in 0..50 { store.commit(same_value([1], "hot")) }
-  expect Flash.erase.calls.count(call => call.args.block == 2) > 1
+  expect Flash.erase.calls.count(call => call.args.block == second_block) > 1
   expect Store.open(2).get(0) == "cold".bytes
 }
 
@@ -83,13 +88,14 @@ test "a flash that's too small is refused" {
 test "a page that's changed behind the store's back isn't returned" {
   var store = Store.open(2)
   store.commit(same_value([0], "mine"))
-  Flash.erase(1)
+  address = last_programmed()
+  Flash.erase(small.block_of(address))
   expect store.get(0) fails Problem.damaged_page(0)
 
   stamp = Stamp { key: 1, version: 1 }
   var bytes = store.page_buffer()
   page.encode(Page { stamp, next: stamp, value: "not" }, edit bytes)
-  Flash.program(4, bytes)
+  Flash.program(address, bytes)
   expect store.get(0) fails Problem.damaged_page(0)
 }
 
@@ -101,7 +107,8 @@ test "another version of the right key isn't returned" {
   stamp = Stamp { key: 0, version: each(1, 3) }
   var bytes = store.page_buffer()
   page.encode(Page { stamp, next: stamp, value: "not" }, edit bytes)
-  Flash.erase(1)
-  for address in 4..6 { Flash.program(address, bytes) }
+  second = last_programmed()
+  Flash.erase(small.block_of(second))
+  for address in second - 1..=second { Flash.program(address, bytes) }
   expect store.get(0) fails Problem.damaged_page(0)
 }

@@ -1,6 +1,7 @@
 // Counts the live pages in each block, and keeps a queue of blocks for each count, so that choosing
 // a block to fill or to reclaim takes no search of the device. The queue for 0 is the free blocks.
 
+import random
 import ../flash { Block, Geometry }
 import ./queues { Queues }
 
@@ -60,7 +61,7 @@ pub fn Blocks.remove_page(edit self, block: Block) {
   @set_live(block, @live[block] - 1)
 }
 
-// Opens the block that has been free the longest, which spreads the wear until the next recovery.
+// Opens the block that has been free the longest, which spreads the wear.
 pub fn Blocks.open_free(edit self) -> Block {
   require @open is none, @free_count > 0
 
@@ -84,6 +85,25 @@ pub fn Blocks.close(edit self) {
   block = @open.take() else panic("only an open block is closed")
   @queues.push(@live[block], block)
   if @live[block] == 0 { @free_count += 1 }
+}
+
+// Has the free blocks start their turns from the one that this seed picks. A plain remainder of the
+// seed would keep to a few blocks whenever it grew in steps that share a factor with their number.
+pub fn Blocks.rotate_free(edit self, seed: u64) {
+  require @open is none
+
+  claim @open is none and @live == old @live and @pages_per_block == old @pages_per_block
+  claim @free_count == old @free_count
+
+  if @free_count == 0 { return }
+
+  var rng = random.new(seed)
+  for _ in 0..rng.below(@free_count) {
+    invariant @open is none and @live == old @live and @pages_per_block == old @pages_per_block
+
+    _ = @open_free()
+    @close()
+  }
 }
 
 // Returns the block that's cheapest to reclaim, of those that aren't free, open or wholly live.

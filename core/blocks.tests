@@ -38,3 +38,15 @@ test "free blocks take turns" {
     blocks.close()
   }
 }
+
+test "rotating changes which free block is first, and each still gets its turn" (seed: u64) {
+  var blocks = Blocks.new(four_blocks), turns = List<Block>()
+  blocks.add_page(1)
+  blocks.rotate_free(seed)
+  for _ in 0..3 {
+    turns.push(blocks.open_free())
+    blocks.close()
+  }
+
+  expect turns == [0, 2, 3] or turns == [2, 3, 0] or turns == [3, 0, 2]
+}

@@ -143,11 +143,25 @@ fn Plan.new(geometry: Geometry, take found: Scan) -> Plan {
   if find_broken_link(committed) is some(key) { fail Unrecoverable.lost_page(u32(key)) }
 
   spare = find_spare(geometry, committed) else fail Unrecoverable.no_spare_block
+  versions = committed.map(version_of)
   Plan {
-    space: Space.new(geometry, addresses_outside(geometry, committed, spare), mirror),
-    versions: committed.map(version_of),
+    space: Space.new(
+      geometry,
+      addresses_outside(geometry, committed, spare),
+      mirror,
+      writes_in(versions),
+    ),
+    versions,
     dirty_blocks: dirty_blocks.keys(),
   }
+}
+
+// Counts the writes that have ever been committed. The flash keeps no record of its wear, but this
+// changes with every commit, so it can choose where each opening starts.
+fn writes_in(versions: [u64]) -> u64 {
+  var total = u64(0)
+  for version in versions { total = total +% version }
+  total
 }
 
 spec fn Plan.can_start(self) -> Bool {

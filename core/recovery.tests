@@ -41,7 +41,7 @@ test "an unfinished page is erased, and the version before it is saved" {
   before = bytes_at(0)
   recovered = recover(small, 2)
   expect recovered.versions == [1, 0]
-  expect recovered.space.address_of(0) == 4 and bytes_at(4) == before
+  expect recovered.space.address_of(0) == 8 and bytes_at(8) == before
   expect page.is_blank(bytes_at(1))
 }
 

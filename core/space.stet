@@ -107,8 +107,14 @@ pub spec fn Space.has_appended_to(self, earlier: Space) -> Bool {
 }
 
 // Takes the address of each key's live page. No block is open at first, since the blank pages of a
-// partly written one may have been touched by a program that the power cut short.
-pub fn Space.new(geometry: Geometry, addresses: [Address?], take mirror: Mirror) -> Space {
+// partly written one may have been touched by a program that the power cut short. The seed
+// picks which free block is used first.
+pub fn Space.new(
+  geometry: Geometry,
+  addresses: [Address?],
+  take mirror: Mirror,
+  seed: u64,
+) -> Space {
   spec cells = (old mirror).cells
 
   require addresses.size <= 1 << 32
@@ -150,6 +156,7 @@ pub fn Space.new(geometry: Geometry, addresses: [Address?], take mirror: Mirror)
     space.assign(u32(key), address)
   }
 
+  space.blocks.rotate_free(seed)
   space
 }
 

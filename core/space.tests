@@ -8,7 +8,7 @@ const small = Geometry { page_size: 1, pages_per_block: 4, block_count: 5 }
 with Flash = Chip.new(Geometry { ..small, block_count: small.block_count + 1 })
 
 fn empty_space(key_count: Size) -> Space {
-  Space.new(small, List<Address?>.filled(key_count, none), Mirror.new())
+  Space.new(small, List<Address?>.filled(key_count, none), Mirror.new(), seed: 0)
 }
 
 fn Space.put(edit self, key: u32, byte: u8) {
@@ -43,7 +43,7 @@ test "a block that's wholly stale is reused without any copying" {
 
 test "purging a live block and the next free one keeps the live page" {
   Flash.program(device_address(small, 0), [7])
-  var space = Space.new(small, [some(0)], Mirror.new())
+  var space = Space.new(small, [some(0)], Mirror.new(), seed: 0)
   space.purge([0, 1])
   expect byte_at(0) == 0xff
   expect byte_at(space.address_of(0)) == 7

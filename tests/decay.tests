@@ -3,6 +3,7 @@
 
 import random
 import ../chip { Chip }
+import ../core/page { Stamp }
 import ../flash { Address, Flash, Geometry }
 import ../ringstore { Store, Unrecognized, Unrecoverable, Write }
 import ./chips { bytes_on, chip_with }
@@ -15,6 +16,14 @@ fn decayed(original: Chip, addresses: [Address]) -> Chip {
   var bytes = bytes_on(original)
   for address in Set.of(addresses) { bytes[address * geometry.page_size] ^= 1 }
   chip_with(geometry, bytes)
+}
+
+fn addresses_of(chip: Chip, key: u32, version: u64) -> List<Address> {
+  bytes = bytes_on(chip)
+  List.filled_by(geometry.page_count(), address => Address(address)).filter(address => {
+    start = address * geometry.page_size
+    page.decode(bytes[start..start + geometry.page_size])?.stamp == Stamp { key, version }
+  })
 }
 
 // Opens the store, and commits each list of keys in turn.
@@ -37,18 +46,21 @@ fn expect_refusal(damaged: Chip, key_count: Size, key: u32) {
 test "a key doesn't go back to a page whose own ring is broken" {
   var chip = Chip.new(geometry)
   commit_each(edit chip, 3, [[1], [1], [0, 1], [0, 1]])
-  commit_each(edit chip, 3, [[2]])  // This reuses the block that had key 0's first page.
+
+  // This goes on until it has reused the block that had key 0's first page.
+  while not addresses_of(chip, key: 0, version: 1).is_empty() { commit_each(edit chip, 3, [[2]]) }
 
   // Without key 0's second page, both of the pages that key 1 has left are in broken rings.
-  expect_refusal(decayed(chip, [7]), 3, key: 1)
+  expect_refusal(decayed(chip, addresses_of(chip, key: 0, version: 2)), 3, key: 1)
 }
 
 test "a page that reclamation has copied isn't taken for an unfinished one" {
   var chip = Chip.new(geometry)
 
-  // The ring straddles the first two data blocks, and the last commit reclaims the first of them.
+  // The ring straddles two blocks, and the last commit reclaims the first of them.
   commit_each(edit chip, 4, [[2], [2], [0, 1], [3], [2], [2], [2], [2], [2]])
-  expect_refusal(decayed(chip, [6]), 4, key: 0)
+  expect addresses_of(chip, key: 0, version: 1).size == 2
+  expect_refusal(decayed(chip, addresses_of(chip, key: 1, version: 1)), 4, key: 0)
 }
 
 fn has_whole_label(chip: Chip) -> Bool {
