@@ -13,7 +13,7 @@
 1. A move is wholly present or wholly absent, wherever the power fails, even during recovery or
    reclamation.
 2. An acknowledged move is never lost, however many blocks are erased later, and however many stores
-   a program has opened on the flash.
+   a program has opened on the flash. Only a format discards it.
 3. A move that recovery found unfinished never comes back.
 4. A torn page is never returned as data.
 5. A commit writes the move's own pages, and no commit record.
@@ -39,6 +39,7 @@
 - Opening fails, and changes nothing, on these signs of damage: a broken ring has no earlier version
   to go back to, or only one whose own ring is broken; a page of a broken ring has a copy; or no block
   is spare.
+- A store whose label is damaged is refused as `not_a_store`.
 - The first write after opening starts a freshly erased block. The rest of a partly written block is
   unused until it's reclaimed.
 - Which free block an opening starts from depends only on what the flash holds. So while the power

@@ -83,7 +83,7 @@ demo/main.stet works the yard while the power keeps failing, and checks every re
 
     $ stet build demo/main.stet -o tmp/yard && tmp/yard --moves 300000
     300000 moves and 25 power cuts in 495 ms
-    1728937 pages programmed, 27045 blocks erased
+    1731058 pages programmed, 27081 blocks erased
     recovery scan in 2 ms
     every record matches the yard
 
@@ -110,7 +110,7 @@ value is still on the flash, or to none. That can undo all or part of its transa
 ones that wrote the key. Where the links still show the damage, opening fails with `lost_page`.
 
 ## What's proved, and what's tested
-The proofs are about the real `open`, `commit` and `get`, for every geometry and transaction.
+The proofs are about the real `open`, `format`, `commit` and `get`, for every geometry and transaction.
 core/protocol.stet says which committed values a flash *stands for*. A blank one stands for none.
 
 Proved of a flash that stands for some values:
@@ -125,13 +125,7 @@ Proved of a flash that stands for some values:
   store is retired.
 
 Proved whatever the flash held when it was opened:
-- Opening only succeeds, programs or erases if it has read a whole label of the reported geometry, or
-  has read every page and found a new chip. Neither of those is refused as `Unrecognized`, however
-  the first opening's label was torn.
-- A label decodes to the geometry that it was made for. Recovery and commits never touch its block.
 - Opening, committing and formatting come to an end.
-- A format erases the label's block before any other, programs nothing, and only returns once it has
-  erased every block.
 - If opening succeeds, the flash stands for the values that it found, so all of the above holds from
   then on. This leaves out a flash with pages that one `Store` never writes: two different ones with
   the same key and version, or one at version 0.
@@ -148,21 +142,29 @@ Proved whatever the flash held when it was opened:
   refuses a flash, it has written nothing.
 - A page decodes to what was encoded. If any of its zero bits are left as ones, as by an interrupted
   program or erase, it's rejected.
+- Opening only succeeds, programs or erases if it has read a whole label of the reported geometry, or
+  has read every page and found a new chip, which may have a torn label. Neither of those is refused
+  as `Unrecognized`.
+- A label decodes to the geometry that it was made for. Recovery and commits never program or erase
+  its block.
+- A format erases the label's block before any other, programs nothing, and only succeeds once it has
+  erased every block.
 
 Where the proofs stop:
 - **They assume that the device behaves** as core/mirror.stet says. A whole page stays as it was until
   its block is erased. An interrupted program or erase leaves each page that it touches whole or
-  unreadable, makes no torn page whole, and touches no other. Its geometry is fixed, its calls return,
-  it never repeats a session number, and calls on it don't overlap.
+  unreadable, makes no torn page whole, and touches no other. Its geometry is fixed while a store is
+  open, its calls return, it never repeats a session number, and the stores' calls on it don't overlap.
 - **Each is about one call.** What one call leaves is what the next one needs, so rules 1 to 3 and 6
   of NOTES.md follow for any series of calls. The prover doesn't check that last step.
 - **They say nothing of a call that panics.** Placing and reclaiming pages are proved not to panic for
   lack of room. Other indexes and sums may be checked at run time, such as that a version fits in 64
   bits.
 
-Only tested: whole series of calls, what opening finds after a format, that recovery erases torn pages, that each read is of a whole
-page, that a block's pages are programmed in order, which block is reclaimed or reused next, wear, the
-simulated chip and the demo.
+Only tested: whole series of calls, that an interrupted first opening leaves nothing but a torn or
+whole label, what opening finds after a format, that recovery erases torn pages, that each read is of
+a whole page, that a block's pages are programmed in order, which block is reclaimed or reused next,
+how wear is spread, the simulated chip and the demo.
 
 tests/power_loss.tests compares the store with a plain list. It cuts the power at every read, program
 and erase of a small workload, with each kind of tear. After a torn one it cuts again at every
@@ -170,6 +172,7 @@ operation of the recovery, and reopens with more keys and with fewer. It also ma
 on random geometries. tests/decay.tests damages random pages, and goes on using any flash that opens.
 tests/geometry.tests opens stores under other geometries, and flashes that hold other data.
 tests/format.tests cuts the power at every operation of a format.
-tests/retirement.tests keeps every store that it opens, and goes on using them.
+tests/retirement.tests keeps every store that it opens, and goes on using them, and
+tests/sharing.tests opens them from several tasks and cores.
 tests/wear.tests and test/wear.stet count each block's erases over many restarts.
 test/full_size.sh runs the demo for 500,000 moves.

@@ -185,6 +185,7 @@ pub fn Store.open(key_count: Size) -> Store fails Problem | Unrecognized | Unrec
   if key_count > key_limit { fail Problem.too_many_keys(key_limit) }
   if geometry.block_count == 1 { fail Problem.too_few_blocks }
 
+  // Recovery has nothing to write on a new chip, so the label is still the first thing written.
   recovered = recovery.recover(data_blocks(geometry), key_count)
   if contents == :nothing { label.write(geometry) }
   Store {
