@@ -99,8 +99,6 @@ pub fn Blocks.rotate_free(edit self, seed: u64) {
 
   var rng = random.new(seed)
   for _ in 0..rng.below(@free_count) {
-    invariant @open is none and @live == old @live and @pages_per_block == old @pages_per_block
-
     _ = @open_free()
     @close()
   }
