@@ -229,6 +229,7 @@ pub fn Store.format() fails PowerLost uses Flash {
 // Reads a key's value from the flash, or returns none if it has never had one.
 pub fn Store.get(self, key: Int) -> List<u8>? fails Problem | PowerLost uses Flash {
   claim never uses Flash except [Flash.session, Flash.read]
+  claim Flash.session called
   claim (fails Problem.retired) == not is_newest(@session)
 
   // Whatever the flash returns, a value only comes from a whole page of the key's current version.
@@ -291,6 +292,7 @@ pub fn Store.commit(edit self, writes: [Write]) fails Problem | PowerLost uses F
   }
 
   // Only the newest store gets as far as writing.
+  claim Flash.session called
   claim (fails Problem.retired) == not is_newest(@session)
   claim @session == old @session
 
