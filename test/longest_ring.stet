@@ -32,7 +32,8 @@ fn main() {
     write_every_key("torn") catch PowerLost(_) {}
   }
 
-  if chip.programs != 2 * key_count { panic("the cut missed the last page") }
+  // One more page was programmed for the label.
+  if chip.programs != 1 + 2 * key_count { panic("the cut missed the last page") }
 
   chip.restore_power()
   with Flash = edit chip {
