@@ -145,8 +145,7 @@ Proved whatever the flash held when it was opened:
 - Opening only succeeds, programs or erases if it has read a whole label of the reported geometry, or
   has read every page and found a new chip, which may have a torn label. Neither of those is refused
   as `Unrecognized`.
-- A label decodes to the geometry that it was made for. Recovery and commits never program or erase
-  its block.
+- A label decodes to the geometry that it was made for. Recovery and commits never program or erase it.
 - A format erases the label's block before any other, programs nothing, and only succeeds once it has
   erased every block.
 

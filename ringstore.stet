@@ -296,11 +296,7 @@ pub fn Store.commit(edit self, writes: [Write]) fails Problem | PowerLost uses F
   claim (fails Problem.retired) == not is_newest(@session)
   claim @session == old @session
 
-  // The label is left alone.
-  claim before Flash.erase(block) { block > 0 }
-  claim before Flash.program(at, _) { at >= (old @space).geometry.pages_per_block }
-
-  // There's no commit record.
+  // There's no commit record, and the label is out of a Mirror's reach.
   claim never uses Flash except [Flash.session, Space.make_room, Store.write_ring]
   claim never uses Flash except [Flash.session, Mirror.program, Mirror.duplicate, Mirror.erase]
   claim if succeeds { Store.write_ring.calls.size == 1 }

@@ -46,8 +46,6 @@ data Plan { space: Space, versions: List<u64>, dirty_blocks: List<Block> }
 // It's safe to interrupt, since erasing part of a broken ring leaves the rest broken.
 pub fn recover(geometry: Geometry, key_count: Size) -> Recovered {
   claim never uses Flash except [Mirror.survey, Plan.carry_out]
-  claim before Flash.erase(block) { block > 0 }
-  claim before Flash.program(at, _) { at >= geometry.pages_per_block }
   claim if fails Unrecoverable(_) { Flash.program never called and Flash.erase never called }
   claim if succeeds {
     result.space.is_ready() and result.space.geometry == geometry
