@@ -1,14 +1,4 @@
 # Notes
-## Open questions
-- Should a format be refused if the driver's blocks are larger than the old store's? Its first erase
-  then covers data as well as the label, so a power failure during it can leave part of the store for
-  the old geometry to open. It isn't refused, since a format has to work whatever the flash holds, and
-  a store that was made with a wrong geometry couldn't otherwise be replaced.
-- Should several cores be able to use one flash without holding it? A store checks its session once,
-  at the start of a call, so an opening on another core doesn't stop a commit that's under way. Callers
-  prevent that with `atomic Flash`. The alternative is for every driver to take a session with each
-  read, program and erase, and refuse an old one.
-
 ## Rules that must always hold
 1. A move is wholly present or wholly absent, wherever the power fails, even during recovery or
    reclamation.
@@ -25,20 +15,29 @@
    interrupted a format.
 10. No value from before a format comes back after it, and an interrupted one never leaves part of the
     store, within the limit that README.md gives.
+11. A removed value never comes back, and no name or key ever shows another's value, whatever power
+    failures, reclamation and reopenings follow.
+12. A transaction of names, keys and removals is a move, so rules 1 to 3 and 5 cover it.
+13. A name is listed, once, just when it has a value.
 
 ## Other rules
-- A transaction that names a key twice is refused. One with no writes does nothing.
-- A key can't be deleted, though its value can be empty.
-- A store can be reopened with more keys, but not with too few for the pages on the flash.
+- A transaction that has a key or a name twice is refused, even if it only removes it. One with no
+  changes does nothing.
+- Reading or removing a name of no bytes, or of more than 64, is refused. A name that's only too long
+  for this flash's pages can't be set, but is otherwise just absent. Any prefix can be listed.
+- Removing an absent name programs nothing. Removing a key always programs a page.
+- A store can't be reopened without a key that has ever been set or removed, or with less room than
+  the most names that it has held at once. An interrupted transaction may count too, until an opening
+  has cleared it away.
 - A wrong geometry is reported ahead of too many keys, which it may be the cause of. A page size that
   no store can have is still `bad_page_size`.
 - A format leaves the flash blank, so the next opening decides the new store's geometry.
 - A flash of one block can't be opened, even with no keys.
-- After a commit loses power, `get` is refused as well as `commit`, until the store is opened again.
+- After a transaction loses power, reading and listing are refused too, until the store is opened again.
 - A retired store fails with `retired` ahead of any other problem, even for a transaction with no writes.
 - Opening fails, and changes nothing, on these signs of damage: a broken ring has no earlier version
-  to go back to, or only one whose own ring is broken; a page of a broken ring has a copy; or no block
-  is spare.
+  to go back to, or only one whose own ring is broken; a page of a broken ring has a copy; no block is
+  spare; or a name has two values.
 - A store whose label is damaged is refused as `not_a_store`.
 - The first write after opening starts a freshly erased block. The rest of a partly written block is
   unused until it's reclaimed.

@@ -55,9 +55,10 @@ This prints `the power failed`, `1: MSKU 907032` and `2: empty`.
   before there were labels. Neither programs or erases anything.
 - Calls on one flash mustn't overlap. Tasks on one core can't overlap them, but if several cores
   share a flash, put each call in `atomic Flash { … }`, as tests/sharing.tests does.
-- If the power fails during a format, opening finds the whole old store or an empty one, or fails with
-  `Unrecognized`. Format it again to finish. There's one exception: if the format's blocks are larger
-  than the old store's, and its first erase is cut short, the old geometry may open part of the store.
+- A format is never refused. If the power fails during one, opening finds the whole old store or an
+  empty one, or fails with `Unrecognized`. Format it again to finish. There's one exception: if the
+  format's blocks are larger than the old store's, and its first erase is cut short, the old geometry
+  may open part of the store.
 - A value can have `page_size - 36` bytes (`store.max_value_size`).
 - The keys and one transaction share all but three blocks (`store.max_writes`), so a store is never
   full. The fewer pages are left over, the more copying reclamation does.
