@@ -28,6 +28,11 @@ const max_page_size = 1 << 29
 
 pub data Write { key: Int, value: [u8] }
 
+pub type Change = set_key(Int, [u8]) | remove_key(Int)
+
+// What one page of a ring says. With no value, it's a removal.
+data Update { key: Int, value: [u8]? }
+
 pub type Unrecognized = label.Unrecognized
 pub type Unrecoverable = recovery.Unrecoverable
 
@@ -70,6 +75,8 @@ pub unique type Store {
   session: Session,
   space: Space,
   versions: List<u64>,
+  // This is set while a ring is written. If that stops partway, another commit could supersede a
+  // missing page, and so make the broken ring look committed.
   is_interrupted: Bool = false,
 }
   claim @space.addresses.size == @key_count and are_current(@versions, @space.pages)
@@ -226,7 +233,7 @@ pub fn Store.format() fails PowerLost uses Flash {
   }
 }
 
-// Reads a key's value from the flash, or returns none if it has never had one.
+// Reads a key's value from the flash, or returns none if it has none.
 pub fn Store.get(self, key: Int) -> List<u8>? fails Problem | PowerLost uses Flash {
   claim never uses Flash except [Flash.session, Flash.read]
   claim Flash.session called
@@ -271,13 +278,12 @@ pub fn Store.get(self, key: Int) -> List<u8>? fails Problem | PowerLost uses Fla
 // transaction committed.
 pub fn Store.commit(edit self, writes: [Write]) fails Problem | PowerLost uses Flash {
   spec earlier = (old @space).pages
-  spec ring = ring_for(earlier, writes)
-  spec later = with_ring(earlier, ring)
+  spec later = with_ring(earlier, ring_for(earlier, updates_for(writes)))
 
   claim terminates
 
   // The transaction gives each of its keys the value that was asked for, and changes no other.
-  claim if not fails Problem(_) { has_applied(writes, earlier, later) }
+  claim if not fails Problem(_) { has_applied(updates_for(writes), earlier, later) }
 
   // Once it returns, the flash stands for the new pages.
   claim if succeeds { @space.pages == later and not @is_interrupted }
@@ -307,19 +313,51 @@ pub fn Store.commit(edit self, writes: [Write]) fails Problem | PowerLost uses F
 
   // A transaction is never refused for lack of room, and one that's refused changes nothing.
   claim (fails Problem(_))
-    == (not is_newest(@session) or old @is_interrupted or not (old self).allows(writes))
+    == (not is_newest(@session)
+      or old @is_interrupted
+      or not (old self).allows(updates_for(writes)))
   claim if fails Problem(_) { Flash.program never called and Flash.erase never called }
   claim if fails Problem(_) { identical(self, old self) }
   claim @max_writes == old @max_writes and @max_value_size == old @max_value_size
   claim @space.geometry == (old @space).geometry
 
   if Flash.session() != @session { fail Problem.retired }
-  if @refusal(writes) is some(problem) { fail problem }
-  proof writes_form_a_ring(earlier, writes)
+  updates = updates_for(writes)
+  if @refusal(updates) is some(problem) { fail problem }
 
-  // If this stops partway, another commit could supersede a missing page, and so make the broken
-  // ring look committed.
   @is_interrupted = true
+  @save(updates)
+  @is_interrupted = false
+}
+
+// Like `commit`, for a transaction that may also remove records.
+pub fn Store.apply(edit self, changes: [Change]) fails Problem | PowerLost uses Flash {
+  if Flash.session() != @session { fail Problem.retired }
+  updates = changes.map(change => change.to_key())
+  if @refusal(updates) is some(problem) { fail problem }
+
+  @is_interrupted = true
+  @save(updates)
+  @is_interrupted = false
+}
+
+fn updates_for(writes: [Write]) -> List<Update> {
+  writes.map(write => Update { key: write.key, value: write.value })
+}
+
+fn Change.to_key(self) -> Update {
+  match self {
+    :set_key(key, value) => Update { key, value }
+    :remove_key(key) => Update { key, value: none }
+  }
+}
+
+// Writes one ring, and makes its pages the live ones.
+fn Store.save(edit self, writes: [Update]) {
+  spec earlier = (old @space).pages
+  spec ring = ring_for(earlier, writes)
+
+  proof writes_form_a_ring(earlier, writes)
   @space.make_room(writes.size)
   proof if (old self).is_sound() {
     copies_are_harmless(@space.image(), (old @space).image(), earlier, [])
@@ -340,11 +378,9 @@ pub fn Store.commit(edit self, writes: [Write]) fails Problem | PowerLost uses F
     @space.assign(u32(write.key), addresses[at])
     @versions[write.key] += 1
   }
-
-  @is_interrupted = false
 }
 
-fn Store.refusal(self, writes: [Write]) -> Problem? {
+fn Store.refusal(self, writes: [Update]) -> Problem? {
   claim (result is none) == (not @is_interrupted and @allows(writes))
   claim result != Problem.retired
 
@@ -358,7 +394,7 @@ fn Store.refusal(self, writes: [Write]) -> Problem? {
     }
 
     if not 0 <= write.key < @key_count { return :no_such_key(write.key) }
-    if write.value.size > @max_value_size { return :value_too_large(@max_value_size) }
+    if (write.value?.size else 0) > @max_value_size { return :value_too_large(@max_value_size) }
     if keys.has(write.key) { return :repeated_key(write.key) }
     keys.add(write.key)
   }
@@ -367,7 +403,7 @@ fn Store.refusal(self, writes: [Write]) -> Problem? {
 }
 
 // Programs a page for each write, and returns their addresses.
-fn Store.write_ring(edit self, writes: [Write]) -> List<Address> {
+fn Store.write_ring(edit self, writes: [Update]) -> List<Address> {
   spec earlier = old @space
   spec ring = ring_for(earlier.pages, writes)
   spec later = with_ring(earlier.pages, ring)
@@ -447,13 +483,13 @@ spec fn can_hold(geometry: Geometry, key_count: Int) -> Bool {
     and (key_count == 0 or key_count < (geometry.block_count - 3) * geometry.pages_per_block)
 }
 
-spec fn Store.allows(self, writes: [Write]) -> Bool {
+spec fn Store.allows(self, writes: [Update]) -> Bool {
   writes.size <= @max_writes and writes.all_distinct(write => write.key) and every write in writes {
-    0 <= write.key < @key_count and write.value.size <= @max_value_size
+    0 <= write.key < @key_count and (write.value?.size else 0) <= @max_value_size
   }
 }
 
-spec fn has_applied(writes: [Write], earlier: Pages, later: Pages) -> Bool {
+spec fn has_applied(writes: [Update], earlier: Pages, later: Pages) -> Bool {
   later.size == earlier.size
     and (every write in writes {
       later.get(write.key) is some(some(page)) and page.value == write.value
@@ -462,9 +498,9 @@ spec fn has_applied(writes: [Write], earlier: Pages, later: Pages) -> Bool {
 }
 
 // The pages that a transaction should write.
-spec fn ring_for(pages: Pages, writes: [Write]) -> [Record] {
+spec fn ring_for(pages: Pages, writes: [Update]) -> [Record] {
   range_list(0, writes.size).map(at => {
-    Write { key, value } = writes[at]
+    Update { key, value } = writes[at]
     next_key = writes[if at + 1 < writes.size { at + 1 } else { 0 }].key
     Record {
       key,
@@ -476,7 +512,7 @@ spec fn ring_for(pages: Pages, writes: [Write]) -> [Record] {
   })
 }
 
-proof fn writes_form_a_ring(pages: Pages, writes: [Write]) {
+proof fn writes_form_a_ring(pages: Pages, writes: [Update]) {
   require writes.all_distinct(write => write.key),
     every write in writes { 0 <= write.key < pages.size }
 

@@ -112,3 +112,34 @@ test "another version of the right key isn't returned" {
   for address in second - 1..=second { Flash.program(address, bytes) }
   expect store.get(0) fails Problem.damaged_page(0)
 }
+
+test "a removed key has no value until it's set again" {
+  var store = Store.open(3)
+  store.commit(same_value([0, 1], "here"))
+  store.apply([:remove_key(0), :set_key(1, ""), :remove_key(2)])
+  expect Flash.programs == label_programs + 5
+  if each(false, true) { store = Store.open(3) }
+  expect store.get(0) is none and store.get(1) == "".bytes and store.get(2) is none
+
+  store.commit(same_value([0], "back"))
+  expect Store.open(3).get(0) == "back".bytes
+}
+
+test "a removal is refused as a write is" {
+  var store = Store.open(6)
+  expect store.apply([:remove_key(6)]) fails Problem.no_such_key(6)
+  expect store.apply([:set_key(1, ""), :remove_key(1)]) fails Problem.repeated_key(1)
+  expect store.apply([
+    :remove_key(0),
+    :remove_key(1),
+    :remove_key(2),
+  ]) fails Problem.too_many_writes(2)
+  expect Flash.programs == label_programs
+}
+
+test "a removed key can't be left out, since another's ring may link to it" {
+  var store = Store.open(2)
+  store.apply([:set_key(0, "kept"), :remove_key(1)])
+  expect Store.open(1) fails Unrecoverable.unknown_key(1)
+  expect Store.open(2).get(0) == "kept".bytes
+}

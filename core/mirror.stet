@@ -19,7 +19,7 @@ pub fn device_address(geometry: Geometry, address: Address) -> Address {
 }
 
 // What a whole page says.
-pub spec data Record { key: Int, version: Int, next_key: Int, next_version: Int, value: List<u8> }
+pub spec data Record { key: Int, version: Int, next_key: Int, next_version: Int, value: List<u8>? }
 
 pub spec fn record_in(bytes: [u8]) -> Record? {
   found = try page.decode(bytes)

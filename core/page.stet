@@ -4,7 +4,7 @@
 //      4  u32  the CRC-32C from byte 8 on
 //      8  u32  key        12  u64  version
 //     20  u32  next key   24  u64  next version
-//     32  u32  the value's size
+//     32  u32  the value's size, or 0xffffffff if the key's value was removed
 //     36       the value, and then 0xff to the end of the page
 //
 // A CRC alone would pass one torn page in 2^32. The count of zeros (a Berger code) passes none. An
@@ -21,22 +21,28 @@ const next_at = 20
 const value_size_at = 32
 pub const header_size = 36
 
+const no_value: u32 = 0xffff_ffff
+
 // Names one version of a key's page. A key's versions count up from 1.
 pub data Stamp { key: u32, version: u64 }
 
 // `next` is the following page of the same transaction, or the first if this is the last.
-pub data Page { stamp: Stamp, next: Stamp, value: [u8] }
+//
+// A page with no value records a removal. It stays live like any other, since it hides its key's
+// older pages, and other rings may need its version as evidence that they committed.
+pub data Page { stamp: Stamp, next: Stamp, value: [u8]? }
 
 pub fn encode(page: Page, edit bytes: [u8]) {
-  require header_size + page.value.size <= bytes.size
+  require header_size + (page.value?.size else 0) <= bytes.size <= no_value
 
   claim decode(bytes) == page
 
-  value_end = header_size + page.value.size
+  value = page.value else []
+  value_end = header_size + value.size
   store_stamp(edit bytes, stamp_at, page.stamp)
   store_stamp(edit bytes, next_at, page.next)
-  bytes.store_le32(value_size_at, u32(page.value.size))
-  bytes[header_size..value_end].copy_from(page.value)
+  bytes.store_le32(value_size_at, if page.value is none { no_value } else { u32(value.size) })
+  bytes[header_size..value_end].copy_from(value)
   bytes[value_end..].fill(erased_byte)
   bytes.store_le32(crc_at, crc.crc32c(0, bytes[stamp_at..]))
   bytes.store_le32(zero_count_at, u32(count_zeros(bytes[crc_at..])))
@@ -48,7 +54,13 @@ pub fn decode(bytes: [u8]) -> Page? {
   if bytes.load_le32(zero_count_at) != count_zeros(bytes[crc_at..]) { return none }
   if bytes.load_le32(crc_at) != crc.crc32c(0, bytes[stamp_at..]) { return none }
 
-  value = try bytes.slice(header_size, header_size + Int(bytes.load_le32(value_size_at)))
+  size = bytes.load_le32(value_size_at)
+  value = if size == no_value {
+    none
+  } else {
+    some(try bytes.slice(header_size, header_size + Int(size)))
+  }
+
   Page { stamp: load_stamp(bytes, stamp_at), next: load_stamp(bytes, next_at), value }
 }
 

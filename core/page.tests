@@ -54,3 +54,10 @@ test "a tear that fools the CRC is still detected" {
   expect crc.crc32c(0, bytes[stamp_at..]) == bytes.load_le32(crc_at)
   expect decode(bytes) is none
 }
+
+test "a removal isn't an empty value, even on the smallest page" (stamp: Stamp, next: Stamp) {
+  size = header_size + each(0, 1, 476)
+  expect decode(encoded(Page { stamp, next, value: none }, size)) is some(Page { value: none, .. })
+  expect decode(encoded(Page { stamp, next, value: [] }, size))
+    is some(Page { value: some([]), .. })
+}
