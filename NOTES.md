@@ -29,6 +29,11 @@
 - A store can't be reopened without a key that has ever been set or removed, or with less room than
   the most names that it has held at once. An interrupted transaction may count too, until an opening
   has cleared it away.
+- Too much room for names is reported as `too_many_keys`, with the limit for keys and names together.
+  Too little is `unknown_key`, with a key near 2^32. The old error types have no new cases, so a program
+  that matches on all of them still compiles.
+- Keys and names share the page format's 2^32 numbers, and names never get one that a key could need.
+  So on a flash of more than 2^31 pages, the room is at most 2^32 less the most keys that it could have.
 - A wrong geometry is reported ahead of too many keys, which it may be the cause of. A page size that
   no store can have is still `bad_page_size`.
 - A format leaves the flash blank, so the next opening decides the new store's geometry.

@@ -18,12 +18,12 @@ import ./core/protocol {
   will_stand_for_either, with_ring,
 }
 import ./core/recovery
+import ./core/slots { max_key_count, renumber }
 import ./core/space { Space }
 import ./core/survival { Pages }
 import ./flash { Address, Flash, Geometry, PowerLost, Session }
 
-// The page format gives 32 bits to a key, and 32 to a page's count of zero bits.
-const max_key_count = 1 << 32
+// The page format gives 32 bits to a page's count of zero bits.
 const max_page_size = 1 << 29
 
 pub data Write { key: Int, value: [u8] }
@@ -52,7 +52,7 @@ Problem is Shown {
   fn text(self) -> Text {
     match self {
       :bad_page_size(size) => "a page needs {page.header_size} to {max_page_size} bytes, not {size}"
-      :too_many_keys(limit) => "this flash has room for at most {limit} keys"
+      :too_many_keys(limit) => "this flash has room for at most {limit} keys, less any names"
       :too_few_blocks => "even a store with no keys needs two blocks"
       :no_such_key(key) => "the store has no key {key}"
       :repeated_key(key) => "key {key} is written twice in one transaction"
@@ -69,8 +69,10 @@ Problem is Shown {
 // flash retires it, even one that fails.
 pub unique type Store {
   pub readonly key_count: Size,
+  // The most names that can have a value at once.
+  pub readonly name_room: Size,
   pub readonly max_value_size: Size,
-  // The room that's left for a transaction once every key has a value. So a store is never full.
+  // The pages that are left for a transaction once every key and slot has one.
   pub readonly max_writes: Size,
   session: Session,
   space: Space,
@@ -79,18 +81,20 @@ pub unique type Store {
   // missing page, and so make the broken ring look committed.
   is_interrupted: Bool = false,
 }
-  claim @space.addresses.size == @key_count and are_current(@versions, @space.pages)
-  claim @space.pages.size == @key_count
-  claim @key_count <= max_key_count and @key_count + @max_writes <= space.capacity(@space.geometry)
+  claim @space.addresses.size == @key_count + @name_room and are_current(@versions, @space.pages)
+  claim @space.pages.size == @key_count + @name_room
+  claim @key_count + @name_room <= max_key_count
+  claim @key_count + @name_room + @max_writes <= space.capacity(@space.geometry)
   // Between commits, a block is always spare.
   claim @is_interrupted or @space.is_ready()
 
-// Opens the store on the flash, with the keys 0..key_count, and clears away any unfinished
-// transaction. A blank flash is an empty store. A later call may ask for more keys.
+// Opens the store on the flash, with the keys 0..key_count and room for this many names, and clears
+// away any unfinished transaction. A blank flash is an empty store. A later call may ask for more
+// keys or more room.
 //
 // It fails with Unrecognized if the flash holds a store of another geometry, or other data.
-pub fn Store.open(key_count: Size) -> Store fails Problem | Unrecognized | Unrecoverable | PowerLost
-    uses Flash {
+pub fn Store.open(key_count: Size, name_room: Size = 0) -> Store
+    fails Problem | Unrecognized | Unrecoverable | PowerLost uses Flash {
   claim terminates
   claim never uses Flash except [
     Flash.begin_session,
@@ -113,7 +117,8 @@ pub fn Store.open(key_count: Size) -> Store fails Problem | Unrecognized | Unrec
   }
 
   claim every Flash.geometry() returned shape {
-    (fails Problem(_)) == (not can_hold(shape, key_count) and label.inspect never failed _)
+    (fails Problem(_))
+      == (not can_hold(shape, key_count, name_room) and label.inspect never failed _)
   }
 
   // However it ends, earlier stores are retired before the flash is looked at.
@@ -136,12 +141,16 @@ pub fn Store.open(key_count: Size) -> Store fails Problem | Unrecognized | Unrec
   claim if succeeds { label.inspect returned :store or label.write returned _ }
   claim if fails Unrecognized(_) { label.inspect failed Unrecognized(_) }
 
-  claim if succeeds { result.key_count == key_count and not result.is_interrupted }
+  claim if succeeds {
+    result.key_count == key_count and result.name_room == name_room and not result.is_interrupted
+  }
+
   claim if succeeds {
     any Flash.geometry() returned shape {
       result.space.geometry == data_blocks(shape)
         and result.max_value_size == shape.page_size - page.header_size
-        and result.max_writes == max(shape.block_count - 3, 0) * shape.pages_per_block - key_count
+        and result.max_writes
+          == max(shape.block_count - 3, 0) * shape.pages_per_block - key_count - name_room
     }
   }
 
@@ -149,10 +158,10 @@ pub fn Store.open(key_count: Size) -> Store fails Problem | Unrecognized | Unrec
   // If the power fails first, the flash still stands for them.
   claim every image: Image, pages: Pages {
     if (every Flash.geometry() returned shape {
-      shape.block_count > 1 and recovery.is_scanned(image, data_blocks(shape))
+      shape.block_count > 1 and recovery.is_scanned(image, data_blocks(shape), key_count)
     })
         and stands_for(image, pages)
-        and pages.size == key_count {
+        and pages.size == key_count + name_room {
       if succeeds {
         result.space.pages == pages and result.is_sound()
       } else {
@@ -163,7 +172,7 @@ pub fn Store.open(key_count: Size) -> Store fails Problem | Unrecognized | Unrec
 
   // Even if it's damaged, no key goes back by more than one version.
   claim every image: Image {
-    if succeeds and recovery.is_scanned(image, result.space.geometry) {
+    if succeeds and recovery.is_scanned(image, result.space.geometry, key_count) {
       are_recent(result.space.pages, image)
     }
   }
@@ -172,7 +181,7 @@ pub fn Store.open(key_count: Size) -> Store fails Problem | Unrecognized | Unrec
   // commit is as safe as on any other.
   claim every image: Image {
     if succeeds
-        and recovery.is_scanned(image, result.space.geometry)
+        and recovery.is_scanned(image, result.space.geometry, key_count)
         and has_one_page_per_version(image.cells) {
       result.is_sound()
     }
@@ -189,16 +198,18 @@ pub fn Store.open(key_count: Size) -> Store fails Problem | Unrecognized | Unrec
 
   capacity = if geometry.block_count > 1 { space.capacity(data_blocks(geometry)) } else { 0 }
   key_limit = min(max(capacity - 1, 0), max_key_count)
-  if key_count > key_limit { fail Problem.too_many_keys(key_limit) }
+  shared_limit = min(key_limit, key_count + slots.limit(key_limit))
+  if key_count + name_room > shared_limit { fail Problem.too_many_keys(shared_limit) }
   if geometry.block_count == 1 { fail Problem.too_few_blocks }
 
   // Recovery has nothing to write on a new chip, so the label is still the first thing written.
-  recovered = recovery.recover(data_blocks(geometry), key_count)
+  recovered = recovery.recover(data_blocks(geometry), key_count, name_room)
   if contents == :nothing { label.write(geometry) }
   Store {
     key_count,
+    name_room,
     max_value_size: geometry.page_size - page.header_size,
-    max_writes: capacity - key_count,
+    max_writes: capacity - key_count - name_room,
     session,
     space: recovered.space,
     versions: recovered.versions,
@@ -242,7 +253,7 @@ pub fn Store.get(self, key: Int) -> List<u8>? fails Problem | PowerLost uses Fla
   // Whatever the flash returns, a value only comes from a whole page of the key's current version.
   claim if succeeds and result is some(value) {
     any Flash.read(_, bytes) returned _ {
-      record_in(bytes) is some(found)
+      record_in(bytes, @key_count) is some(found)
         and found.key == key
         and found.version == version_in(@space.pages, key)
         and found.value == value
@@ -253,7 +264,7 @@ pub fn Store.get(self, key: Int) -> List<u8>? fails Problem | PowerLost uses Fla
   claim if is_newest(@session)
       and not @is_interrupted
       and 0 <= key < @key_count
-      and reads_agree_with(@space.image()) {
+      and reads_agree_with(@space.image(), @key_count) {
     fails PowerLost(_) or (succeeds and result == @space.pages[key]?.value)
   }
 
@@ -369,7 +380,7 @@ fn Store.save(edit self, writes: [Update]) {
   spec written = @space
   for at, write in writes {
     invariant @space.is_valid() and @space.is_mirrored() and @space.room() >= 0
-    invariant @space.image() == written.image() and @space.addresses.size == @key_count
+    invariant @space.image() == written.image() and @space.addresses.size == @key_count + @name_room
     invariant @space.pending == written.pending[at..]
       and @space.pages == with_ring(earlier, ring[..at])
     invariant are_current(@versions, @space.pages)
@@ -458,14 +469,16 @@ fn Store.write_ring(edit self, writes: [Update]) -> List<Address> {
     stamp = @new_stamp(write.key)
     next = @new_stamp(writes[(at + 1) % writes.size].key)
     page.encode(Page { stamp, next, value: write.value }, edit bytes)
-    prove cell_of(bytes) == :whole(ring[at])
-    addresses.push(@space.append(bytes))
+    prove cell_of(bytes, @key_count) == :whole(ring[at])
+    addresses.push(@space.append(bytes, proof_only(@key_count)))
   }
 
   addresses
 }
 
-fn Store.new_stamp(self, key: Int) -> Stamp { Stamp { key: u32(key), version: @versions[key] + 1 } }
+fn Store.new_stamp(self, key: Int) -> Stamp {
+  Stamp { key: renumber(u32(key), @key_count), version: @versions[key] + 1 }
+}
 
 fn Store.page_buffer(self) -> List<u8> { List.filled(page.header_size + @max_value_size, u8(0)) }
 
@@ -475,12 +488,15 @@ pub spec fn Store.is_sound(self) -> Bool { holds(@space.image(), @space.pages, [
 // Whether the flash has said that this session is its latest.
 spec fn is_newest(session: Session) -> Bool { Flash.session returned session }
 
-// Whether these keys leave room for a write, outside the first block, the spare and the open one.
-spec fn can_hold(geometry: Geometry, key_count: Int) -> Bool {
+// Whether these keys and names leave room for a write, outside the first block, the spare and the
+// open one.
+spec fn can_hold(geometry: Geometry, key_count: Int, name_room: Int) -> Bool {
+  most_keys = (geometry.block_count - 3) * geometry.pages_per_block - 1
   page.header_size <= geometry.page_size <= max_page_size
     and key_count <= max_key_count
+    and (name_room == 0 or most_keys + name_room <= max_key_count)
     and geometry.block_count > 1
-    and (key_count == 0 or key_count < (geometry.block_count - 3) * geometry.pages_per_block)
+    and (key_count + name_room == 0 or key_count + name_room <= most_keys)
 }
 
 spec fn Store.allows(self, writes: [Update]) -> Bool {

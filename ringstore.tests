@@ -143,3 +143,9 @@ test "a removed key can't be left out, since another's ring may link to it" {
   expect Store.open(1) fails Unrecoverable.unknown_key(1)
   expect Store.open(2).get(0) == "kept".bytes
 }
+
+test "the keys, the room for names and one transaction share the pages" {
+  expect Store.open(2, name_room: 3).max_writes == 3
+  expect Store.open(0, name_room: 7).max_writes == 1
+  expect Store.open(2, name_room: 6) fails Problem.too_many_keys(7)
+}

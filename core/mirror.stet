@@ -5,6 +5,7 @@
 
 import ../flash { Address, Block, Flash, Geometry }
 import ./page
+import ./slots { renumber }
 
 // The device's first block is the label's. The store's pages go in the others, which are the only
 // ones that a Mirror or its callers know of, and which they number from 0.
@@ -18,15 +19,15 @@ pub fn device_address(geometry: Geometry, address: Address) -> Address {
   geometry.pages_per_block + address
 }
 
-// What a whole page says.
+// What a whole page says, with its keys numbered as they are in memory.
 pub spec data Record { key: Int, version: Int, next_key: Int, next_version: Int, value: List<u8>? }
 
-pub spec fn record_in(bytes: [u8]) -> Record? {
+pub spec fn record_in(bytes: [u8], key_count: Size) -> Record? {
   found = try page.decode(bytes)
   Record {
-    key: found.stamp.key,
+    key: renumber(found.stamp.key, key_count),
     version: found.stamp.version,
-    next_key: found.next.key,
+    next_key: renumber(found.next.key, key_count),
     next_version: found.next.version,
     value: found.value,
   }
@@ -56,8 +57,8 @@ pub spec fn Cell.in_doubt(self) -> Cell {
   if @page() is some(record) { :doubtful(record) } else { :unreadable }
 }
 
-pub spec fn cell_of(bytes: [u8]) -> Cell {
-  if record_in(bytes) is some(record) { :whole(record) } else { :unreadable }
+pub spec fn cell_of(bytes: [u8], key_count: Size) -> Cell {
+  if record_in(bytes, key_count) is some(record) { :whole(record) } else { :unreadable }
 }
 
 pub spec fn block_at(geometry: Geometry, address: Int) -> Int { address / geometry.pages_per_block }
@@ -66,16 +67,16 @@ pub spec fn block_at(geometry: Geometry, address: Int) -> Int { address / geomet
 pub spec data Image { geometry: Geometry, cells: List<Cell> }
 
 // Whether every page that has been surveyed is as it is in this image.
-pub spec fn was_found(image: Image) -> Bool {
+pub spec fn was_found(image: Image, key_count: Size) -> Bool {
   every Mirror.survey(_, _, address, bytes) returned _ {
-    image.cells.get(address) == cell_of(bytes)
+    image.cells.get(address) == cell_of(bytes, key_count)
   }
 }
 
 // The same, of every read.
-pub spec fn reads_agree_with(image: Image) -> Bool {
+pub spec fn reads_agree_with(image: Image, key_count: Size) -> Bool {
   every Flash.read(at, bytes) returned _ {
-    image.cells.get(at - image.geometry.pages_per_block) == cell_of(bytes)
+    image.cells.get(at - image.geometry.pages_per_block) == cell_of(bytes, key_count)
   }
 }
 
@@ -86,11 +87,17 @@ pub unique type Mirror { pub readonly cells: ProofOnly<List<Cell>> = proof_only(
 pub fn Mirror.new() -> Mirror { Mirror {} }
 
 // Reads the first page that the mirror doesn't have yet.
-pub fn Mirror.survey(edit self, geometry: Geometry, address: Address, edit bytes: [u8]) {
+pub fn Mirror.survey(
+  edit self,
+  geometry: Geometry,
+  address: Address,
+  edit bytes: [u8],
+  key_count: ProofOnly<Size>,
+) {
   proved require address == @cells.size
 
   claim never uses Flash except [Flash.read]
-  claim if succeeds { @cells == old @cells + [cell_of(bytes)] }
+  claim if succeeds { @cells == old @cells + [cell_of(bytes, key_count)] }
   claim if succeeds {
     last Flash.read(at, found) returned _
       and at == geometry.pages_per_block + address
@@ -98,11 +105,17 @@ pub fn Mirror.survey(edit self, geometry: Geometry, address: Address, edit bytes
   }
 
   Flash.read(device_address(geometry, address), edit bytes)
-  @cells = proof_only(@cells + [cell_of(bytes)])
+  @cells = proof_only(@cells + [cell_of(bytes, key_count)])
 }
 
-pub fn Mirror.program(edit self, geometry: Geometry, address: Address, bytes: [u8]) {
-  proved require @cells.get(address) == Cell.erased and cell_of(bytes) is :whole(_)
+pub fn Mirror.program(
+  edit self,
+  geometry: Geometry,
+  address: Address,
+  bytes: [u8],
+  key_count: ProofOnly<Size>,
+) {
+  proved require @cells.get(address) == Cell.erased and cell_of(bytes, key_count) is :whole(_)
 
   claim never uses Flash.erase
   claim Flash.program.calls.size == 1 and if succeeds { Flash.program returned _ }
@@ -112,12 +125,12 @@ pub fn Mirror.program(edit self, geometry: Geometry, address: Address, bytes: [u
 
   claim @cells == (old @cells).with_item_at(
     address,
-    if succeeds { cell_of(bytes) } else { cell_of(bytes).in_doubt() },
+    if succeeds { cell_of(bytes, key_count) } else { cell_of(bytes, key_count).in_doubt() },
   )
 
-  @cells = proof_only(@cells.with_item_at(address, cell_of(bytes).in_doubt()))
+  @cells = proof_only(@cells.with_item_at(address, cell_of(bytes, key_count).in_doubt()))
   Flash.program(device_address(geometry, address), bytes)
-  @cells = proof_only(@cells.with_item_at(address, cell_of(bytes)))
+  @cells = proof_only(@cells.with_item_at(address, cell_of(bytes, key_count)))
 }
 
 // Reads a whole page into `buffer`, and programs it somewhere else.

@@ -4,24 +4,31 @@ part proofs/histories, proofs/verdicts
 
 import ../flash { Address, Block, Flash, Geometry, PowerLost }
 import ./mirror { Cell, Image, Mirror, Record, block_at, was_found }
-import ./page { Page }
+import ./page
 import ./protocol {
   BrokenRing, are_closed, are_current, are_recent, copies_change_nothing, has_keys_below,
   has_one_page_per_version, holds, is_committed_outside, stands_for, version_in, was_committed,
   will_stand_for,
 }
 import ./rings { Group, Head, is_committed, obeys_link }
+import ./slots { looks_like_slot, renumber, renumber_stamp }
 import ./space { Space, avoids }
 import ./survival { Draft, Pages, survive }
 
 // No power failure causes these. Carrying on could erase someone's data, so the flash is left
-// alone.
+// alone. A key is given as it's numbered on the flash.
 pub type Unrecoverable = unknown_key(u32) | lost_page(u32) | no_spare_block
 
 Unrecoverable is Shown {
   fn text(self) -> Text {
     match self {
+      :unknown_key(key) if looks_like_slot(key) => {
+        "the flash has used more room for names than this, so it can't be opened with less"
+      }
       :unknown_key(key) => "the flash has key {key}, so it can't be opened with fewer keys"
+      :lost_page(key) if looks_like_slot(key) => {
+        "the flash is damaged: a page that a name relies on is missing"
+      }
       :lost_page(key) => "the flash is damaged: a page that key {key} relies on is missing"
       :no_spare_block => "the flash is damaged: it has no spare block"
     }
@@ -44,7 +51,7 @@ data Scan { histories: List<History>, torn_blocks: Set<Block>, mirror: Mirror }
 data Plan { space: Space, versions: List<u64>, dirty_blocks: List<Block> }
 
 // It's safe to interrupt, since erasing part of a broken ring leaves the rest broken.
-pub fn recover(geometry: Geometry, key_count: Size) -> Recovered {
+pub fn recover(geometry: Geometry, key_count: Size, name_room: Size = 0) -> Recovered {
   claim never uses Flash except [Mirror.survey, Plan.carry_out]
   claim if fails Unrecoverable(_) { Flash.program never called and Flash.erase never called }
   claim if succeeds {
@@ -52,21 +59,26 @@ pub fn recover(geometry: Geometry, key_count: Size) -> Recovered {
   }
 
   claim if succeeds {
-    result.space.addresses.size == key_count and are_current(result.versions, result.space.pages)
+    result.space.addresses.size == key_count + name_room
+      and are_current(result.versions, result.space.pages)
   }
 
   claim every image: Image {
-    if succeeds and is_scanned(image, geometry) { are_recent(result.space.pages, image) }
+    if succeeds and is_scanned(image, geometry, key_count) { are_recent(result.space.pages, image) }
   }
 
   claim every image: Image {
-    if succeeds and is_scanned(image, geometry) and has_one_page_per_version(image.cells) {
+    if succeeds
+        and is_scanned(image, geometry, key_count)
+        and has_one_page_per_version(image.cells) {
       holds(result.space.image(), result.space.pages, [])
     }
   }
 
   claim every image: Image, pages: Pages {
-    if is_scanned(image, geometry) and stands_for(image, pages) and pages.size == key_count {
+    if is_scanned(image, geometry, key_count)
+        and stands_for(image, pages)
+        and pages.size == key_count + name_room {
       if succeeds {
         result.space.pages == pages and holds(result.space.image(), pages, [])
       } else {
@@ -75,14 +87,14 @@ pub fn recover(geometry: Geometry, key_count: Size) -> Recovered {
     }
   }
 
-  var plan = Plan.new(geometry, scan(geometry, key_count))
+  var plan = Plan.new(geometry, key_count, scan(geometry, key_count, name_room))
   plan.carry_out()
   Recovered { space: plan.space, versions: plan.versions }
 }
 
 // Whether this is the flash that the scan read.
-pub spec fn is_scanned(image: Image, geometry: Geometry) -> Bool {
-  was_found(image)
+pub spec fn is_scanned(image: Image, geometry: Geometry, key_count: Size) -> Bool {
+  was_found(image, key_count)
     and image.geometry == geometry
     and image.cells.size == geometry.pages_per_block * geometry.block_count
 }
@@ -93,9 +105,9 @@ pub spec fn has_left(pages: Pages) -> Bool {
   every Plan.carry_out(plan) failed _ { will_stand_for(plan.space.image(), pages) }
 }
 
-fn Plan.new(geometry: Geometry, take found: Scan) -> Plan {
+fn Plan.new(geometry: Geometry, key_count: Size, take found: Scan) -> Plan {
   spec image = Image { geometry, cells: (old found).mirror.cells }
-  spec key_count = (old found).histories.size
+  spec size = (old found).histories.size
 
   proved require describes(found.histories, image.cells)
     and image.cells.size == geometry.pages_per_block * geometry.block_count
@@ -104,7 +116,7 @@ fn Plan.new(geometry: Geometry, take found: Scan) -> Plan {
   claim if succeeds {
     result.can_start()
       and result.space.image() == image
-      and result.space.addresses.size == key_count
+      and result.space.addresses.size == size
       and are_current(result.versions, result.space.pages)
       and are_recent(result.space.pages, image)
   }
@@ -115,7 +127,7 @@ fn Plan.new(geometry: Geometry, take found: Scan) -> Plan {
   }
 
   claim every pages: Pages {
-    if stands_for(image, pages) and pages.size == key_count {
+    if stands_for(image, pages) and pages.size == size {
       succeeds
         and result.space.pages == pages
         and is_committed_outside(image, pages, result.dirty_blocks)
@@ -124,21 +136,22 @@ fn Plan.new(geometry: Geometry, take found: Scan) -> Plan {
 
   Scan { histories, torn_blocks, mirror } = take found
   var dirty_blocks = torn_blocks
-  committed = find_committed(geometry, histories, edit dirty_blocks, proof_only(mirror.cells))
+  committed =
+    find_committed(geometry, key_count, histories, edit dirty_blocks, proof_only(mirror.cells))
   prove every pages: Pages {
-    if stands_for(image, pages) and pages.size == key_count {
+    if stands_for(image, pages) and pages.size == size {
       (every key, kept in committed { locates(kept, pages[key], image.cells) })
         and any block in 0..geometry.block_count { can_spare(geometry, committed, block) }
     }
   } by {
-    if stands_for(image, pages) and pages.size == key_count {
-      spare_is_found(committed, image, pages)
-    }
+    if stands_for(image, pages) and pages.size == size { spare_is_found(committed, image, pages) }
   }
 
   // A key may have gone back to a page whose own ring is broken. The next recovery would give that
   // one up too.
-  if find_broken_link(committed) is some(key) { fail Unrecoverable.lost_page(u32(key)) }
+  if find_broken_link(committed) is some(key) {
+    fail Unrecoverable.lost_page(renumber(u32(key), key_count))
+  }
 
   spare = find_spare(geometry, committed) else fail Unrecoverable.no_spare_block
   versions = committed.map(version_of)
@@ -197,6 +210,7 @@ fn Plan.carry_out(edit self) {
 // Returns each key's committed page, and adds the blocks that have an unfinished one.
 fn find_committed(
   geometry: Geometry,
+  key_count: Size,
   histories: [History],
   edit dirty_blocks: Set<Block>,
   cells: ProofOnly<List<Cell>>,
@@ -271,7 +285,7 @@ fn find_committed(
     if history.newest is some(newest) and unfinished[key] {
       // Only committed pages are copied, so one that has a twin has lost part of its ring.
       if newest.twin is not none or version_of(history.previous) + 1 != newest.head.version {
-        fail Unrecoverable.lost_page(u32(key))
+        fail Unrecoverable.lost_page(renumber(u32(key), key_count))
       }
 
       dirty_blocks.add(geometry.block_of(newest.address))
@@ -292,10 +306,11 @@ fn find_broken_link(committed: [Found?]) -> Int? {
   )
 }
 
-fn scan(geometry: Geometry, key_count: Size) -> Scan {
+fn scan(geometry: Geometry, key_count: Size, name_room: Size) -> Scan {
   claim never uses Flash except [Mirror.survey]
   claim if succeeds {
-    result.histories.size == key_count and describes(result.histories, result.mirror.cells)
+    result.histories.size == key_count + name_room
+      and describes(result.histories, result.mirror.cells)
   }
 
   claim if succeeds {
@@ -307,28 +322,34 @@ fn scan(geometry: Geometry, key_count: Size) -> Scan {
   }
 
   claim every image: Image {
-    if was_found(image) and image.cells.size == geometry.pages_per_block * geometry.block_count {
+    if was_found(image, key_count)
+        and image.cells.size == geometry.pages_per_block * geometry.block_count {
       if succeeds {
         result.mirror.cells == image.cells
       } else if fails Unrecoverable(_) {
-        not has_keys_below(image.cells, key_count)
+        not has_keys_below(image.cells, key_count + name_room)
       }
     }
   }
 
-  var histories = List.filled(key_count, History {}), torn_blocks = Set<Block>()
+  var histories = List.filled(key_count + name_room, History {}), torn_blocks = Set<Block>()
   var mirror = Mirror.new(), bytes = List.filled(geometry.page_size, u8(0))
   for address in 0..geometry.page_count() {
     // The histories are right for the pages so far.
-    invariant histories.size == key_count and describes(histories, mirror.cells)
+    invariant histories.size == key_count + name_room and describes(histories, mirror.cells)
     invariant every image: Image {
-      if was_found(image) { mirror.cells.is_prefix_of(image.cells) }
+      if was_found(image, key_count) { mirror.cells.is_prefix_of(image.cells) }
     }
 
-    mirror.survey(geometry, address, edit bytes)
-    if page.decode(bytes) is some(Page { stamp, next, .. }) {
+    mirror.survey(geometry, address, edit bytes, proof_only(key_count))
+    if page.decode(bytes) is some(found) {
+      stamp = renumber_stamp(found.stamp, key_count)
+      next = renumber_stamp(found.next, key_count)
       highest_key = max(stamp.key, next.key)
-      if highest_key >= key_count { fail Unrecoverable.unknown_key(highest_key) }
+      if highest_key >= histories.size {
+        fail Unrecoverable.unknown_key(renumber(highest_key, key_count))
+      }
+
       histories[stamp.key].add(Found { head: Head { version: stamp.version, next }, address })
     } else if not page.is_blank(bytes) {
       torn_blocks.add(geometry.block_of(address))

@@ -1,6 +1,6 @@
 import ../chip { Chip }
 import ./mirror { device_address }
-import ./page { Stamp }
+import ./page { Page, Stamp }
 
 const small = Geometry { page_size: 40, pages_per_block: 4, block_count: 3 }
 
@@ -96,4 +96,13 @@ test "a block isn't spare if it holds both copies of a page" {
   place(1, (0, 1), (0, 1))
   expect recover(small, 3) fails :no_spare_block
   expect Flash.erases == 0
+}
+
+test "a ring of a key and a slot is found, however many of each there are" {
+  place(0, (1, 1), (0xffff_fffe, 4))
+  place(1, (0xffff_fffe, 4), (1, 1))
+  expect recover(small, 2, name_room: 2).versions == [0, 1, 0, 4]
+  expect recover(small, 3, name_room: 3).versions == [0, 1, 0, 0, 4, 0]
+  expect recover(small, 4, name_room: each(0, 1)) fails :unknown_key(0xffff_fffe)
+  expect recover(small, 1, name_room: 3) fails :unknown_key(1)
 }

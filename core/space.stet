@@ -204,11 +204,14 @@ fn Space.victim(self) -> Block {
 }
 
 // Programs the next page. It's kept from then on, but only replaces its key's old page at `assign`.
-pub fn Space.append(edit self, bytes: [u8]) -> Address {
-  spec page = cell_of(bytes).record()
+pub fn Space.append(edit self, bytes: [u8], key_count: ProofOnly<Size>) -> Address {
+  spec page = cell_of(bytes, key_count).record()
 
   require bytes.size == @geometry.page_size
-  proved require @is_valid() and @is_mirrored() and @room() > 0 and cell_of(bytes) is :whole(_)
+  proved require @is_valid()
+    and @is_mirrored()
+    and @room() > 0
+    and cell_of(bytes, key_count) is :whole(_)
 
   claim @geometry == old @geometry and @addresses == old @addresses and @pages == old @pages
   claim @is_valid() and @has_its_pages() and are_whole(old @pending, @mirror.cells)
@@ -224,7 +227,7 @@ pub fn Space.append(edit self, bytes: [u8]) -> Address {
       and draft.page == page)
 
   address = @allocate(proof_only(page))
-  @mirror.program(@geometry, address, bytes)
+  @mirror.program(@geometry, address, bytes, key_count)
   address
 }
 

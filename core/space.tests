@@ -13,7 +13,7 @@ fn empty_space(key_count: Size) -> Space {
 
 fn Space.put(edit self, key: u32, byte: u8) {
   @make_room(1)
-  address = @append([byte])
+  address = @append([byte], proof_only(@addresses.size))
   @assign(key, address)
 }
 
