@@ -7,10 +7,12 @@
 
 pub module
 
+import ./core/entry
 import ./core/label
 import ./core/mirror {
   Image, Mirror, Record, cell_of, data_blocks, device_address, reads_agree_with, record_in,
 }
+import ./core/names { Index, NameUpdate }
 import ./core/page { Page, Stamp }
 import ./core/protocol {
   are_current, are_recent, closed_ring_is_present, copies_are_harmless, doubt_is_harmless,
@@ -26,9 +28,11 @@ import ./flash { Address, Flash, Geometry, PowerLost, Session }
 // The page format gives 32 bits to a page's count of zero bits.
 const max_page_size = 1 << 29
 
+pub const max_name_size = 64
+
 pub data Write { key: Int, value: [u8] }
 
-pub type Change = set_key(Int, [u8]) | remove_key(Int)
+pub type Change = set_key(Int, [u8]) | remove_key(Int) | set_name([u8], [u8]) | remove_name([u8])
 
 // What one page of a ring says. With no value, it's a removal.
 data Update { key: Int, value: [u8]? }
@@ -65,6 +69,24 @@ Problem is Shown {
   }
 }
 
+// Only the calls that take names fail with these.
+pub type NameProblem =
+  | bad_name_size(Size)
+  | record_too_large(Size)
+  | repeated_name(List<u8>)
+  | full(Size)
+
+NameProblem is Shown {
+  fn text(self) -> Text {
+    match self {
+      :bad_name_size(size) => "a name needs 1 to {max_name_size} bytes, not {size}"
+      :record_too_large(limit) => "a name and its value can have at most {limit} bytes together"
+      :repeated_name(name) => "the name \"{name.utf8_lossy()}\" appears twice in one transaction"
+      :full(room) => "the store is full: it was opened with room for {room} names"
+    }
+  }
+}
+
 // Use a store only with the flash that it was opened on. Any later call that opens or formats that
 // flash retires it, even one that fails.
 pub unique type Store {
@@ -77,6 +99,7 @@ pub unique type Store {
   session: Session,
   space: Space,
   versions: List<u64>,
+  index: Index,
   // This is set while a ring is written. If that stops partway, another commit could supersede a
   // missing page, and so make the broken ring look committed.
   is_interrupted: Bool = false,
@@ -109,6 +132,7 @@ pub fn Store.open(key_count: Size, name_room: Size = 0) -> Store
     label.inspect,
     label.write,
     Mirror.survey,
+    mirror.reread,
     Mirror.duplicate,
     Mirror.erase,
   ]
@@ -213,6 +237,7 @@ pub fn Store.open(key_count: Size, name_room: Size = 0) -> Store
     session,
     space: recovered.space,
     versions: recovered.versions,
+    index: recovered.index,
   }
 }
 
@@ -274,12 +299,37 @@ pub fn Store.get(self, key: Int) -> List<u8>? fails Problem | PowerLost uses Fla
   if @is_interrupted { fail Problem.needs_recovery }
   if not 0 <= key < @key_count { fail Problem.no_such_key(key) }
 
+  @read_value(key)
+}
+
+// Reads a name's value from the flash, or returns none if it has none.
+pub fn Store.get_named(self, name: [u8]) -> List<u8>? fails Problem | NameProblem | PowerLost
+    uses Flash {
+  if Flash.session() != @session { fail Problem.retired }
+  if @is_interrupted { fail Problem.needs_recovery }
+  if not is_name(name) { fail NameProblem.bad_name_size(name.size) }
+
+  slot = try @index.slot_of(name)
+  if @read_value(slot) is some(bytes)
+      and entry.decode(bytes) is some(found)
+      and found.name == name {
+    return found.value
+  }
+
+  fail Problem.damaged_page(@stamp(slot).key)
+}
+
+// The most bytes that a name and its value can have together.
+pub fn Store.max_record_size(self) -> Size { max(@max_value_size - entry.header_size, 0) }
+
+// Reads the live page of a key or a slot.
+fn Store.read_value(self, key: Int) -> List<u8>? {
   address = try @space.address_of(u32(key))
   var bytes = @page_buffer()
   Flash.read(device_address(@space.geometry, address), edit bytes)
-  found = page.decode(bytes) else fail Problem.damaged_page(key)
-  expected = Stamp { key: u32(key), version: @versions[key] }
-  if found.stamp != expected { fail Problem.damaged_page(key) }
+  expected = @stamp(key)
+  found = page.decode(bytes) else fail Problem.damaged_page(expected.key)
+  if found.stamp != expected { fail Problem.damaged_page(expected.key) }
   found.value
 }
 
@@ -334,20 +384,28 @@ pub fn Store.commit(edit self, writes: [Write]) fails Problem | PowerLost uses F
 
   if Flash.session() != @session { fail Problem.retired }
   updates = updates_for(writes)
-  if @refusal(updates) is some(problem) { fail problem }
+  if @refusal(updates, writes.size) is some(problem) { fail problem }
 
   @is_interrupted = true
   @save(updates)
   @is_interrupted = false
 }
 
-// Like `commit`, for a transaction that may also remove records.
-pub fn Store.apply(edit self, changes: [Change]) fails Problem | PowerLost uses Flash {
+// Like `commit`, for a transaction that sets and removes any mix of keys and names. A NameProblem
+// changes nothing either.
+pub fn Store.apply(edit self, changes: [Change]) fails Problem | NameProblem | PowerLost
+    uses Flash {
   if Flash.session() != @session { fail Problem.retired }
-  updates = changes.map(change => change.to_key())
-  if @refusal(updates) is some(problem) { fail problem }
+  keyed = changes.filter_map(change => change.to_key())
+  named = changes.filter_map(change => change.to_name())
+  if @refusal(keyed, changes.size) is some(problem) { fail problem }
+  if @name_refusal(named) is some(problem) { fail problem }
 
+  // The index runs ahead of the flash from here, but an interrupted store never uses it.
   @is_interrupted = true
+  placement = @index.place(named)
+  var updates = keyed
+  for slot, value in placement { updates.push(Update { key: slot, value }) }
   @save(updates)
   @is_interrupted = false
 }
@@ -356,10 +414,19 @@ fn updates_for(writes: [Write]) -> List<Update> {
   writes.map(write => Update { key: write.key, value: write.value })
 }
 
-fn Change.to_key(self) -> Update {
+fn Change.to_key(self) -> Update? {
   match self {
     :set_key(key, value) => Update { key, value }
     :remove_key(key) => Update { key, value: none }
+    :set_name(_, _) | :remove_name(_) => none
+  }
+}
+
+fn Change.to_name(self) -> NameUpdate? {
+  match self {
+    :set_name(name, value) => NameUpdate { name, value }
+    :remove_name(name) => NameUpdate { name, value: none }
+    :set_key(_, _) | :remove_key(_) => none
   }
 }
 
@@ -391,12 +458,13 @@ fn Store.save(edit self, writes: [Update]) {
   }
 }
 
-fn Store.refusal(self, writes: [Update]) -> Problem? {
+// `count` includes the transaction's changes to names.
+fn Store.refusal(self, writes: [Update], count: Size) -> Problem? {
   claim (result is none) == (not @is_interrupted and @allows(writes))
   claim result != Problem.retired
 
   if @is_interrupted { return :needs_recovery }
-  if writes.size > @max_writes { return :too_many_writes(@max_writes) }
+  if count > @max_writes { return :too_many_writes(@max_writes) }
 
   var keys = Set<Int>()
   for done, write in writes {
@@ -412,6 +480,23 @@ fn Store.refusal(self, writes: [Update]) -> Problem? {
 
   none
 }
+
+fn Store.name_refusal(self, updates: [NameUpdate]) -> NameProblem? {
+  var seen = Set<List<u8>>()
+  for update in updates {
+    NameUpdate { name, value } = update
+    if not is_name(name) { return :bad_name_size(name.size) }
+    if value is some(bytes) and name.size + bytes.size > @max_record_size() {
+      return :record_too_large(@max_record_size())
+    }
+
+    if not seen.add(name) { return :repeated_name(name) }
+  }
+
+  if @index.has_room_for(updates) { none } else { :full(@name_room) }
+}
+
+fn is_name(bytes: [u8]) -> Bool { 1 <= bytes.size <= max_name_size }
 
 // Programs a page for each write, and returns their addresses.
 fn Store.write_ring(edit self, writes: [Update]) -> List<Address> {
@@ -476,9 +561,12 @@ fn Store.write_ring(edit self, writes: [Update]) -> List<Address> {
   addresses
 }
 
-fn Store.new_stamp(self, key: Int) -> Stamp {
-  Stamp { key: renumber(u32(key), @key_count), version: @versions[key] + 1 }
+// The stamp that's on a key's live page.
+fn Store.stamp(self, key: Int) -> Stamp {
+  Stamp { key: renumber(u32(key), @key_count), version: @versions[key] }
 }
+
+fn Store.new_stamp(self, key: Int) -> Stamp { Stamp { ..@stamp(key), version: @versions[key] + 1 } }
 
 fn Store.page_buffer(self) -> List<u8> { List.filled(page.header_size + @max_value_size, u8(0)) }
 

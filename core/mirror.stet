@@ -108,6 +108,18 @@ pub fn Mirror.survey(
   @cells = proof_only(@cells + [cell_of(bytes, key_count)])
 }
 
+// Reads a page again, after the survey and before anything has been written.
+pub fn reread(geometry: Geometry, address: Address, edit bytes: [u8]) {
+  claim never uses Flash except [Flash.read]
+  claim if succeeds {
+    last Flash.read(at, found) returned _
+      and at == geometry.pages_per_block + address
+      and found == bytes
+  }
+
+  Flash.read(device_address(geometry, address), edit bytes)
+}
+
 pub fn Mirror.program(
   edit self,
   geometry: Geometry,

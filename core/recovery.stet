@@ -3,7 +3,8 @@
 part proofs/histories, proofs/verdicts
 
 import ../flash { Address, Block, Flash, Geometry, PowerLost }
-import ./mirror { Cell, Image, Mirror, Record, block_at, was_found }
+import ./mirror { Cell, Image, Mirror, Record, block_at, reread, was_found }
+import ./names { Index }
 import ./page
 import ./protocol {
   BrokenRing, are_closed, are_current, are_recent, copies_change_nothing, has_keys_below,
@@ -36,7 +37,7 @@ Unrecoverable is Shown {
 }
 
 // A key that has no page is at version 0.
-pub data Recovered { space: Space, versions: List<u64> }
+pub data Recovered { space: Space, versions: List<u64>, index: Index }
 
 // One version of a key. Reclamation can leave copies in several blocks, and `twin` is the last of
 // the others.
@@ -52,7 +53,7 @@ data Plan { space: Space, versions: List<u64>, dirty_blocks: List<Block> }
 
 // It's safe to interrupt, since erasing part of a broken ring leaves the rest broken.
 pub fn recover(geometry: Geometry, key_count: Size, name_room: Size = 0) -> Recovered {
-  claim never uses Flash except [Mirror.survey, Plan.carry_out]
+  claim never uses Flash except [Mirror.survey, reread, Plan.carry_out]
   claim if fails Unrecoverable(_) { Flash.program never called and Flash.erase never called }
   claim if succeeds {
     result.space.is_ready() and result.space.geometry == geometry
@@ -88,8 +89,30 @@ pub fn recover(geometry: Geometry, key_count: Size, name_room: Size = 0) -> Reco
   }
 
   var plan = Plan.new(geometry, key_count, scan(geometry, key_count, name_room))
+  index = read_names(plan.space, key_count)
   plan.carry_out()
-  Recovered { space: plan.space, versions: plan.versions }
+  Recovered { space: plan.space, versions: plan.versions, index }
+}
+
+// Reads the name in each slot's committed page.
+fn read_names(space: Space, key_count: Size) -> Index {
+  var index = Index.new(), bytes = List.filled(space.geometry.page_size, u8(0))
+  for slot in reverse key_count..space.addresses.size {
+    damage = Unrecoverable.lost_page(renumber(u32(slot), key_count))
+    contents = if space.address_of(u32(slot)) is some(address) {
+      reread(space.geometry, address, edit bytes)
+      found = page.decode(bytes) else fail damage
+      found.value
+    } else {
+      none
+    }
+
+    // A name is only in two slots if a later page of one has decayed. Removing it from either would
+    // bring the other value back.
+    if not index.add_slot(slot, contents) { fail damage }
+  }
+
+  index
 }
 
 // Whether this is the flash that the scan read.
