@@ -319,6 +319,14 @@ pub fn Store.get_named(self, name: [u8]) -> List<u8>? fails Problem | NameProble
   fail Problem.damaged_page(@stamp(slot).key)
 }
 
+// Lists the names that have a value and begin with the prefix, in byte order. It reads no page.
+pub fn Store.names(self, prefix: [u8] = []) -> List<List<u8>> fails Problem uses Flash {
+  if Flash.session() != @session { fail Problem.retired }
+  if @is_interrupted { fail Problem.needs_recovery }
+
+  @index.list(prefix)
+}
+
 // The most bytes that a name and its value can have together.
 pub fn Store.max_record_size(self) -> Size { max(@max_value_size - entry.header_size, 0) }
 

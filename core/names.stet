@@ -36,6 +36,17 @@ pub fn Index.add_slot(edit self, slot: Slot, contents: [u8]?) -> Bool {
 
 pub fn Index.slot_of(self, name: [u8]) -> Slot? { @slots.get(copy name) }
 
+// Lists the names that begin with the prefix, in byte order.
+pub fn Index.list(self, prefix: [u8]) -> List<Name> {
+  var names = List<Name>()
+  for held in @slots.iter().at_least(copy prefix) {
+    if not held.key.starts_with(prefix) { break }
+    names.push(held.key)
+  }
+
+  names
+}
+
 // Whether the names that these updates would leave all fit.
 pub fn Index.has_room_for(self, updates: [NameUpdate]) -> Bool {
   arriving = updates.count(update => update.value is not none and @slot_of(update.name) is none)

@@ -1,4 +1,4 @@
-// Sets, reads and removes records by name.
+// Sets, reads, lists and removes records by name.
 
 import crc
 import ../chip { Chip }
@@ -35,6 +35,27 @@ test "names and keys are read back, before and after reopening" {
   expect Flash.read.calls.size == reads + 1
 }
 
+fn listed(store: Store, prefix: Str = "") -> Text {
+  store.names(prefix).map(name => name.utf8_lossy()).join(", ")
+}
+
+test "names are listed by prefix, in byte order" {
+  var store = three_containers()
+  if each(false, true) { store = Store.open(usual_keys, name_room: 3) }
+  expect listed(store) == "MSKU 9, MSKU 907032, TGHU 123456"
+  expect listed(store, "MSKU 9") == "MSKU 9, MSKU 907032"
+  expect listed(store, "MSKU 90") == "MSKU 907032"
+  expect store.names("msku").is_empty() and store.names("M".repeat(65)).is_empty()
+}
+
+test "a prefix may end in the highest byte" {
+  var store = Store.open(usual_keys, name_room: 4)
+  names: List<List<u8>> = [['z'], ['z', 0xff], [0xff, 0x00], [0xff, 0xff]]
+  for name in reverse names { store.apply([:set_name(name, "")]) }
+  expect store.names() == names
+  expect store.names([0xff]) == names[2..] and store.names(['z', 0xff]) == names[1..2]
+}
+
 test "a transaction is only refused as full if it would leave too many names" {
   var store = three_containers()
   arrival = Change.set_name("CMAU 555001", "C3")
@@ -47,10 +68,12 @@ test "a transaction is only refused as full if it would leave too many names" {
   store.apply(if each(false, true) { [arrival, departure] } else { [departure, arrival] })
   expect Flash.programs == before.0 + 1
   expect store.get_named("CMAU 555001") == "C3".bytes and store.get_named("TGHU 123456") is none
+  expect listed(store) == "CMAU 555001, MSKU 9, MSKU 907032"
 
   store.apply([:set_name("MSKU 9", "D4")])
   store.apply([:remove_name("HLXU 000001")])
   expect Flash.programs == before.0 + 2 and store.get_named("MSKU 9") == "D4".bytes
+  expect listed(store) == "CMAU 555001, MSKU 9, MSKU 907032"
 }
 
 test "a name and its value take a page less 40 bytes" {
@@ -185,5 +208,6 @@ test "a flash from before there were names can be given room, and then more keys
 test "a format discards names" {
   _ = three_containers()
   Store.format()
-  expect Store.open(usual_keys, name_room: each(0, 3)).get_named("MSKU 9") is none
+  store = Store.open(usual_keys, name_room: each(0, 3))
+  expect store.get_named("MSKU 9") is none and store.names().is_empty()
 }

@@ -14,6 +14,10 @@ fn expect_retired(edit store: Store, key: Int) {
   expect store.commit([Write { key, value: "late" }]) fails Problem.retired
   expect store.commit([]) fails Problem.retired
   expect store.get(1) fails Problem.retired
+  expect store.get_named("MSKU 907032") fails Problem.retired
+  expect store.names() fails Problem.retired
+  expect store.apply([:remove_name("MSKU 907032")]) fails Problem.retired
+  expect store.apply([:remove_name("")]) fails Problem.retired
   expect (Flash.programs, Flash.erases) == before
 }
 
@@ -38,6 +42,26 @@ test "a refused opening retires a store, and so does a format" {
   var second = Store.open(usual_keys)
   Store.format()
   expect_retired(edit second, 3)
+}
+
+test "a retired or interrupted store refuses the calls that take names" {
+  var first = Store.open(usual_keys, name_room: 3)
+  first.apply([:set_name("MSKU 907032", "A1")])
+  var second = Store.open(usual_keys, name_room: 3)
+  expect_retired(edit first, 3)
+  expect second.get_named("MSKU 907032") == "A1".bytes
+
+  Flash.cut_power_after(0)
+  if each(false, true) {
+    expect second.commit([Write { key: 1, value: "" }]) fails PowerLost {}
+  } else {
+    expect second.apply([:set_name("TGHU 123456", "")]) fails PowerLost {}
+  }
+
+  Flash.restore_power()
+  expect second.get_named(each("MSKU 907032", "absent")) fails Problem.needs_recovery
+  expect second.names() fails Problem.needs_recovery
+  expect second.apply([]) fails Problem.needs_recovery
 }
 
 // These calls all fail, and leave the values alone.
