@@ -1,0 +1,212 @@
+// Compares a store of keys and names with two plain maps, through power cuts and reopenings.
+
+import random
+import ../chip { Chip, Tear }
+import ../flash { Flash, Geometry, PowerLost }
+import ../ringstore { Change, NameProblem, Store, Unrecoverable }
+import ./chips { usual, usual_keys }
+
+data Records { keyed: Map<Int, List<u8>> = Map(), named: Map<List<u8>, List<u8>> = Map() }
+
+fn Records.apply(edit self, changes: [Change]) {
+  for change in changes {
+    match change {
+      :set_key(key, value) => @keyed[key] = value
+      :remove_key(key) => _ = @keyed.swap_remove(key)
+      :set_name(name, value) => @named[name] = value
+      :remove_name(name) => _ = @named.swap_remove(name)
+    }
+  }
+}
+
+// Some begin with others, and some are spelled like keys.
+const name_pool: List<Text> = ["0", "1", "10", "A", "AA", "AB", "B", "BA", "a", "b", "é"]
+
+// Reads every record, and checks that the lists agree with them.
+fn records_in(store: Store) -> Records {
+  var records = Records {}
+  for key in 0..store.key_count {
+    if store.get(key) is some(value) { records.keyed[key] = value }
+  }
+
+  for name in store.names() + name_pool.map(name => copy name.bytes) {
+    if store.get_named(name) is some(value) { records.named[name] = value }
+  }
+
+  for prefix in ["", "1", "A", "AB"] {
+    expect store.names(prefix)
+      == records.named.keys().filter(name => name.starts_with(prefix)).sorted()
+  }
+
+  records
+}
+
+data Ledger {
+  key_count: Size,
+  name_room: Size,
+  // What the store has acknowledged, and what it would hold if the one in flight went through.
+  acknowledged: Records = Records {},
+  attempted: Records = Records {},
+}
+
+// Whichever way recovery settles an interrupted transaction, it has to stay that way.
+fn Ledger.open(edit self) -> Store {
+  store = Store.open(@key_count, @name_room)
+  found = records_in(store)
+  expect found == @acknowledged or found == @attempted
+  expect found.named.size <= @name_room
+  @acknowledged = found
+  @attempted = found
+  store
+}
+
+fn Ledger.apply(edit self, edit store: Store, changes: [Change]) {
+  @attempted.apply(changes)
+  if @attempted.named.size > @name_room {
+    expect store.apply(changes) fails NameProblem.full(_)
+    @attempted = @acknowledged
+  } else {
+    store.apply(changes)
+    @acknowledged = @attempted
+  }
+}
+
+// Opens the store and makes random transactions.
+fn Ledger.work(edit self, transactions: Size, seed: Int) {
+  var store = @open(), rng = random.new(seed)
+  targets = List.filled_by(@key_count + name_pool.size, target => target)
+  for _ in 0..transactions {
+    chosen = rng.sample(targets, 1 + rng.below(min(targets.size, store.max_writes)))
+    values = chosen.map(target => if rng.chance(0.1) { "" } else { "{target}:{rng.below(10_000)}" })
+    var changes = List<Change>()
+    for at, target in chosen {
+      is_removal = rng.chance(0.4)
+      if target < @key_count {
+        changes.push(
+          if is_removal { :remove_key(target) } else { :set_key(target, values[at].bytes) }
+        )
+      } else {
+        name = name_pool[target - @key_count].bytes
+        changes.push(
+          if is_removal { :remove_name(name) } else { :set_name(name, values[at].bytes) }
+        )
+      }
+    }
+
+    @apply(edit store, changes)
+  }
+
+  found = records_in(store)
+  expect found == @acknowledged
+}
+
+// Returns false if the power failed.
+fn Ledger.run(edit self, edit chip: Chip, transactions: Size, seed: Int) -> Bool {
+  with Flash = edit chip {
+    @work(transactions, seed) catch PowerLost(_) {}
+  }
+
+  has_finished = chip.has_power()
+  chip.restore_power()
+  has_finished
+}
+
+// Cuts the next opening at each operation in turn. A page that recovery had missed would come back
+// once the later transactions superseded its link.
+fn cut_every_recovery(crashed_chip: Chip, crashed_ledger: Ledger, tear: Tear) {
+  var operations = 0, has_finished = false
+  while not has_finished {
+    var chip = copy crashed_chip, ledger = copy crashed_ledger
+    chip.cut_power_after(operations, tear)
+    has_finished = ledger.run(edit chip, 0, seed: 0)
+    expect ledger.run(edit chip, 2, seed: operations) and ledger.run(edit chip, 0, seed: 0)
+    operations += 1
+  }
+}
+
+const small = Geometry { page_size: 52, pages_per_block: 3, block_count: 7 }
+
+test "a cut at any operation of an exchange, and at any of the next opening" {
+  set_time_limit(120s)
+  first_tear = each(Tear.all)
+  second_tear = each(Tear.all)
+  is_reopened = each(false, true)
+
+  // It takes three pages, and after an opening it starts with an erase.
+  for operations in 0..3 + Int(is_reopened) {
+    var chip = Chip.new(usual), ledger = Ledger { key_count: usual_keys, name_room: 3 }
+    with Flash = edit chip {
+      var store = ledger.open()
+      ledger.apply(edit store, [
+        :set_name("TGHU 123456", "B2"),
+        :set_name("MSKU 907032", "A1"),
+        :set_name("MSKU 9", ""),
+        :set_key(7, "crane"),
+      ])
+
+      if is_reopened { store = ledger.open() }
+      Flash.cut_power_after(operations, first_tear)
+      expect ledger.apply(edit store, [
+        :remove_name("TGHU 123456"),
+        :set_name("CMAU 555001", "C3"),
+        :remove_key(7),
+        :set_key(8, "done"),
+      ]) fails PowerLost {}
+    }
+
+    chip.restore_power()
+    cut_every_recovery(chip, ledger, second_tear)
+  }
+}
+
+test "a cut at any operation of a workload that reclaims, and at any of the recovery" {
+  set_time_limit(120s)
+  tear = each(Tear.all)
+  var operations = 0
+  loop {
+    var chip = Chip.new(small), ledger = Ledger { key_count: 3, name_room: 5 }
+    chip.cut_power_after(operations, tear)
+    if ledger.run(edit chip, 100, seed: 1) { break }
+    cut_every_recovery(chip, ledger, tear)
+    operations += 1
+  }
+
+  expect operations > 3 * small.page_count()
+}
+
+test "a long run of cuts, with the keys and the room growing" (seed: Int) {
+  var rng = random.new(seed)
+  geometry = Geometry { ..small, pages_per_block: 1 + rng.below(5), block_count: 5 + rng.below(4) }
+  limit = (geometry.block_count - 3) * geometry.pages_per_block - 1
+  var chip = Chip.new(geometry, seed), ledger = Ledger { key_count: 0, name_room: 0 }
+  for _ in 0..100 {
+    if ledger.key_count + ledger.name_room < limit and rng.chance(0.15) {
+      if rng.chance(0.5) { ledger.key_count += 1 } else { ledger.name_room += 1 }
+    }
+
+    chip.cut_power_after(rng.below(if rng.chance(0.7) { 6 } else { 60 }))
+    _ = ledger.run(edit chip, 15, rng.below(1 << 30))
+  }
+
+  cut_every_recovery(chip, ledger, :mixed)
+}
+
+test "an opening with fewer keys or less room keeps every record, or writes nothing" (seed: Int) {
+  var rng = random.new(seed), chip = Chip.new(small, seed)
+  var ledger = Ledger { key_count: 4, name_room: 4 }
+  for _ in 0..20 {
+    chip.cut_power_after(rng.below(8))
+    _ = ledger.run(edit chip, 2, rng.below(1 << 30))
+
+    var other = Ledger { ..ledger, key_count: rng.below(6), name_room: rng.below(6) }
+    before = (chip.programs, chip.erases)
+    with Flash = edit chip {
+      _ = other.open() catch Unrecoverable(problem) {
+        expect problem is :unknown_key(_) and (other.key_count < 4 or other.name_room < 4)
+        expect (Flash.programs, Flash.erases) == before
+      }
+    }
+
+    ledger = Ledger { ..other, key_count: 4, name_room: 4 }
+  }
+}
