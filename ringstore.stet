@@ -62,6 +62,7 @@ Problem is Shown {
       :repeated_key(key) => "key {key} is written twice in one transaction"
       :value_too_large(limit) => "a value can have at most {limit} bytes"
       :too_many_writes(limit) => "a transaction can have at most {limit} writes"
+      :damaged_page(key) if slots.looks_like_slot(key) => "the name's page is damaged"
       :damaged_page(key) => "the page of key {key} is damaged"
       :needs_recovery => "a commit was interrupted, so the store has to be opened again"
       :retired => "the flash has been opened or formatted again since, so use the newest store"

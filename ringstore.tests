@@ -149,3 +149,20 @@ test "the keys, the room for names and one transaction share the pages" {
   expect Store.open(0, name_room: 7).max_writes == 1
   expect Store.open(2, name_room: 6) fails Problem.too_many_keys(7)
 }
+
+test "a name's page isn't returned if it's damaged, or has another name" {
+  with Flash = Chip.new(Geometry { ..small, page_size: 48 }) {
+    var store = Store.open(2, name_room: 1)
+    store.apply([:set_name("A", "mine")])
+    address = last_programmed()
+    Flash.erase(small.block_of(address))
+    expect store.get_named("A") fails Problem(e) and "{e}" == "the name's page is damaged"
+
+    stamp = store.stamp(2)
+    other = entry.encode(entry.Entry { name: "B", value: "not" })
+    var bytes = store.page_buffer()
+    page.encode(Page { stamp, next: stamp, value: other[..] }, edit bytes)
+    Flash.program(address, bytes)
+    expect store.get_named("A") fails Problem.damaged_page(_)
+  }
+}

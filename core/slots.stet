@@ -27,4 +27,4 @@ pub fn limit(most_keys: Size) -> Int { max_key_count - most_keys }
 
 // Whether a key from the flash is a slot's. It can be wrong on such a flash, so it's only for the
 // wording of errors.
-pub fn looks_like_slot(key: u32) -> Bool { key >= max_key_count / 2 }
+pub fn looks_like_slot(key: Int) -> Bool { key >= max_key_count / 2 }

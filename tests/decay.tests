@@ -63,6 +63,25 @@ test "a page that reclamation has copied isn't taken for an unfinished one" {
   expect_refusal(decayed(chip, addresses_of(chip, key: 1, version: 1)), 4, key: 0)
 }
 
+test "a name that damage has left in two slots is refused, before anything is erased" {
+  var chip = Chip.new(geometry)
+  with Flash = edit chip {
+    var store = Store.open(0, name_room: 2)
+    store.apply([:set_name("A", "old"), :set_name("B", "")])
+    store.apply([:remove_name("A"), :remove_name("B")])
+    store.apply([:set_name("A", "new")])
+  }
+
+  // This is the page that removed "A" from its first slot.
+  var damaged = decayed(chip, addresses_of(chip, key: 0xffff_ffff, version: 2))
+  before = (damaged.programs, damaged.erases)
+  with Flash = edit damaged {
+    expect Store.open(0, name_room: 2) fails Unrecoverable.lost_page(0xffff_ffff)
+  }
+
+  expect (damaged.programs, damaged.erases) == before
+}
+
 fn has_whole_label(chip: Chip) -> Bool {
   var fresh = Chip.new(geometry)
   commit_each(edit fresh, 1, [])
