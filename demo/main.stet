@@ -1,14 +1,20 @@
-// A crane unloads a ship and then shuffles the yard, while the power keeps failing. After each
-// recovery, every record on the flash is compared with where the containers really are.
+// A crane fills a yard, and then containers keep arriving, moving and leaving, while the power
+// keeps failing. After each recovery, the list of containers and every record on the flash are
+// compared with the real yard.
 
 import cli
 import random
 import ../chip { Chip }
 import ../flash { Flash, Geometry, PowerLost }
-import ./yard { Container, Move, Stack, Yard, container_count, max_height, stack_count }
+import ./yard { Container, Move, Stack, Yard, max_containers, max_height, stack_count }
 
 // This is 16 MiB, of which the yard's records fill half.
 const geometry = Geometry { page_size: 512, pages_per_block: 64, block_count: 512 }
+
+// Once the yard has filled, it holds between this many containers and `max_containers`.
+const min_containers = 11_900
+
+const owners: List<Text> = ["MSKU", "TGHU", "CMAU", "HLXU"]
 
 // The most programs and erases between cuts. A flicker is short enough to interrupt a recovery.
 const steady_power = 200_000
@@ -25,32 +31,59 @@ Options is cli.Cli
 // The real yard, which a power cut doesn't affect.
 type Crane {
   stacks: List<List<Container>>,
-  places: List<Stack?>,
+  places: Map<Container, Stack> = Map(),
+  arrivals: Size = 0,
   moves_made: Size = 0,
   // The move that's being recorded, which the store hasn't acknowledged yet.
   pending: Move? = none,
   rng: random.Rng,
 }
 
-fn Crane.new(take rng: random.Rng) -> Crane {
-  Crane { stacks: List.filled(stack_count, []), places: List.filled(container_count, none), rng }
+fn Crane.new(take rng: random.Rng) -> Crane { Crane { stacks: List.filled(stack_count, []), rng } }
+
+// Once the yard has filled, a third of the moves are arrivals or departures.
+fn Crane.choose_move(edit self) -> Move {
+  if @places.size >= min_containers and @rng.below(3) > 0 {
+    container = @choose_container()
+    return Move { container, to: @choose_stack(@places[container]) }
+  }
+
+  if @places.size <= min_containers + @rng.below(max_containers - min_containers) {
+    container = "{owners[@arrivals % owners.size]} {(@arrivals / owners.size).zero_pad(6)}"
+    Move { container, to: @choose_stack(none) }
+  } else {
+    Move { container: @choose_container(), to: none }
+  }
 }
 
-fn Crane.choose_move(edit self) -> Move {
+// Chooses one from the top of a stack.
+fn Crane.choose_container(edit self) -> Container {
   loop {
-    to = Stack(@rng.below(stack_count))
-    if @stacks[to].size == max_height { continue }
-    if @moves_made < container_count { return Move { container: @moves_made, to } }
+    stack = @rng.below(stack_count)
+    if @stacks[stack].last() is some(container) { return container }
+  }
+}
 
-    from = @rng.below(stack_count)
-    if from != to and @stacks[from].last() is some(container) { return Move { container, to } }
+// Chooses another stack that has room.
+fn Crane.choose_stack(edit self, from: Stack?) -> Stack {
+  loop {
+    stack = Stack(@rng.below(stack_count))
+    if from != stack and @stacks[stack].size < max_height { return stack }
   }
 }
 
 fn Crane.carry_out(edit self, move: Move) {
-  if @places[move.container] is some(from) { _ = @stacks[from].pop() }
-  @stacks[move.to].push(move.container)
-  @places[move.container] = move.to
+  if @places.swap_remove(move.container) is some(from) {
+    _ = @stacks[from].pop()
+  } else {
+    @arrivals += 1
+  }
+
+  if move.to is some(stack) {
+    @stacks[stack].push(move.container)
+    @places[move.container] = stack
+  }
+
   @moves_made += 1
 }
 
@@ -59,6 +92,7 @@ fn Crane.agrees_with(self, records: Yard) -> Bool {
     if records.containers_in(stack) != containers { return false }
   }
 
+  if records.containers() != @places.keys().sorted() { return false }
   for container, place in @places {
     if records.stack_of(container) != place { return false }
   }
@@ -105,6 +139,10 @@ fn main() -> u8 {
   cuts = work_through_cuts(edit crane, edit chip, options)
   Console.print(
     "{crane.moves_made} moves and {cuts} power cuts in {(Clock.monotonic() - start).ms()} ms"
+  )
+  departures = crane.arrivals - crane.places.size
+  Console.print(
+    "{departures} different containers passed through, and {crane.places.size} are still in the yard"
   )
   Console.print("{chip.programs} pages programmed, {chip.erases} blocks erased")
 

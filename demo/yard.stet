@@ -1,17 +1,19 @@
-// A container yard's records, kept in the store. The crane, each stack and each container have a
-// page.
+// A container yard's records, kept in the store. The crane and each stack have a key, and each
+// container's place is kept under its id for as long as it's in the yard.
 
-import ../ringstore { Store, Write }
+import ../ringstore { Change, Store }
 
 pub const stack_count = 4000
-pub const container_count = 12_000
+pub const max_containers = 12_100
 pub const max_height = 5
 
 pub type Stack = Int where 0 <= it < stack_count
-pub type Container = Int where 0 <= it < container_count
 
-// A container that isn't in the yard yet comes off the ship.
-pub data Move { container: Container, to: Stack }
+// An id, such as "MSKU 907032". A stack's record puts commas between them.
+pub type Container = Text where not it.has(',')
+
+// A container that isn't in the yard yet comes off the ship. One with no stack to go to leaves.
+pub data Move { container: Container, to: Stack? }
 
 pub type Refusal = buried | stack_full | already_there
 
@@ -21,10 +23,8 @@ const crane_key = 0
 
 fn stack_key(stack: Stack) -> Int { 1 + stack }
 
-fn container_key(container: Container) -> Int { 1 + stack_count + container }
-
 pub fn Yard.open() -> Yard {
-  Yard { store: Store.open(1 + stack_count + container_count) }
+  Yard { store: Store.open(1 + stack_count, name_room: max_containers) }
 }
 
 pub fn Yard.moves_made(self) -> Int {
@@ -32,14 +32,17 @@ pub fn Yard.moves_made(self) -> Int {
   Int(record.load_le64(0))
 }
 
+// Lists every container in the yard, in order of id.
+pub fn Yard.containers(self) -> List<Container> { @store.names().map(container_of) }
+
 // Lists a stack's containers from the ground up.
 pub fn Yard.containers_in(self, stack: Stack) -> List<Container> {
   record = @store.get(stack_key(stack)) else return []
-  record.load_le32s(number => Container(number))
+  record.split(',').map(id => container_of(id))
 }
 
 pub fn Yard.stack_of(self, container: Container) -> Stack? {
-  record = try @store.get(container_key(container))
+  record = try @store.get_named(container)
   Stack(record.load_le32(0))
 }
 
@@ -48,27 +51,33 @@ pub fn Yard.make(edit self, move: Move) {
   from = @stack_of(move.container)
   if from == move.to { fail Refusal.already_there }
 
-  var target = @containers_in(move.to)
-  if target.size == max_height { fail Refusal.stack_full }
-  target.push(move.container)
-
-  var records: List<(Int, List<u8>)> = [
-    (crane_key, u64(@moves_made() + 1).le_bytes().list()),
-    (container_key(move.container), u32(move.to).le_bytes().list()),
-    (stack_key(move.to), stack_record(target)),
-  ]
+  var stacks = List<(Stack, Text)>()
+  if move.to is some(stack) {
+    target = @containers_in(stack) + [move.container]
+    if target.size > max_height { fail Refusal.stack_full }
+    stacks.push((stack, target.join(",")))
+  }
 
   if from is some(stack) {
     var source = @containers_in(stack)
     if source.pop() != move.container { fail Refusal.buried }
-    records.push((stack_key(stack), stack_record(source)))
+    stacks.push((stack, source.join(",")))
   }
 
-  @store.commit(records.map(((key, value)) => Write { key, value }))
+  count = u64(@moves_made() + 1).le_bytes()
+  place = move.to.map(stack => u32(stack).le_bytes().list())
+  id = move.container.bytes
+  var changes: List<Change> = [
+    :set_key(crane_key, count),
+    if place is some(record) { :set_name(id, record) } else { :remove_name(id) },
+  ]
+
+  for (stack, ids) in stacks {
+    key = stack_key(stack)
+    changes.push(if ids.is_empty() { :remove_key(key) } else { :set_key(key, ids.bytes) })
+  }
+
+  @store.apply(changes)
 }
 
-fn stack_record(containers: [Container]) -> List<u8> {
-  var record = List<u8>()
-  for container in containers { record.put_le32(u32(container)) }
-  record
-}
+fn container_of(id: [u8]) -> Container { id.utf8() else panic("an id is text") }

@@ -9,3 +9,8 @@ for seed in 1 2 3; do
   echo "$report" | grep -q '^500000 moves and [1-9][0-9]* power cuts'
   echo "$report" | grep -qx 'every record matches the yard'
 done
+
+# In the default run, more containers pass through than the flash has pages.
+report=$(timeout 30 tmp/yard)
+echo "$report"
+[ "$(echo "$report" | sed -n 's/ different containers passed through.*//p')" -gt 32768 ]
