@@ -7,19 +7,24 @@
 
 pub module
 
+part proofs/changes
+
 import ./core/entry
 import ./core/label
 import ./core/mirror {
   Image, Mirror, Record, cell_of, data_blocks, device_address, reads_agree_with, record_in,
 }
-import ./core/names { Index, NameUpdate }
+import ./core/names {
+  Contents, has_sizes_of, Index, NameUpdate, Placement, has_each_name_once, has_updated,
+  is_difference, is_listing, value_named, would_fit,
+}
 import ./core/page { Page, Stamp }
 import ./core/protocol {
   are_current, are_recent, closed_ring_is_present, copies_are_harmless, doubt_is_harmless,
   has_one_page_per_version, holds, is_ring, is_start_of, ring_is_atomic, stands_for, version_in,
   will_stand_for_either, with_ring,
 }
-import ./core/recovery
+import ./core/recovery { slots_in }
 import ./core/slots { max_key_count, renumber }
 import ./core/space { Space }
 import ./core/survival { Pages }
@@ -106,7 +111,7 @@ pub unique type Store {
   is_interrupted: Bool = false,
 }
   claim @space.addresses.size == @key_count + @name_room and are_current(@versions, @space.pages)
-  claim @space.pages.size == @key_count + @name_room
+  claim @space.pages.size == @key_count + @name_room and @index.contents.size == @name_room
   claim @key_count + @name_room <= max_key_count
   claim @key_count + @name_room + @max_writes <= space.capacity(@space.geometry)
   // Between commits, a block is always spare.
@@ -186,7 +191,8 @@ pub fn Store.open(key_count: Size, name_room: Size = 0) -> Store
       shape.block_count > 1 and recovery.is_scanned(image, data_blocks(shape), key_count)
     })
         and stands_for(image, pages)
-        and pages.size == key_count + name_room {
+        and pages.size == key_count + name_room
+        and has_each_name_once(slots_in(pages, key_count)) {
       if succeeds {
         result.space.pages == pages and result.is_sound()
       } else {
@@ -306,22 +312,57 @@ pub fn Store.get(self, key: Int) -> List<u8>? fails Problem | PowerLost uses Fla
 // Reads a name's value from the flash, or returns none if it has none.
 pub fn Store.get_named(self, name: [u8]) -> List<u8>? fails Problem | NameProblem | PowerLost
     uses Flash {
+  claim never uses Flash except [Flash.session, Flash.read]
+  claim Flash.session called and Flash.read.calls.size <= 1
+  claim (fails Problem.retired) == not is_newest(@session)
+  claim if is_newest(@session) and @is_interrupted { fails Problem.needs_recovery }
+
+  // Whatever the flash returns, a value only comes from a whole page that has this name.
+  claim if succeeds and result is some(value) {
+    any Flash.read(_, bytes) returned _ {
+      record_in(bytes, @key_count) is some(found)
+        and found.key >= @key_count
+        and found.version == version_in(@space.pages, found.key)
+        and entry.name_in(found.value) == name
+        and entry.value_in(found.value) == value
+    }
+  }
+
+  // If the flash has kept its pages, the result is the committed value.
+  claim if is_newest(@session)
+      and not @is_interrupted
+      and 1 <= name.size <= 64
+      and @is_sound()
+      and reads_agree_with(@space.image(), @key_count) {
+    fails PowerLost(_)
+      or (succeeds and result == value_named(slots_in(@space.pages, @key_count), name))
+  }
+
   if Flash.session() != @session { fail Problem.retired }
   if @is_interrupted { fail Problem.needs_recovery }
   if not is_name(name) { fail NameProblem.bad_name_size(name.size) }
 
-  slot = try @index.slot_of(name)
-  if @read_value(slot) is some(bytes)
-      and entry.decode(bytes) is some(found)
-      and found.name == name {
+  key = @key_count + try @index.slot_of(name)
+  if @read_value(key) is some(bytes) and entry.decode(bytes) is some(found) and found.name == name {
     return found.value
   }
 
-  fail Problem.damaged_page(@stamp(slot).key)
+  fail Problem.damaged_page(@stamp(key).key)
 }
 
 // Lists the names that have a value and begin with the prefix, in byte order. It reads no page.
 pub fn Store.names(self, prefix: [u8] = []) -> List<List<u8>> fails Problem uses Flash {
+  claim never uses Flash except [Flash.session]
+  claim Flash.session called
+  claim (fails Problem.retired) == not is_newest(@session)
+  claim if is_newest(@session) {
+    if @is_interrupted { fails Problem.needs_recovery } else { succeeds }
+  }
+
+  claim if succeeds and @is_sound() {
+    is_listing(result, slots_in(@space.pages, @key_count), prefix)
+  }
+
   if Flash.session() != @session { fail Problem.retired }
   if @is_interrupted { fail Problem.needs_recovery }
 
@@ -354,6 +395,8 @@ pub fn Store.commit(edit self, writes: [Write]) fails Problem | PowerLost uses F
 
   // The transaction gives each of its keys the value that was asked for, and changes no other.
   claim if not fails Problem(_) { has_applied(updates_for(writes), earlier, later) }
+  claim if not fails Problem(_) { slots_in(later, @key_count) == slots_in(earlier, @key_count) }
+  claim if (old self).is_sound() { has_each_name_once(slots_in(earlier, @key_count)) }
 
   // Once it returns, the flash stands for the new pages.
   claim if succeeds { @space.pages == later and not @is_interrupted }
@@ -363,8 +406,6 @@ pub fn Store.commit(edit self, writes: [Write]) fails Problem | PowerLost uses F
   // the transaction or none of it.
   claim if fails PowerLost(_) and (old self).is_sound() {
     will_stand_for_either(@space.image(), earlier, later)
-  } by {
-    if @space.has_kept(old @space) { doubt_is_harmless(@space.image(), earlier, []) }
   }
 
   // Only the newest store gets as far as writing.
@@ -385,6 +426,7 @@ pub fn Store.commit(edit self, writes: [Write]) fails Problem | PowerLost uses F
   claim (fails Problem(_))
     == (not is_newest(@session)
       or old @is_interrupted
+      or writes.size > @max_writes
       or not (old self).allows(updates_for(writes)))
   claim if fails Problem(_) { Flash.program never called and Flash.erase never called }
   claim if fails Problem(_) { identical(self, old self) }
@@ -404,23 +446,120 @@ pub fn Store.commit(edit self, writes: [Write]) fails Problem | PowerLost uses F
 // changes nothing either.
 pub fn Store.apply(edit self, changes: [Change]) fails Problem | NameProblem | PowerLost
     uses Flash {
+  spec earlier = (old @space).pages
+
+  claim terminates
+
+  // Once it returns, the flash stands for pages that have just these changes.
+  claim if succeeds { not @is_interrupted }
+  claim if succeeds and (old self).is_sound() {
+    @is_sound() and has_changed(changes, earlier, @space.pages, @key_count)
+  }
+
+  // Wherever the power fails, the flash stands for all of the changes or none of them.
+  claim if fails PowerLost(_) and (old self).is_sound() {
+    has_each_name_once(slots_in(earlier, @key_count)) and any later: Pages {
+      has_changed(changes, earlier, later, @key_count)
+        and will_stand_for_either(@space.image(), earlier, later)
+    }
+  }
+
+  // Only the newest store gets as far as writing.
+  claim Flash.session called
+  claim (fails Problem.retired) == not is_newest(@session)
+
+  // There's one ring, with a page for each change at most.
+  claim never uses Flash except [Flash.session, Space.make_room, Store.write_ring]
+  claim never uses Flash except [Flash.session, Mirror.program, Mirror.duplicate, Mirror.erase]
+  claim if succeeds { Store.write_ring.calls.size == 1 }
+  claim before Store.write_ring(_, pages) { pages.size <= changes.size }
+
+  // Nothing is written between a power failure and the recovery from it.
+  claim if fails PowerLost(_) { @is_interrupted }
+
+  // These are all of the reasons for a refusal, and none of them changes anything.
+  claim (fails Problem(_))
+    == (not is_newest(@session)
+      or old @is_interrupted
+      or changes.size > @max_writes
+      or not (old self).allows(key_updates(changes)))
+  claim if not fails Problem(_) {
+    if not (old self).allows_names(name_updates(changes)) {
+      fails NameProblem(_) and not fails NameProblem.full(_)
+    } else if would_fit((old @index).contents, name_updates(changes)) {
+      never fails NameProblem(_)
+    } else {
+      fails NameProblem.full(_)
+    }
+  }
+
+  claim if fails Problem(_) or fails NameProblem(_) {
+    Flash.program never called and Flash.erase never called
+  }
+
+  claim if fails Problem(_) or fails NameProblem(_) { identical(self, old self) }
+  claim @session == old @session and @key_count == old @key_count and @name_room == old @name_room
+  claim @max_writes == old @max_writes and @max_value_size == old @max_value_size
+  claim @space.geometry == (old @space).geometry
+
   if Flash.session() != @session { fail Problem.retired }
-  keyed = changes.filter_map(change => change.to_key())
-  named = changes.filter_map(change => change.to_name())
+  keyed = key_updates(changes)
+  named = name_updates(changes)
   if @refusal(keyed, changes.size) is some(problem) { fail problem }
   if @name_refusal(named) is some(problem) { fail problem }
 
   // The index runs ahead of the flash from here, but an interrupted store never uses it.
   @is_interrupted = true
   placement = @index.place(named)
-  var updates = keyed
-  for slot, value in placement { updates.push(Update { key: slot, value }) }
+  updates = with_slots(keyed, placement, @key_count)
+  spec later = with_ring(earlier, ring_for(earlier, updates))
+  proof each_change_is_one_update(changes)
+  prove @can_write(updates) by {
+    slots_are_within(updates, keyed, named, placement, @key_count, @name_room, @max_value_size)
+  }
+
+  proof writes_form_a_ring(earlier, updates)
+  prove if (old self).is_sound() {
+    slots_in(later, @key_count) == @index.contents
+      and has_changed(changes, earlier, later, @key_count)
+  } by {
+    slots_are_saved(updates, keyed, placement, earlier, later, @index.contents, @key_count)
+    updates_make_the_changes(changes, earlier, later, @key_count)
+  }
+
   @save(updates)
   @is_interrupted = false
 }
 
 fn updates_for(writes: [Write]) -> List<Update> {
   writes.map(write => Update { key: write.key, value: write.value })
+}
+
+fn key_updates(changes: [Change]) -> List<Update> { changes.filter_map(change => change.to_key()) }
+
+fn name_updates(changes: [Change]) -> List<NameUpdate> {
+  changes.filter_map(change => change.to_name())
+}
+
+// Adds an update for each slot, whose key comes after the caller's.
+fn with_slots(keyed: [Update], placement: Placement, key_count: Size) -> List<Update> {
+  claim adds_slots(result, keyed, placement, key_count)
+
+  var updates = copy keyed
+  for done in 0..placement.size {
+    invariant updates.size == keyed.size + done and keyed.is_prefix_of(updates)
+    invariant every at in 0..done {
+      updates[keyed.size + at].key == key_count + placement.key_at(at)
+        and updates[keyed.size + at].value == placement.value_at(at)
+    }
+
+    updates.push(Update {
+      key: key_count + placement.key_at(done),
+      value: placement.value_at(done),
+    })
+  }
+
+  updates
 }
 
 fn Change.to_key(self) -> Update? {
@@ -443,10 +582,26 @@ fn Change.to_name(self) -> NameUpdate? {
 fn Store.save(edit self, writes: [Update]) {
   spec earlier = (old @space).pages
   spec ring = ring_for(earlier, writes)
+  spec later = with_ring(earlier, ring)
+
+  proved require @is_interrupted and @space.is_ready() and @can_write(writes)
+
+  claim terminates
+  claim identical(self, Store { ..old self, space: @space, versions: @versions })
+  claim @space.geometry == (old @space).geometry
+  claim has_applied(writes, earlier, later)
+  claim if succeeds { @space.pages == later and @space.is_ready() }
+  claim if succeeds { Store.write_ring.calls.size == 1 }
+  claim if succeeds and (old self).holds_its_pages() { @holds_its_pages() }
+  claim if fails and (old self).holds_its_pages() {
+    will_stand_for_either(@space.image(), earlier, later)
+  } by {
+    if @space.has_kept(old @space) { doubt_is_harmless(@space.image(), earlier, []) }
+  }
 
   proof writes_form_a_ring(earlier, writes)
   @space.make_room(writes.size)
-  proof if (old self).is_sound() {
+  proof if (old self).holds_its_pages() {
     copies_are_harmless(@space.image(), (old @space).image(), earlier, [])
   }
 
@@ -469,7 +624,7 @@ fn Store.save(edit self, writes: [Update]) {
 
 // `count` includes the transaction's changes to names.
 fn Store.refusal(self, writes: [Update], count: Size) -> Problem? {
-  claim (result is none) == (not @is_interrupted and @allows(writes))
+  claim (result is none) == (not @is_interrupted and count <= @max_writes and @allows(writes))
   claim result != Problem.retired
 
   if @is_interrupted { return :needs_recovery }
@@ -491,8 +646,17 @@ fn Store.refusal(self, writes: [Update], count: Size) -> Problem? {
 }
 
 fn Store.name_refusal(self, updates: [NameUpdate]) -> NameProblem? {
+  claim (result is none) == (@allows_names(updates) and would_fit(@index.contents, updates))
+  claim if result is some(problem) { (problem is :full(_)) == @allows_names(updates) }
+
   var seen = Set<List<u8>>()
-  for update in updates {
+  for done, update in updates {
+    invariant every name: List<u8> {
+      seen.has(name) == updates[..done].any(earlier => earlier.name == name)
+    }
+
+    invariant @allows_names(updates[..done])
+
     NameUpdate { name, value } = update
     if not is_name(name) { return :bad_name_size(name.size) }
     if value is some(bytes) and name.size + bytes.size > @max_record_size() {
@@ -513,10 +677,11 @@ fn Store.write_ring(edit self, writes: [Update]) -> List<Address> {
   spec ring = ring_for(earlier.pages, writes)
   spec later = with_ring(earlier.pages, ring)
 
-  proved require @is_interrupted and @allows(writes)
+  proved require @is_interrupted and @can_write(writes)
   proved require @space.is_ready() and @space.room() >= writes.size
 
   claim if succeeds { Flash.program.calls.size == writes.size }
+  claim before Mirror.program(key_count: count) { count == old @key_count }
   claim identical(self, Store { ..old self, space: @space }) and @space.pages == earlier.pages
   claim is_start_of(ring, @space.pending) and @space.has_appended_to(earlier)
   claim if succeeds {
@@ -525,7 +690,7 @@ fn Store.write_ring(edit self, writes: [Update]) -> List<Address> {
       and @space.pending.map(draft => draft.address) == result
   }
 
-  claim if (old self).is_sound() {
+  claim if (old self).holds_its_pages() {
     if succeeds {
       holds(@space.image(), later, [])
     } else {
@@ -579,8 +744,13 @@ fn Store.new_stamp(self, key: Int) -> Stamp { Stamp { ..@stamp(key), version: @v
 
 fn Store.page_buffer(self) -> List<u8> { List.filled(page.header_size + @max_value_size, u8(0)) }
 
-// Whether the flash stands for this store's pages, and has no unfinished ones.
-pub spec fn Store.is_sound(self) -> Bool { holds(@space.image(), @space.pages, []) }
+// Whether the flash stands for this store's pages and has no unfinished ones, and the index has
+// just their names.
+pub spec fn Store.is_sound(self) -> Bool {
+  @holds_its_pages() and @index.contents == slots_in(@space.pages, @key_count)
+}
+
+spec fn Store.holds_its_pages(self) -> Bool { holds(@space.image(), @space.pages, []) }
 
 // Whether the flash has said that this session is its latest.
 spec fn is_newest(session: Session) -> Bool { Flash.session returned session }
@@ -597,9 +767,51 @@ spec fn can_hold(geometry: Geometry, key_count: Int, name_room: Int) -> Bool {
 }
 
 spec fn Store.allows(self, writes: [Update]) -> Bool {
-  writes.size <= @max_writes and writes.all_distinct(write => write.key) and every write in writes {
-    0 <= write.key < @key_count and (write.value?.size else 0) <= @max_value_size
+  are_within(writes, @key_count, @max_value_size)
+}
+
+// Whether these make a ring that there's room for. They may include slots.
+spec fn Store.can_write(self, writes: [Update]) -> Bool {
+  writes.size <= @max_writes and are_within(writes, @key_count + @name_room, @max_value_size)
+}
+
+spec fn are_within(writes: [Update], key_count: Int, value_size: Int) -> Bool {
+  writes.all_distinct(write => write.key) and every write in writes {
+    0 <= write.key < key_count and if write.value is some(value) { value.size <= value_size }
   }
+}
+
+// A name and its value may take a page less 40 bytes.
+spec fn Store.allows_names(self, updates: [NameUpdate]) -> Bool {
+  page_size = page.header_size + @max_value_size
+  updates.all_distinct(update => update.name) and every update in updates {
+    1 <= update.name.size <= 64
+      and if update.value is some(value) { update.name.size + value.size <= page_size - 40 }
+  }
+}
+
+// Whether each change has been made, and every other key and name is as it was.
+spec fn has_changed(changes: [Change], earlier: Pages, later: Pages, key_count: Size) -> Bool {
+  opaque
+  (was, now) = (slots_in(earlier, key_count), slots_in(later, key_count))
+  key_count <= later.size
+    and later.size == earlier.size
+    and has_each_name_once(now)
+    and (every change in changes {
+      match change {
+        :set_key(key, value) => 0 <= key < key_count and later[key]?.value == value
+        :remove_key(key) => 0 <= key < key_count and later[key]?.value is none
+        :set_name(name, value) => value_named(now, name) == value
+        :remove_name(name) => value_named(now, name) is none
+      }
+    })
+    and (every key in 0..key_count {
+      changes.any(change => change.to_key()?.key == key) or later[key] == earlier[key]
+    })
+    and every name: List<u8> {
+      changes.any(change => change.to_name()?.name == name)
+        or value_named(now, name) == value_named(was, name)
+    }
 }
 
 spec fn has_applied(writes: [Update], earlier: Pages, later: Pages) -> Bool {

@@ -10,7 +10,7 @@ pub data Entry { name: [u8], value: [u8] }
 
 pub fn encode(entry: Entry) -> List<u8> {
   claim result.size == header_size + entry.name.size + entry.value.size
-  claim decode(result) == entry
+  claim name_in(result) == entry.name and value_in(result) == entry.value
 
   var bytes = List<u8>()
   bytes.reserve(header_size + entry.name.size + entry.value.size)
@@ -21,9 +21,33 @@ pub fn encode(entry: Entry) -> List<u8> {
 }
 
 pub fn decode(bytes: [u8]) -> Entry? {
+  claim result?.name == name_in(bytes) and result?.value == value_in(bytes)
+
   name_end = header_size + Int(try bytes.le32(0))
   name = try bytes.slice(header_size, name_end)
   Entry { name, value: bytes[name_end..] }
+}
+
+pub spec fn name_in(contents: List<u8>?) -> List<u8>? {
+  opaque
+  bytes = try contents
+  bytes[header_size..try name_end_in(bytes)]
+}
+
+pub spec fn value_in(contents: List<u8>?) -> List<u8>? {
+  opaque
+
+  claim (result is none) == (name_in(contents) is none)
+
+  bytes = try contents
+  start = try name_end_in(bytes)
+  bytes[start..]
+}
+
+spec fn name_end_in(bytes: [u8]) -> Int? {
+  if bytes.size < header_size { return none }
+  end = header_size + Int(bytes[..header_size].load_le32(0))
+  if end <= bytes.size { end } else { none }
 }
 
 expect encode(Entry { name: "AB", value: "c" }) == [2, 0, 0, 0, 'A', 'B', 'c']

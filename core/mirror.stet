@@ -66,11 +66,14 @@ pub spec fn block_at(geometry: Geometry, address: Int) -> Int { address / geomet
 // A whole flash, with a cell for each address.
 pub spec data Image { geometry: Geometry, cells: List<Cell> }
 
-// Whether every page that has been surveyed is as it is in this image.
+// Whether every page that has been surveyed or reread is as it is in this image.
 pub spec fn was_found(image: Image, key_count: Size) -> Bool {
-  every Mirror.survey(_, _, address, bytes) returned _ {
+  (every Mirror.survey(_, _, address, bytes) returned _ {
     image.cells.get(address) == cell_of(bytes, key_count)
-  }
+  })
+    and every reread(_, address, bytes) returned _ {
+      image.cells.get(address) == cell_of(bytes, key_count)
+    }
 }
 
 // The same, of every read.

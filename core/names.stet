@@ -2,12 +2,15 @@
 // each opening builds it again from the slots' pages.
 
 import sorted { SortedMap }
-import ./entry { Entry }
+import ./entry { Entry, name_in, value_in }
 
 pub type Name = List<u8>
 
-// A slot's key in memory.
+// Slots are numbered from 0 here.
 pub type Slot = Size
+
+// Each slot's bytes, or none if it has no value.
+pub type Contents = List<List<u8>?>
 
 // With no value, it's a removal.
 pub data NameUpdate { name: [u8], value: [u8]? }
@@ -20,35 +23,103 @@ pub type Index {
   // The last is taken first. So a slot that has never been used is only taken when all of the lower
   // ones are full, and a store can be reopened with as little room as it has ever needed.
   free: List<Slot> = [],
+  pub readonly contents: ProofOnly<Contents> = proof_only([]),
+}
+  claim @slots.is_valid() and @slots.size == name_count(@contents)
+  claim @slots.size + @free.size == @contents.size
+  claim every slot, bytes in @contents {
+    if name_in(bytes) is some(name) { @slots.value_of(name) == slot }
+  }
+  claim every held in @slots.entries() {
+    held.value < @contents.size and name_in(@contents[held.value]) == held.key
+  }
+  claim @free.all_distinct(slot => slot)
+  claim every slot in @free { slot < @contents.size and name_in(@contents[slot]) is none }
+
+pub fn Index.new() -> Index {
+  claim result.contents.is_empty()
+
+  Index {}
 }
 
-pub fn Index.new() -> Index { Index {} }
+// Adds the next slot, unless another already has its name.
+pub fn Index.add_slot(edit self, contents: [u8]?) -> Bool {
+  claim result
+    == (name_in(contents) is none
+      or (old @contents).all(other => name_in(other) != name_in(contents)))
+  claim if result { @contents == old @contents + [contents] }
 
-// Adds a slot below all of the others. Returns false if another already has its name.
-pub fn Index.add_slot(edit self, slot: Slot, contents: [u8]?) -> Bool {
+  slot = @slots.size + @free.size
   if contents is some(bytes) and entry.decode(bytes) is some(found) {
-    return @slots.put(copy found.name, slot) is none
+    if @slot_of(found.name) is not none { return false }
+    _ = @slots.put(copy found.name, slot)
+  } else {
+    @free.push(slot)
   }
 
-  @free.push(slot)
+  @contents = proof_only(@contents + [contents])
   true
 }
 
-pub fn Index.slot_of(self, name: [u8]) -> Slot? { @slots.get(copy name) }
+// Puts the lowest free slot next in line.
+pub fn Index.finish_adding(edit self) {
+  claim @contents == old @contents
+
+  @free.reverse()
+}
+
+pub fn Index.slot_of(self, name: [u8]) -> Slot? {
+  claim result == @slots.value_of(name)
+  claim (result is none) == (value_named(@contents, name) is none)
+  claim if result is some(slot) {
+    slot < @contents.size
+      and name_in(@contents[slot]) == name
+      and value_in(@contents[slot]) == value_named(@contents, name)
+  }
+
+  @slots.get(copy name)
+}
 
 // Lists the names that begin with the prefix, in byte order.
 pub fn Index.list(self, prefix: [u8]) -> List<Name> {
+  claim is_listing(result, @contents, prefix)
+
   var names = List<Name>()
-  for held in @slots.iter().at_least(copy prefix) {
+  onward = @slots.iter().at_least(copy prefix)
+  spec candidates = onward.entries()
+  proof onward.is_ascending_when_valid()
+  for held in onward {
+    invariant _rest.is_valid() and not _rest.is_reversed()
+    invariant names.size <= candidates.size and _rest.entries() == candidates[names.size..]
+    invariant every at, name in names { name == candidates[at].key and name.starts_with(prefix) }
+
     if not held.key.starts_with(prefix) { break }
     names.push(held.key)
   }
+
+  prove every at in names.size..candidates.size { not candidates[at].key.starts_with(prefix) } by {
+    matches_are_adjacent(prefix, candidates[names.size].key, candidates[at].key)
+  }
+
+  prove every held in @slots.entries() {
+    if held.key.starts_with(prefix) { not (held.key < prefix) }
+  } by {
+    matches_are_adjacent(prefix, prefix, held.key)
+  }
+
+  prove every held in @slots.entries() {
+    if held.key.starts_with(prefix) { names.has(held.key) }
+  }
+
+  prove every name in names { value_named(@contents, name) is not none }
 
   names
 }
 
 // Whether the names that these updates would leave all fit.
 pub fn Index.has_room_for(self, updates: [NameUpdate]) -> Bool {
+  claim result == would_fit(@contents, updates)
+
   arriving = updates.count(update => update.value is not none and @slot_of(update.name) is none)
   leaving = updates.count(update => update.value is none and @slot_of(update.name) is not none)
   arriving <= @free.size + leaving
@@ -57,12 +128,45 @@ pub fn Index.has_room_for(self, updates: [NameUpdate]) -> Bool {
 // Makes these updates to the index. The removals go first, so that a new name can take over a slot
 // that the same transaction frees. One page then does for both.
 pub fn Index.place(edit self, updates: [NameUpdate]) -> Placement {
+  spec earlier = old @contents
+
+  proved require updates.all_distinct(update => update.name) and would_fit(@contents, updates)
+
+  claim has_updated(updates, earlier, @contents)
+  claim is_difference(result, earlier, @contents) and result.size <= updates.size
+  claim has_sizes_of(updates, result)
+
   var placement = Placement()
-  for update in updates {
+  for done, update in updates {
+    invariant is_difference(placement, earlier, @contents)
+    invariant has_sizes_of(updates, placement)
+    invariant placement.size <= updates[..done].count(other => other.value is none)
+    invariant name_count(@contents) == name_count(earlier) - departures(earlier, updates[..done])
+    invariant every at, other in updates {
+      value_named(@contents, other.name)
+        == if at < done and other.value is none { none } else { value_named(earlier, other.name) }
+    }
+
+    invariant has_left_others(updates, earlier, @contents)
+
     if update.value is none { @remove(update.name, edit placement) }
   }
 
-  for update in updates {
+  for done, update in updates {
+    invariant is_difference(placement, earlier, @contents)
+    invariant has_sizes_of(updates, placement)
+    invariant placement.size <= done + updates[done..].count(other => other.value is none)
+    invariant name_count(@contents) + arrivals(earlier, updates[done..]) <= earlier.size
+    invariant every at, other in updates {
+      if at < done or other.value is none {
+        value_named(@contents, other.name) == other.value
+      } else {
+        value_named(@contents, other.name) == value_named(earlier, other.name)
+      }
+    }
+
+    invariant has_left_others(updates, earlier, @contents)
+
     if update.value is some(value) { @set(update.name, value, edit placement) }
   }
 
@@ -70,13 +174,141 @@ pub fn Index.place(edit self, updates: [NameUpdate]) -> Placement {
 }
 
 fn Index.remove(edit self, name: [u8], edit placement: Placement) {
+  spec earlier = old @contents
+
+  claim has_only_changed(name, earlier, @contents) and value_named(@contents, name) is none
+  claim name_count(@contents) == name_count(earlier) - Int(value_named(earlier, name) is not none)
+  claim every slot, bytes in placement { bytes is none or (old placement).get(slot) == some(bytes) }
+  claim placement.size <= old placement.size + 1
+  claim every first: Contents {
+    if is_difference(old placement, first, earlier) { is_difference(placement, first, @contents) }
+  }
+
   slot = @slots.remove(copy name) else return
   @free.push(slot)
+  @contents = proof_only(@contents.with_item_at(slot, none))
   placement[slot] = none
 }
 
 fn Index.set(edit self, name: [u8], value: [u8], edit placement: Placement) {
-  slot = @slot_of(name) else @free.pop() else panic("there's room for every new name")
-  _ = @slots.put(copy name, slot)
-  placement[slot] = entry.encode(Entry { name, value })
+  spec earlier = old @contents
+
+  proved require value_named(@contents, name) is not none or name_count(@contents) < @contents.size
+
+  claim has_only_changed(name, earlier, @contents) and value_named(@contents, name) == value
+  claim name_count(@contents) == name_count(earlier) + Int(value_named(earlier, name) is none)
+  claim every slot, bytes in placement {
+    bytes?.size == entry.header_size + name.size + value.size
+      or (old placement).get(slot) == some(bytes)
+  }
+
+  claim placement.size <= old placement.size + 1
+  claim every first: Contents {
+    if is_difference(old placement, first, earlier) { is_difference(placement, first, @contents) }
+  }
+
+  held = @slot_of(name)
+  prove held is not none or @free.size > 0  // So the panic can't happen.
+  slot = held else @free.pop() else panic("there's room for every new name")
+  bytes = entry.encode(Entry { name, value })
+  if held is none { _ = @slots.put(copy name, slot) }
+  @contents = proof_only(@contents.with_item_at(slot, some(bytes)))
+  placement[slot] = bytes
+}
+
+// The value that these slots give a name.
+pub spec fn value_named(contents: Contents, name: [u8]) -> List<u8>? {
+  opaque
+
+  claim (result is none) == contents.all(bytes => name_in(bytes) != name)
+  claim result is none
+    or any bytes in contents { name_in(bytes) == name and value_in(bytes) == result }
+
+  slot = try contents.find_where(bytes => name_in(bytes) == name)
+  value_in(contents[slot])
+}
+
+pub spec fn name_count(contents: Contents) -> Int {
+  contents.count(bytes => name_in(bytes) is not none)
+}
+
+pub spec fn has_each_name_once(contents: Contents) -> Bool {
+  every slot, bytes in contents {
+    name_in(bytes) is none or every lower in 0..slot { name_in(contents[lower]) != name_in(bytes) }
+  }
+}
+
+// Whether these are the names that have a value and begin with the prefix, in order and once each.
+pub spec fn is_listing(names: [Name], contents: Contents, prefix: [u8]) -> Bool {
+  (every at, name in names {
+    every lower in 0..at { names[lower] < name }
+  })
+    and every name: Name {
+      names.has(name) == (name.starts_with(prefix) and value_named(contents, name) is not none)
+    }
+}
+
+pub spec fn would_fit(contents: Contents, updates: [NameUpdate]) -> Bool {
+  name_count(contents) + arrivals(contents, updates) - departures(contents, updates)
+    <= contents.size
+}
+
+spec fn arrivals(contents: Contents, updates: [NameUpdate]) -> Int {
+  updates.count(update => update.value is not none and value_named(contents, update.name) is none)
+}
+
+spec fn departures(contents: Contents, updates: [NameUpdate]) -> Int {
+  updates.count(update => update.value is none and value_named(contents, update.name) is not none)
+}
+
+// Whether each of these names has its new value, and every other has its old one.
+pub spec fn has_updated(updates: [NameUpdate], earlier: Contents, later: Contents) -> Bool {
+  has_left_others(updates, earlier, later)
+    and every update in updates { value_named(later, update.name) == update.value }
+}
+
+spec fn has_left_others(updates: [NameUpdate], earlier: Contents, later: Contents) -> Bool {
+  every name: Name {
+    updates.any(update => update.name == name)
+      or value_named(later, name) == value_named(earlier, name)
+  }
+}
+
+spec fn has_only_changed(name: [u8], earlier: Contents, later: Contents) -> Bool {
+  every other: Name {
+    other == name or value_named(later, other) == value_named(earlier, other)
+  }
+}
+
+// Whether each entry that's placed is the size of one of these records.
+pub spec fn has_sizes_of(updates: [NameUpdate], placement: Placement) -> Bool {
+  every _, contents in placement {
+    if contents is some(bytes) {
+      any update in updates {
+        update.value is some(value)
+          and bytes.size == entry.header_size + update.name.size + value.size
+      }
+    }
+  }
+}
+
+// Whether writing these slots turns `earlier` into `later`.
+pub spec fn is_difference(placement: Placement, earlier: Contents, later: Contents) -> Bool {
+  later.size == earlier.size
+    and (every slot, bytes in placement { slot < later.size and later[slot] == bytes })
+    and every slot, bytes in earlier { placement.has(slot) or later[slot] == bytes }
+}
+
+// In byte order, the names that begin with a prefix come straight after it.
+proof fn matches_are_adjacent(prefix: [u8], name: [u8], later: [u8]) {
+  decreases prefix.size
+
+  claim if later.starts_with(prefix) { not (later < prefix) }
+  claim if later.starts_with(prefix) and not (name < prefix) and name < later {
+    name.starts_with(prefix)
+  }
+
+  if prefix.size > 0 and name.size > 0 and later.size > 0 {
+    matches_are_adjacent(prefix[1..], name[1..], later[1..])
+  }
 }

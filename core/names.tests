@@ -1,8 +1,9 @@
-// Slots 5 to 7, of which the middle one has "B".
+// Three slots, of which the middle one has "B".
 fn sample() -> Index {
   var index = Index.new()
   bytes = entry.encode(Entry { name: "B", value: "" })
-  expect index.add_slot(7, none) and index.add_slot(6, bytes[..]) and index.add_slot(5, none)
+  expect index.add_slot(none) and index.add_slot(bytes[..]) and index.add_slot(none)
+  index.finish_adding()
   index
 }
 
@@ -12,14 +13,14 @@ fn removing(name: [u8]) -> NameUpdate { NameUpdate { name, value: none } }
 
 test "a name keeps its slot, and a new one gets the lowest" {
   var index = sample()
-  expect index.place([setting("A"), setting("B")]).keys() == [5, 6]
-  expect index.slot_of("A") == 5 and index.slot_of("B") == 6 and index.slot_of("C") is none
+  expect index.place([setting("A"), setting("B")]).keys() == [0, 1]
+  expect index.slot_of("A") == 0 and index.slot_of("B") == 1 and index.slot_of("C") is none
 }
 
 test "a new name takes over the slot of one that's removed after it" {
   var index = sample()
   placement = index.place([setting("A"), removing("B"), removing("C")])
-  expect placement.size == 1 and placement[6] == entry.encode(Entry { name: "A", value: "new" })
+  expect placement.size == 1 and placement[1] == entry.encode(Entry { name: "A", value: "new" })
   expect index.slot_of("B") is none
 }
 
@@ -33,5 +34,5 @@ test "only a name that's held makes room by being removed" {
 test "a name can't be in two slots" {
   var index = sample()
   bytes = entry.encode(Entry { name: "B", value: "other" })
-  expect not index.add_slot(4, bytes[..])
+  expect not index.add_slot(bytes[..])
 }

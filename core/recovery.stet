@@ -4,7 +4,7 @@ part proofs/histories, proofs/verdicts
 
 import ../flash { Address, Block, Flash, Geometry, PowerLost }
 import ./mirror { Cell, Image, Mirror, Record, block_at, reread, was_found }
-import ./names { Index }
+import ./names { Contents, Index, has_each_name_once }
 import ./page
 import ./protocol {
   BrokenRing, are_closed, are_current, are_recent, copies_change_nothing, has_keys_below,
@@ -54,6 +54,7 @@ data Plan { space: Space, versions: List<u64>, dirty_blocks: List<Block> }
 // It's safe to interrupt, since erasing part of a broken ring leaves the rest broken.
 pub fn recover(geometry: Geometry, key_count: Size, name_room: Size = 0) -> Recovered {
   claim never uses Flash except [Mirror.survey, reread, Plan.carry_out]
+  claim before reread(_, _, _) { Plan.carry_out never called }
   claim if fails Unrecoverable(_) { Flash.program never called and Flash.erase never called }
   claim if succeeds {
     result.space.is_ready() and result.space.geometry == geometry
@@ -76,10 +77,18 @@ pub fn recover(geometry: Geometry, key_count: Size, name_room: Size = 0) -> Reco
     }
   }
 
+  claim if succeeds { result.index.contents.size == name_room }
+  claim every image: Image {
+    if succeeds and is_scanned(image, geometry, key_count) {
+      result.index.contents == slots_in(result.space.pages, key_count)
+    }
+  }
+
   claim every image: Image, pages: Pages {
     if is_scanned(image, geometry, key_count)
         and stands_for(image, pages)
-        and pages.size == key_count + name_room {
+        and pages.size == key_count + name_room
+        and has_each_name_once(slots_in(pages, key_count)) {
       if succeeds {
         result.space.pages == pages and holds(result.space.image(), pages, [])
       } else {
@@ -96,10 +105,27 @@ pub fn recover(geometry: Geometry, key_count: Size, name_room: Size = 0) -> Reco
 
 // Reads the name in each slot's committed page.
 fn read_names(space: Space, key_count: Size) -> Index {
+  spec contents = slots_in(space.pages, key_count)
+
+  proved require space.has_its_pages() and key_count <= space.addresses.size
+
+  claim never uses Flash except [reread]
+  claim if succeeds { result.contents.size == space.addresses.size - key_count }
+  claim if was_found(space.image(), key_count) {
+    if succeeds {
+      result.contents == contents
+    } else {
+      fails PowerLost(_) or not has_each_name_once(contents)
+    }
+  }
+
   var index = Index.new(), bytes = List.filled(space.geometry.page_size, u8(0))
-  for slot in reverse key_count..space.addresses.size {
+  for slot in key_count..space.addresses.size {
+    invariant index.contents.size == slot - key_count
+    invariant if was_found(space.image(), key_count) { index.contents.is_prefix_of(contents) }
+
     damage = Unrecoverable.lost_page(renumber(u32(slot), key_count))
-    contents = if space.address_of(u32(slot)) is some(address) {
+    value = if space.address_of(u32(slot)) is some(address) {
       reread(space.geometry, address, edit bytes)
       found = page.decode(bytes) else fail damage
       found.value
@@ -107,12 +133,20 @@ fn read_names(space: Space, key_count: Size) -> Index {
       none
     }
 
+    prove if was_found(space.image(), key_count) { value == contents[slot - key_count] }
+
     // A name is only in two slots if a later page of one has decayed. Removing it from either would
     // bring the other value back.
-    if not index.add_slot(slot, contents) { fail damage }
+    if not index.add_slot(value) { fail damage }
   }
 
+  index.finish_adding()
   index
+}
+
+// What these pages have in their slots.
+pub spec fn slots_in(pages: Pages, key_count: Size) -> Contents {
+  range_list(key_count, max(pages.size, key_count)).map(key => pages[key]?.value)
 }
 
 // Whether this is the flash that the scan read.

@@ -76,7 +76,7 @@ test "a name that damage has left in two slots is refused, before anything is er
   var damaged = decayed(chip, addresses_of(chip, key: 0xffff_ffff, version: 2))
   before = (damaged.programs, damaged.erases)
   with Flash = edit damaged {
-    expect Store.open(0, name_room: 2) fails Unrecoverable.lost_page(0xffff_ffff)
+    expect Store.open(0, name_room: 2) fails Unrecoverable.lost_page(0xffff_fffe)
   }
 
   expect (damaged.programs, damaged.erases) == before

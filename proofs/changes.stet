@@ -1,0 +1,97 @@
+// Why one ring of updates to keys and slots makes just the changes that were asked for.
+
+part of ringstore
+
+// Whether the updates are the keyed ones, and then one for each slot that was placed.
+spec fn adds_slots(
+  updates: [Update],
+  keyed: [Update],
+  placement: Placement,
+  key_count: Size,
+) -> Bool {
+  updates.size == keyed.size + placement.size
+    and keyed.is_prefix_of(updates)
+    and every at in keyed.size..updates.size {
+      updates[at].key == key_count + placement.key_at(at - keyed.size)
+        and updates[at].value == placement.value_at(at - keyed.size)
+    }
+}
+
+proof fn each_change_is_one_update(changes: [Change]) {
+  claim changes.filter_map(change => change.to_key()).size
+      + changes.filter_map(change => change.to_name()).size
+    == changes.size
+
+  if changes.size > 0 { each_change_is_one_update(changes[..changes.size - 1]) }
+}
+
+proof fn slots_are_within(
+  updates: [Update],
+  keyed: [Update],
+  named: [NameUpdate],
+  placement: Placement,
+  key_count: Size,
+  name_room: Size,
+  value_size: Size,
+) {
+  require adds_slots(updates, keyed, placement, key_count)
+    and are_within(keyed, key_count, value_size)
+  require has_sizes_of(named, placement), every slot, _ in placement { slot < name_room }
+  require every update in named {
+    if update.value is some(value) {
+      entry.header_size + update.name.size + value.size <= value_size
+    }
+  }
+
+  claim are_within(updates, key_count + name_room, value_size)
+
+  prove every at in keyed.size..updates.size {
+    placement.position(placement.key_at(at - keyed.size)) == at - keyed.size
+  }
+}
+
+proof fn slots_are_saved(
+  updates: [Update],
+  keyed: [Update],
+  placement: Placement,
+  earlier: Pages,
+  later: Pages,
+  contents: Contents,
+  key_count: Size,
+) {
+  require adds_slots(updates, keyed, placement, key_count) and key_count <= earlier.size
+  require every update in keyed { update.key < key_count }
+  require has_applied(updates, earlier, later)
+    and is_difference(placement, slots_in(earlier, key_count), contents)
+
+  claim has_applied(keyed, earlier[..key_count], later[..key_count])
+  claim slots_in(later, key_count) == contents
+
+  prove every slot, bytes in contents { later[key_count + slot]?.value == bytes } by {
+    if Size.of(slot) is some(placed) and placement.position(placed) is some(at) {
+      prove updates[keyed.size + at].key == key_count + slot
+    }
+  }
+}
+
+proof fn updates_make_the_changes(
+  changes: [Change],
+  earlier: Pages,
+  later: Pages,
+  key_count: Size,
+) {
+  require key_count <= later.size and later.size == earlier.size
+  require has_applied(
+    changes.filter_map(change => change.to_key()),
+    earlier[..key_count],
+    later[..key_count],
+  )
+  require has_updated(
+    changes.filter_map(change => change.to_name()),
+    slots_in(earlier, key_count),
+    slots_in(later, key_count),
+  )
+  require has_each_name_once(slots_in(later, key_count))
+
+  claim has_changed(changes, earlier, later, key_count)
+}
