@@ -296,7 +296,8 @@ pub spec fn with_key_count(pages: Pages, key_count: Size) -> Pages {
   range_list(0, key_count).map(key => if key < pages.size { pages[key] } else { none })
 }
 
-// A flash can be opened with more keys, or with fewer if no page on it names the rest.
+// A flash can be opened with more keys, or with fewer if no page on it names the rest. The slots
+// are the last keys, so this is also how the room for names changes.
 pub proof fn key_count_can_change(image: Image, pages: Pages, key_count: Size) {
   require key_count >= pages.size or has_keys_below(image.cells, key_count)
 
