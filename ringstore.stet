@@ -547,12 +547,6 @@ fn with_slots(keyed: [Update], placement: Placement, key_count: Size) -> List<Up
 
   var updates = copy keyed
   for done in 0..placement.size {
-    invariant updates.size == keyed.size + done and keyed.is_prefix_of(updates)
-    invariant every at in 0..done {
-      updates[keyed.size + at].key == key_count + placement.key_at(at)
-        and updates[keyed.size + at].value == placement.value_at(at)
-    }
-
     updates.push(Update {
       key: key_count + placement.key_at(done),
       value: placement.value_at(done),

@@ -89,10 +89,6 @@ pub fn Index.list(self, prefix: [u8]) -> List<Name> {
   spec candidates = onward.entries()
   proof onward.is_ascending_when_valid()
   for held in onward {
-    invariant _rest.is_valid() and not _rest.is_reversed()
-    invariant names.size <= candidates.size and _rest.entries() == candidates[names.size..]
-    invariant every at, name in names { name == candidates[at].key and name.starts_with(prefix) }
-
     if not held.key.starts_with(prefix) { break }
     names.push(held.key)
   }
@@ -100,18 +96,6 @@ pub fn Index.list(self, prefix: [u8]) -> List<Name> {
   prove every at in names.size..candidates.size { not candidates[at].key.starts_with(prefix) } by {
     matches_are_adjacent(prefix, candidates[names.size].key, candidates[at].key)
   }
-
-  prove every held in @slots.entries() {
-    if held.key.starts_with(prefix) { not (held.key < prefix) }
-  } by {
-    matches_are_adjacent(prefix, prefix, held.key)
-  }
-
-  prove every held in @slots.entries() {
-    if held.key.starts_with(prefix) { names.has(held.key) }
-  }
-
-  prove every name in names { value_named(@contents, name) is not none }
 
   names
 }

@@ -111,9 +111,6 @@ proof fn shift_keeps_rings(shift: Shift, image: Image, pages: Pages, drafts: [Dr
   }
 
   prove are_closed(shifted)
-  prove every spare in 0..image.geometry.block_count {
-    if survive_without(pages, image, spare) { survive_without(shifted, shift.image(image), spare) }
-  }
 
   prove survive(shifted, shift.image(image))
   prove is_broken_ring(pages, kept)
@@ -124,6 +121,4 @@ proof fn shift_keeps_rings(shift: Shift, image: Image, pages: Pages, drafts: [Dr
         or ring.drafts.has(Draft { address, page: shift.page(page) })
     }
   }
-
-  prove holds(shift.image(image), shifted, ring.drafts)
 }

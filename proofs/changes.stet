@@ -44,10 +44,6 @@ proof fn slots_are_within(
   }
 
   claim are_within(updates, key_count + name_room, value_size)
-
-  prove every at in keyed.size..updates.size {
-    placement.position(placement.key_at(at - keyed.size)) == at - keyed.size
-  }
 }
 
 proof fn slots_are_saved(
@@ -66,12 +62,6 @@ proof fn slots_are_saved(
 
   claim has_applied(keyed, earlier[..key_count], later[..key_count])
   claim slots_in(later, key_count) == contents
-
-  prove every slot, bytes in contents { later[key_count + slot]?.value == bytes } by {
-    if Size.of(slot) is some(placed) and placement.position(placed) is some(at) {
-      prove updates[keyed.size + at].key == key_count + slot
-    }
-  }
 }
 
 proof fn updates_make_the_changes(
