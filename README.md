@@ -37,17 +37,29 @@ fn main() {
 ```
 This prints `the power failed`, `1: MSKU 907032` and `2: empty`.
 
+Records can also be kept by name, and removed:
+```stet
+var store = Store.open(key_count: 100, name_room: 3)
+store.apply([:set_name("MSKU 907032", "A1"), :set_name("TGHU 123456", "B2"), :set_key(7, "crane")])
+store.apply([:remove_name("TGHU 123456"), :remove_key(7)])
+place = store.get_named("MSKU 907032")  // "A1"
+ids = store.names("MSKU")               // ["MSKU 907032"]
+```
+
 | Call | What it does |
 |-|-|
-| `Store.open(key_count)` | Scans the flash and clears away unfinished transactions. A blank flash is an empty store. |
+| `Store.open(key_count, name_room = 0)` | Scans the flash and clears away unfinished transactions. A blank flash is an empty store. `name_room` is the most names held at once. |
 | `Store.format()` | Erases the whole flash, whatever it holds. It then opens as an empty store. |
 | `store.commit(writes)` | Makes all of the writes or none. Once it returns, they survive any power failure. |
-| `store.get(key)` | Reads a key's value, or returns none if it has never had one. |
+| `store.apply(changes)` | The same, for any mix of `set_key`, `remove_key`, `set_name` and `remove_name`. |
+| `store.get(key)` | Reads a key's value, or returns none if it was never set or has been removed. An empty value isn't none. |
+| `store.get_named(name)` | The same for a name. It reads one page at most. |
+| `store.names(prefix = "")` | Lists the names that begin with the prefix, in byte order. It reads no page. |
 | `chip.cut_power_after(n, tear)` | Lets n programs and erases finish, and tears the next. |
 
 - A commit that fails with `PowerLost` may or may not have happened. Open the store again and read it.
 - The newest store wins. Each call that opens or formats a flash retires every earlier `Store` on it,
-  even if the call fails. A retired store's `commit` and `get` fail with `retired`, and write nothing.
+  even if the call fails. A retired store's transactions, reads and lists fail with `retired`.
   Opening keeps all that it had committed.
 - Give it the whole device. A store belongs to the geometry that it was made with. Under another,
   opening fails with `Unrecognized.other_geometry`, which names the right one. If the flash holds
@@ -60,8 +72,17 @@ This prints `the power failed`, `1: MSKU 907032` and `2: empty`.
   format's blocks are larger than the old store's, and its first erase is cut short, the old geometry
   may open part of the store.
 - A value can have `page_size - 36` bytes (`store.max_value_size`).
-- The keys and one transaction share all but three blocks (`store.max_writes`), so a store is never
-  full. The fewer pages are left over, the more copying reclamation does.
+- A name is any 1 to 64 bytes, compared exactly. With its value, it can have `page_size - 40`
+  (`store.max_record_size()`). The names are kept in memory too.
+- The keys, the room for names and one transaction share all but three blocks (`store.max_writes`).
+  Each change counts as one write. The fewer pages are left over, the more copying reclamation does.
+- A transaction fails with `NameProblem.full` just when it would leave more names than there's room
+  for, whatever the order of its changes. Any other problem is reported first. A refusal changes nothing.
+- Removing a name frees its room at once. Removing what's absent is allowed.
+- A store can be reopened with more keys, more room or both. Leaving out a key that it has used, even a
+  removed one, or room that it has used, fails with `Unrecoverable.unknown_key` and writes nothing.
+- A flash from before there were names opens as it is. Don't go back to that version after removing
+  anything, since it takes a removal for a torn page.
 
 ### Writing a driver
 To use another device, provide the `Flash` port of flash.stet. Its calls may block, but not wait as
@@ -79,16 +100,18 @@ that's only some of those bits, or that lies beyond the last block that the driv
 it notice a store if the driver doesn't start at the device's first byte, and shows only blank blocks.
 
 ## The demo
-demo/yard.stet keeps a yard of 12,000 containers, where a move between stacks changes four pages.
-demo/main.stet works the yard while the power keeps failing, and checks every record after each recovery.
+demo/yard.stet keeps a yard of about 12,000 containers by their ids. A move between stacks changes four
+pages, and an arrival or a departure three. demo/main.stet works the yard while the power keeps failing,
+and checks every record and the list of containers after each recovery. Its flash has 32,768 pages.
 
     $ stet build demo/main.stet -o tmp/yard && tmp/yard --moves 300000
-    300000 moves and 25 power cuts in 495 ms
-    1731058 pages programmed, 27081 blocks erased
-    recovery scan in 2 ms
+    300000 moves and 22 power cuts in 2458 ms
+    47891 different containers passed through, and 11991 are still in the yard
+    1612492 pages programmed, 25224 blocks erased
+    recovery scan in 14 ms
     every record matches the yard
 
-The moves account for 1,188,000 of those pages, and nearly all the rest are reclamation's copies.
+The moves account for about 1,092,000 of those pages, and nearly all the rest are reclamation's copies.
 
 ## How it works
 - **The label** in the first block gives the store's geometry. The first opening writes it, after
@@ -102,28 +125,38 @@ The moves account for 1,188,000 of those pages, and nearly all the rest are recl
   recovery has room to work (core/space.stet). Free blocks take turns, and each opening starts from one
   that's picked by a hash of the number of writes so far, so restarts spread the wear too. Data isn't
   moved just to level it.
+- **A removal** is a page with no value. It stays live until its key is written again, so that older
+  pages stay hidden and versions never start again.
+- **A name** is kept with its value in a *slot*, which recovery and reclamation treat as one more key
+  (core/slots.stet). A new name takes over the slot of one that has left, so names never hold more
+  pages than their room. Opening reads each used slot once more, to build the index (core/names.stet).
 - **Torn pages** are caught by a count of the page's zero bits, and other damage by a CRC
   (core/page.stet).
 
 The store assumes that a whole page stays as it was written. If one decays, `get` fails, but the next
 recovery takes it for a torn page, **usually without warning**. Its key goes back to whichever older
 value is still on the flash, or to none. That can undo all or part of its transaction, and of earlier
-ones that wrote the key. Where the links still show the damage, opening fails with `lost_page`.
+ones that wrote the key, and can bring back a removed record. Where the links still show the damage,
+or a name is left with two values, opening fails with `lost_page`.
 
 ## What's proved, and what's tested
-The proofs are about the real `open`, `format`, `commit` and `get`, for every geometry and transaction.
+The proofs are about the store's real calls, for every geometry and transaction.
 core/protocol.stet says which committed values a flash *stands for*. A blank one stands for none.
 
-Proved of a flash that stands for some values:
+Proved of a flash that stands for some values, with no name in two slots:
 - **Opening** finds just those values, and leaves no page of an unfinished transaction. It never
   calls such a flash damaged or short of room. If the power fails meanwhile, the flash still stands
-  for the same values. It can be opened with more keys, or with fewer if no page names the rest.
+  for the same values. It can be opened with more keys or room, or with less if no page names the rest.
 - **A commit that returns** leaves the flash standing for the new values, with every other key as it
   was. Its pages form one ring, each at its key's next version.
 - **A commit that loses power** leaves the flash standing for all of the transaction or none of it.
   That holds at any read, program or erase, however that's torn, and during reclamation too.
-- **`get`** returns the committed value, unless the power fails, a commit has been interrupted or the
-  store is retired.
+- **`apply`** leaves the flash standing for all of its changes, or if it loses power, for all or none.
+  What it sets has its new value, what it removes has none, every other key and name is as it was, and
+  no name is in two slots.
+- **`get` and `get_named`** return the committed value, unless the power fails, a commit has been
+  interrupted or the store is retired.
+- **`names`** lists just the names that have a value and begin with the prefix, once each and in order.
 
 Proved whatever the flash held when it was opened:
 - Opening, committing and formatting come to an end.
@@ -134,11 +167,14 @@ Proved whatever the flash held when it was opened:
   has a live page, or one of the ring that's being written.
 - A commit is refused only for a bad or repeated key, a value or a transaction that's over its limit,
   an earlier commit that lost power, or a retired store. It then changes nothing. None is refused for
-  lack of room.
+  lack of room. `apply` is refused for just those reasons, for a bad, oversized or repeated name, or,
+  failing all of those, as full: the names held, plus those added, less those removed, exceed the room.
 - Every opening and format begins a session before it touches the flash, even if it then fails.
-  `commit` and `get` fail with `retired` just when the driver's session isn't the store's own.
-- Apart from reclamation's copies, a commit that succeeds programs exactly one page for each write.
+  Transactions, reads and lists fail with `retired` just when the driver's session isn't the store's own.
+- Apart from reclamation's copies, a commit that succeeds programs exactly one page for each write,
+  and `apply` at most one for each change.
 - `get` only returns a value from a page that passes its checks, and has the right key and version.
+  `get_named` reads one page at most, and only returns a value from one that passes and has that name.
 - Recovery takes no key back more than one version from its newest page that's still readable. If it
   refuses a flash, it has written nothing.
 - A page decodes to what was encoded. If any of its zero bits are left as ones, as by an interrupted
@@ -155,8 +191,8 @@ Where the proofs stop:
   its block is erased. An interrupted program or erase leaves each page that it touches whole or
   unreadable, makes no torn page whole, and touches no other. Its geometry is fixed while a store is
   open, its calls return, it never repeats a session number, and the stores' calls on it don't overlap.
-- **Each is about one call.** What one call leaves is what the next one needs, so rules 1 to 3 and 6
-  of NOTES.md follow for any series of calls. The prover doesn't check that last step.
+- **Each is about one call.** What one call leaves is what the next one needs, so rules 1 to 3, 6
+  and 11 to 13 of NOTES.md follow for any series of calls. The prover doesn't check that last step.
 - **They say nothing of a call that panics.** Placing and reclaiming pages are proved not to panic for
   lack of room. Other indexes and sums may be checked at run time, such as that a version fits in 64
   bits.
@@ -164,12 +200,16 @@ Where the proofs stop:
 Only tested: whole series of calls, that an interrupted first opening leaves nothing but a torn or
 whole label, what opening finds after a format, that recovery erases torn pages, that each read is of
 a whole page, that a block's pages are programmed in order, which block is reclaimed or reused next,
-how wear is spread, the simulated chip and the demo.
+how wear is spread, which slot a new name gets, that an older flash still opens, that an opening with
+too few keys or too little room is refused, the simulated chip and the demo.
 
 tests/power_loss.tests compares the store with a plain list. It cuts the power at every read, program
 and erase of a small workload, with each kind of tear. After a torn one it cuts again at every
 operation of the recovery, and reopens with more keys and with fewer. It also makes long runs of cuts
 on random geometries. tests/decay.tests damages random pages, and goes on using any flash that opens.
+tests/records.tests compares keys, names and removals with two plain maps, through cuts at every
+program and erase, and reopenings with other numbers of keys and names. test/many_names.stet passes
+100,000 names through room for 200.
 tests/geometry.tests opens stores under other geometries, and flashes that hold other data.
 tests/format.tests cuts the power at every operation of a format.
 tests/retirement.tests keeps every store that it opens, and goes on using them, and

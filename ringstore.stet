@@ -1,9 +1,13 @@
-// A transactional store on flash, with no commit record. Each key holds one page's worth of bytes.
+// A transactional store on flash, with no commit record. Each key or name has a page to itself.
 // A transaction's pages link into a ring, and it's committed as soon as the ring is closed.
 //
 //     var store = Store.open(key_count: 100)
 //     store.commit([Write { key: 1, value: "" }, Write { key: 2, value: "MSKU 907032" }])
 //     cargo = store.get(2)
+//
+//     store = Store.open(key_count: 100, name_room: 50)
+//     store.apply([:set_name("MSKU 907032", "A1"), :remove_key(2)])
+//     place = store.get_named("MSKU 907032")
 
 pub module
 
