@@ -536,6 +536,11 @@ pub fn Store.apply(edit self, changes: [Change]) fails Problem | NameProblem | P
 }
 
 fn updates_for(writes: [Write]) -> List<Update> {
+  // The claims on `commit` call this too, so they wouldn't notice a slip in it.
+  claim result.size == writes.size and every at, write in writes {
+    result[at].key == write.key and result[at].value == write.value
+  }
+
   writes.map(write => Update { key: write.key, value: write.value })
 }
 
