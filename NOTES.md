@@ -1,4 +1,14 @@
 # Notes
+## Open question
+**Is it acceptable that a prefix is refused if the flash has no pages to remove its names with?** The
+ticket counts a prefix as one change, however many names it covers. But each name takes a page of the
+ring, and the old pages have to stay until the ring is closed. If both don't fit, the ticket clashes
+with the rules below: several rings would break rule 1, a page that tells recovery to finish the job
+would break rule 5, and using up the spare block would break rule 6. So just those transactions are
+refused, with `too_many_writes`, and change nothing. The caller can use longer prefixes, in several
+transactions. It can't happen if the keys, the transaction's changes to keys and twice the room for
+names fit in all but three blocks.
+
 ## Rules that must always hold
 1. A move is wholly present or wholly absent, wherever the power fails, even during recovery or
    reclamation.
@@ -17,15 +27,24 @@
     store, within the limit that README.md gives.
 11. A removed value never comes back, and no name or key ever shows another's value, whatever power
     failures, reclamation and reopenings follow.
-12. A transaction of names, keys and removals is a move, so rules 1 to 3 and 5 cover it.
+12. A transaction of names, keys and removals, by prefix too, is a move, so rules 1 to 3 and 5 cover it.
 13. A name is listed, once, just when it has a value.
+14. Once a transaction that removes a prefix is acknowledged, no name with that prefix has a value,
+    unless that transaction or a later one set it.
+15. Removing by prefix changes no key, and no name that doesn't begin with the prefix.
 
 ## Other rules
 - A transaction that has a key or a name twice is refused, even if it only removes it. One with no
-  changes does nothing.
+  changes does nothing. A prefix isn't a name, so it may repeat, overlap another, or cover a name
+  that the transaction sets or removes.
 - Reading or removing a name of no bytes, or of more than 64, is refused. A name that's only too long
-  for this flash's pages can't be set, but is otherwise just absent. Any prefix can be listed.
-- Removing an absent name programs nothing. Removing a key always programs a page.
+  for this flash's pages can't be set, but is otherwise just absent. Any prefix can be listed or
+  removed.
+- Removing an absent name, or a prefix that covers none, programs nothing. Removing a key always
+  programs a page.
+- A ring can have all but three blocks, less a page for each key that has ever been set or removed,
+  and one for each of the most names held at once. That's never less than `max_writes`, so only a
+  prefix can exceed it. `too_many_writes` then gives this number, and not `max_writes`.
 - A store can't be reopened without a key that has ever been set or removed, or with less room than
   the most names that it has held at once. An interrupted transaction may count too, until an opening
   has cleared it away.
