@@ -100,6 +100,24 @@ pub fn Index.list(self, prefix: [u8]) -> List<Name> {
   names
 }
 
+// Lists the names that begin with any of the prefixes, once each, leaving out those that already
+// have an update.
+pub fn Index.covered_by(self, prefixes: [[u8]], updates: [NameUpdate]) -> List<Name> {
+  if prefixes.is_empty() { return [] }
+
+  // In byte order, a prefix comes straight before those that it covers. Skipping them means that no
+  // name is visited twice, however the prefixes overlap.
+  var names = Set<Name>(), listed: [u8]? = none
+  for prefix in prefixes.sorted() {
+    if listed is some(wider) and prefix.starts_with(wider) { continue }
+    names.extend(@list(prefix))
+    listed = prefix
+  }
+
+  for update in updates { names.swap_remove(update.name) }
+  names.into_list()
+}
+
 // Whether the names that these updates would leave all fit.
 pub fn Index.has_room_for(self, updates: [NameUpdate]) -> Bool {
   claim result == would_fit(@contents, updates)
