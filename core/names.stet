@@ -122,9 +122,21 @@ pub fn Index.covered_by(self, prefixes: [[u8]], updates: [NameUpdate]) -> List<N
 pub fn Index.has_room_for(self, updates: [NameUpdate]) -> Bool {
   claim result == would_fit(@contents, updates)
 
-  arriving = updates.count(update => update.value is not none and @slot_of(update.name) is none)
-  leaving = updates.count(update => update.value is none and @slot_of(update.name) is not none)
-  arriving <= @free.size + leaving
+  @arriving(updates) <= @free.size + @leaving(updates)
+}
+
+// How many slots `place` would write: one for each name that's set, and one for each that leaves
+// with no new name to take over its slot.
+pub fn Index.page_count(self, updates: [NameUpdate]) -> Int {
+  updates.count(update => update.value is not none) + max(@leaving(updates) - @arriving(updates), 0)
+}
+
+fn Index.arriving(self, updates: [NameUpdate]) -> Int {
+  updates.count(update => update.value is not none and @slot_of(update.name) is none)
+}
+
+fn Index.leaving(self, updates: [NameUpdate]) -> Int {
+  updates.count(update => update.value is none and @slot_of(update.name) is not none)
 }
 
 // Makes these updates to the index. The removals go first, so that a new name can take over a slot

@@ -64,3 +64,11 @@ test "a prefix leaves out a name that has its own update" {
   index = index_of(["A", "AB", "AC"])
   expect index.covered(["A"], [setting("A"), removing("AC"), setting("AD")]) == "AB"
 }
+
+test "the pages are counted before they're placed" {
+  var index = sample(), updates = List<NameUpdate>()
+  for name in ["A", "B", "C"] { updates.extend(each([], [setting(name)], [removing(name)])) }
+
+  pages = index.page_count(updates)
+  expect index.place(updates).size == pages
+}

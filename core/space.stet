@@ -39,6 +39,10 @@ pub fn capacity(geometry: Geometry) -> Size {
   max(geometry.page_count() - 2 * geometry.pages_per_block, 0)
 }
 
+// The most pages that a ring can have, beside the live ones. A key that has never been written
+// takes none.
+pub fn Space.ring_limit(self) -> Int { capacity(@geometry) - @blocks.live.sum() }
+
 // How many pages can be appended without touching the spare. It's negative if there's no spare.
 pub spec fn Space.room(self) -> Int {
   @pages_left + (@blocks.free_count - 1) * @geometry.pages_per_block
@@ -175,7 +179,7 @@ pub fn Space.address_of(self, key: u32) -> Address? {
 
 // Reclaims blocks until this many pages can be appended without touching the spare.
 pub fn Space.make_room(edit self, pages: Size) {
-  proved require @is_ready() and @addresses.size + pages <= capacity(@geometry)
+  proved require @is_ready() and pages <= @ring_limit()
 
   claim terminates
   claim if succeeds { @is_ready() and @room() >= pages }
@@ -193,7 +197,7 @@ pub fn Space.make_room(edit self, pages: Size) {
 
 // Chooses a block that's worth reclaiming. Within capacity, there always is one.
 fn Space.victim(self) -> Block {
-  proved require @is_ready() and @addresses.size + @room() < capacity(@geometry)
+  proved require @is_ready() and @room() < @ring_limit()
 
   claim never panics
   claim result < @geometry.block_count and @blocks.open != result

@@ -49,3 +49,16 @@ test "purging a live block and the next free one keeps the live page" {
   expect byte_at(space.address_of(0)) == 7
   expect Flash.programs == 2  // It's moved once, into a block that has already had its turn.
 }
+
+test "a ring can have every page that's within capacity and isn't live" (seed: Int) {
+  var space = empty_space(capacity(small) - 1), rng = random.new(seed)
+  written = 1 + rng.below(capacity(small) - 1)
+  for key in 0..written { space.put(u32(key), 0) }
+  for _ in 0..rng.below(30) { space.put(u32(rng.below(written)), 1) }
+  limit = space.ring_limit()
+  expect limit == 12 - written
+
+  space.make_room(limit)
+  for _ in 0..limit { _ = space.append([2], proof_only(space.addresses.size)) }
+  expect space.blocks.free_count >= 1
+}
