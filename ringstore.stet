@@ -41,7 +41,13 @@ pub const max_name_size = 64
 
 pub data Write { key: Int, value: [u8] }
 
-pub type Change = set_key(Int, [u8]) | remove_key(Int) | set_name([u8], [u8]) | remove_name([u8])
+pub type Change =
+  | set_key(Int, [u8])
+  | remove_key(Int)
+  | set_name([u8], [u8])
+  | remove_name([u8])
+  // Removes the names that `names` would list just before the transaction, unless it sets them.
+  | remove_prefix([u8])
 
 // What one page of a ring says. With no value, it's a removal.
 data Update { key: Int, value: [u8]? }
@@ -448,6 +454,9 @@ pub fn Store.commit(edit self, writes: [Write]) fails Problem | PowerLost uses F
 
 // Like `commit`, for a transaction that sets and removes any mix of keys and names. A NameProblem
 // changes nothing either.
+//
+// A prefix counts as one change, but each name that it removes takes a page. If the flash hasn't
+// that many beside its live ones, the transaction fails with `too_many_writes`.
 pub fn Store.apply(edit self, changes: [Change]) fails Problem | NameProblem | PowerLost
     uses Flash {
   spec earlier = (old @space).pages
@@ -508,9 +517,20 @@ pub fn Store.apply(edit self, changes: [Change]) fails Problem | NameProblem | P
 
   if Flash.session() != @session { fail Problem.retired }
   keyed = key_updates(changes)
-  named = name_updates(changes)
+  var named = name_updates(changes)
   if @refusal(keyed, changes.size) is some(problem) { fail problem }
   if @name_refusal(named) is some(problem) { fail problem }
+
+  covered = @index.covered_by(prefixes_in(changes), named)
+  for name in covered { named.push(NameUpdate { name, value: none }) }
+  if not @index.has_room_for(named) { fail NameProblem.full(@name_room) }
+
+  // Only a prefix can go past `max_writes`. Its removals can't be split among several rings, as a
+  // power failure would leave some of them.
+  if keyed.size + named.size > @max_writes {
+    limit = @space.ring_limit()
+    if keyed.size + @index.page_count(named) > limit { fail Problem.too_many_writes(limit) }
+  }
 
   // The index runs ahead of the flash from here, but an interrupted store never uses it.
   @is_interrupted = true
@@ -550,6 +570,8 @@ fn name_updates(changes: [Change]) -> List<NameUpdate> {
   changes.filter_map(change => change.to_name())
 }
 
+fn prefixes_in(changes: [Change]) -> List<[u8]> { changes.filter_map(change => change.to_prefix()) }
+
 // Adds an update for each slot, whose key comes after the caller's.
 fn with_slots(keyed: [Update], placement: Placement, key_count: Size) -> List<Update> {
   claim adds_slots(result, keyed, placement, key_count)
@@ -569,7 +591,7 @@ fn Change.to_key(self) -> Update? {
   match self {
     :set_key(key, value) => Update { key, value }
     :remove_key(key) => Update { key, value: none }
-    :set_name(_, _) | :remove_name(_) => none
+    :set_name(_, _) | :remove_name(_) | :remove_prefix(_) => none
   }
 }
 
@@ -577,8 +599,12 @@ fn Change.to_name(self) -> NameUpdate? {
   match self {
     :set_name(name, value) => NameUpdate { name, value }
     :remove_name(name) => NameUpdate { name, value: none }
-    :set_key(_, _) | :remove_key(_) => none
+    :set_key(_, _) | :remove_key(_) | :remove_prefix(_) => none
   }
+}
+
+fn Change.to_prefix(self) -> [u8]? {
+  if self is :remove_prefix(prefix) { prefix } else { none }
 }
 
 // Writes one ring, and makes its pages the live ones.
@@ -649,8 +675,8 @@ fn Store.refusal(self, writes: [Update], count: Size) -> Problem? {
 }
 
 fn Store.name_refusal(self, updates: [NameUpdate]) -> NameProblem? {
-  claim (result is none) == (@allows_names(updates) and would_fit(@index.contents, updates))
-  claim if result is some(problem) { (problem is :full(_)) == @allows_names(updates) }
+  claim (result is none) == @allows_names(updates)
+  claim if result is some(problem) { problem is not :full(_) }
 
   var seen = Set<List<u8>>()
   for done, update in updates {
@@ -669,7 +695,7 @@ fn Store.name_refusal(self, updates: [NameUpdate]) -> NameProblem? {
     if not seen.add(name) { return :repeated_name(name) }
   }
 
-  if @index.has_room_for(updates) { none } else { :full(@name_room) }
+  none
 }
 
 fn is_name(bytes: [u8]) -> Bool { 1 <= bytes.size <= max_name_size }
@@ -806,6 +832,11 @@ spec fn has_changed(changes: [Change], earlier: Pages, later: Pages, key_count: 
         :remove_key(key) => 0 <= key < key_count and later[key]?.value is none
         :set_name(name, value) => value_named(now, name) == value
         :remove_name(name) => value_named(now, name) is none
+        :remove_prefix(prefix) => every name: List<u8> {
+          if name.starts_with(prefix) and value_named(now, name) is not none {
+            changes.any(other => other is :set_name(kept, _) and kept == name)
+          }
+        }
       }
     })
     and (every key in 0..key_count {
@@ -813,6 +844,7 @@ spec fn has_changed(changes: [Change], earlier: Pages, later: Pages, key_count: 
     })
     and every name: List<u8> {
       changes.any(change => change.to_name()?.name == name)
+        or changes.any(change => change is :remove_prefix(prefix) and name.starts_with(prefix))
         or value_named(now, name) == value_named(was, name)
     }
 }

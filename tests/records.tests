@@ -9,12 +9,18 @@ import ./chips { usual, usual_keys }
 data Records { keyed: Map<Int, List<u8>> = Map(), named: Map<List<u8>, List<u8>> = Map() }
 
 fn Records.apply(edit self, changes: [Change]) {
+  // A prefix only removes what was there before the transaction.
+  for change in changes {
+    if change is :remove_prefix(prefix) { @named.retain((name, _) => not name.starts_with(prefix)) }
+  }
+
   for change in changes {
     match change {
       :set_key(key, value) => @keyed[key] = value
       :remove_key(key) => _ = @keyed.swap_remove(key)
       :set_name(name, value) => @named[name] = value
       :remove_name(name) => _ = @named.swap_remove(name)
+      :remove_prefix(_) => {}
     }
   }
 }
