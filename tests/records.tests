@@ -3,7 +3,7 @@
 import random
 import ../chip { Chip, Tear }
 import ../flash { Flash, Geometry, PowerLost }
-import ../ringstore { Change, NameProblem, Store, Unrecoverable }
+import ../ringstore { Change, NameProblem, Problem, Store, Unrecoverable }
 import ./chips { usual, usual_keys }
 
 data Records { keyed: Map<Int, List<u8>> = Map(), named: Map<List<u8>, List<u8>> = Map() }
@@ -27,6 +27,8 @@ fn Records.apply(edit self, changes: [Change]) {
 
 // Some begin with others, and some are spelled like keys.
 const name_pool: List<Text> = ["0", "1", "10", "A", "AA", "AB", "B", "BA", "a", "b", "é"]
+
+const prefix_pool: List<Text> = ["", "", "1", "A", "A", "AB", "B", "C"]
 
 // Reads every record, and checks that the lists agree with them.
 fn records_in(store: Store) -> Records {
@@ -53,6 +55,9 @@ data Ledger {
   // What the store has acknowledged, and what it would hold if the one in flight went through.
   acknowledged: Records = Records {},
   attempted: Records = Records {},
+  most_names: Size = 0,
+  // A ledger that removes prefixes sets every key first, so that it knows how many pages are live.
+  has_prefixes: Bool = false,
 }
 
 // Whichever way recovery settles an interrupted transaction, it has to stay that way.
@@ -67,9 +72,16 @@ fn Ledger.open(edit self) -> Store {
 }
 
 fn Ledger.apply(edit self, edit store: Store, changes: [Change]) {
+  @most_names = max(@most_names, @acknowledged.named.size)
   @attempted.apply(changes)
+  pages = changes.count(change => change is :set_key(_, _) | :remove_key(_) | :set_name(_, _))
+    + max(@acknowledged.named.size - @attempted.named.size, 0)
+  limit = store.max_writes + @name_room - @most_names
   if @attempted.named.size > @name_room {
     expect store.apply(changes) fails NameProblem.full(_)
+    @attempted = @acknowledged
+  } else if pages > limit {
+    expect store.apply(changes) fails Problem.too_many_writes(most) and most == limit
     @attempted = @acknowledged
   } else {
     store.apply(changes)
@@ -87,7 +99,9 @@ fn Ledger.work(edit self, transactions: Size, seed: Int) {
     var changes = List<Change>()
     for at, target in chosen {
       is_removal = rng.chance(0.4)
-      if target < @key_count {
+      if @has_prefixes and rng.chance(0.15) {
+        changes.push(:remove_prefix(prefix_pool[rng.below(prefix_pool.size)].bytes))
+      } else if target < @key_count {
         changes.push(
           if is_removal { :remove_key(target) } else { :set_key(target, values[at].bytes) }
         )
@@ -215,4 +229,62 @@ test "an opening with fewer keys or less room keeps every record, or writes noth
 
     ledger = Ledger { ..other, key_count: 4, name_room: 4 }
   }
+}
+
+// Sets every key, and the first names of the pool.
+fn ledger_with_prefixes(edit chip: Chip, key_count: Size, name_room: Size, names: Size) -> Ledger {
+  var ledger = Ledger { key_count, name_room, has_prefixes: true }
+  with Flash = edit chip {
+    var store = ledger.open()
+    for key in 0..key_count { ledger.apply(edit store, [:set_key(key, "old")]) }
+    for name in name_pool[..names] { ledger.apply(edit store, [:set_name(name.bytes, "old")]) }
+  }
+
+  ledger
+}
+
+test "a cut at any operation of a prefix's longest ring, and at any of the recovery" {
+  set_time_limit(120s)
+  tear = each(Tear.all)
+
+  // Six pages are live and the ring has the other six, though there can only be three changes.
+  changes: List<Change> = [:set_name("10", "new"), :remove_prefix(""), :set_key(0, "sailed")]
+  var operations = 0, has_finished = false
+  while not has_finished {
+    var chip = Chip.new(small), ledger = ledger_with_prefixes(edit chip, 1, name_room: 8, names: 5)
+    with Flash = edit chip {
+      // These leave stale pages among the live ones, so the ring has to wait for reclamation.
+      var store = ledger.open()
+      for name in name_pool[..5] {
+        for _ in 0..3 { ledger.apply(edit store, [:set_name(name.bytes, "moved")]) }
+      }
+
+      Flash.cut_power_after(operations, tear)
+      ledger.apply(edit store, changes) catch PowerLost(_) {}
+    }
+
+    has_finished = chip.has_power()
+    chip.restore_power()
+    expect has_finished == (ledger.acknowledged.named.size == 1)
+    cut_every_recovery(chip, ledger, tear)
+    operations += 1
+  }
+
+  expect operations > 10
+}
+
+test "a long run of cuts, with prefixes among the changes" (seed: Int) {
+  var rng = random.new(seed)
+  geometry = Geometry { ..small, pages_per_block: 2 + rng.below(4), block_count: 6 + rng.below(3) }
+  key_count = rng.below(3)
+  name_room = (geometry.block_count - 3) * geometry.pages_per_block - key_count - 1 - rng.below(3)
+  var chip = Chip.new(geometry, seed)
+  var ledger =
+    ledger_with_prefixes(edit chip, key_count, name_room, rng.below(min(name_room, 11) + 1))
+  for _ in 0..60 {
+    chip.cut_power_after(rng.below(if rng.chance(0.7) { 10 } else { 60 }))
+    _ = ledger.run(edit chip, 15, rng.below(1 << 30))
+  }
+
+  cut_every_recovery(chip, ledger, :mixed)
 }
