@@ -20,7 +20,8 @@ import ./core/mirror {
 }
 import ./core/names {
   Contents, has_sizes_of, Index, NameUpdate, Placement, has_each_name_once, has_updated,
-  is_difference, is_listing, value_named, would_fit,
+  is_difference, is_listing, value_named, would_fit, adds_removals, are_covered, covered_count,
+  pages_needed, removals_are_counted, with_removals,
 }
 import ./core/page { Page, Stamp }
 import ./core/protocol {
@@ -30,7 +31,7 @@ import ./core/protocol {
 }
 import ./core/recovery { slots_in }
 import ./core/slots { max_key_count, renumber }
-import ./core/space { Space }
+import ./core/space { Space, pages_beside }
 import ./core/survival { Pages }
 import ./flash { Address, Flash, Geometry, PowerLost, Session }
 
@@ -460,6 +461,11 @@ pub fn Store.commit(edit self, writes: [Write]) fails Problem | PowerLost uses F
 pub fn Store.apply(edit self, changes: [Change]) fails Problem | NameProblem | PowerLost
     uses Flash {
   spec earlier = (old @space).pages
+  spec held = (old @index).contents
+
+  // How many names are removed by a prefix, and by no other change.
+  spec by_prefix = covered_count(held, prefixes_in(changes), name_updates(changes))
+  spec ring_size = key_updates(changes).size + pages_needed(held, name_updates(changes), by_prefix)
 
   claim terminates
 
@@ -481,11 +487,14 @@ pub fn Store.apply(edit self, changes: [Change]) fails Problem | NameProblem | P
   claim Flash.session called
   claim (fails Problem.retired) == not is_newest(@session)
 
-  // There's one ring, with a page for each change at most.
+  // There's one ring. At most it has a page for each name that a prefix removes, and for each other
+  // change.
   claim never uses Flash except [Flash.session, Space.make_room, Store.write_ring]
   claim never uses Flash except [Flash.session, Mirror.program, Mirror.duplicate, Mirror.erase]
   claim if succeeds { Store.write_ring.calls.size == 1 }
-  claim before Store.write_ring(_, pages) { pages.size <= changes.size }
+  claim before Store.write_ring(_, pages) {
+    pages.size <= changes.size - prefixes_in(changes).size + by_prefix
+  }
 
   // Nothing is written between a power failure and the recovery from it.
   claim if fails PowerLost(_) { @is_interrupted }
@@ -495,11 +504,15 @@ pub fn Store.apply(edit self, changes: [Change]) fails Problem | NameProblem | P
     == (not is_newest(@session)
       or old @is_interrupted
       or changes.size > @max_writes
-      or not (old self).allows(key_updates(changes)))
+      or not (old self).allows(key_updates(changes))
+      or (not prefixes_in(changes).is_empty()
+        and (old self).allows_names(name_updates(changes))
+        and would_fit(held, name_updates(changes), by_prefix)
+        and ring_size > pages_beside(@space.geometry, earlier)))
   claim if not fails Problem(_) {
     if not (old self).allows_names(name_updates(changes)) {
       fails NameProblem(_) and not fails NameProblem.full(_)
-    } else if would_fit((old @index).contents, name_updates(changes)) {
+    } else if would_fit(held, name_updates(changes), by_prefix) {
       never fails NameProblem(_)
     } else {
       fails NameProblem.full(_)
@@ -517,12 +530,15 @@ pub fn Store.apply(edit self, changes: [Change]) fails Problem | NameProblem | P
 
   if Flash.session() != @session { fail Problem.retired }
   keyed = key_updates(changes)
-  var named = name_updates(changes)
+  by_name = name_updates(changes)
   if @refusal(keyed, changes.size) is some(problem) { fail problem }
-  if @name_refusal(named) is some(problem) { fail problem }
+  if @name_refusal(by_name) is some(problem) { fail problem }
 
-  covered = @index.covered_by(prefixes_in(changes), named)
-  for name in covered { named.push(NameUpdate { name, value: none }) }
+  prefixes = prefixes_in(changes)
+  covered = @index.covered_by(prefixes, by_name)
+  named = with_removals(by_name, covered)
+  proof each_change_is_one_update(changes)
+  proof removals_are_counted(named, name_updates(changes), covered, @index.contents, prefixes)
   if not @index.has_room_for(named) { fail NameProblem.full(@name_room) }
 
   // Only a prefix can go past `max_writes`. Its removals can't be split among several rings, as a
@@ -537,7 +553,6 @@ pub fn Store.apply(edit self, changes: [Change]) fails Problem | NameProblem | P
   placement = @index.place(named)
   updates = with_slots(keyed, placement, @key_count)
   spec later = with_ring(earlier, ring_for(earlier, updates))
-  proof each_change_is_one_update(changes)
   prove @can_write(updates) by {
     slots_are_within(updates, keyed, named, placement, @key_count, @name_room, @max_value_size)
   }
@@ -548,7 +563,7 @@ pub fn Store.apply(edit self, changes: [Change]) fails Problem | NameProblem | P
       and has_changed(changes, earlier, later, @key_count)
   } by {
     slots_are_saved(updates, keyed, placement, earlier, later, @index.contents, @key_count)
-    updates_make_the_changes(changes, earlier, later, @key_count)
+    updates_make_the_changes(changes, named, covered, earlier, later, @key_count)
   }
 
   @save(updates)
@@ -614,6 +629,7 @@ fn Store.save(edit self, writes: [Update]) {
   spec later = with_ring(earlier, ring)
 
   proved require @is_interrupted and @space.is_ready() and @can_write(writes)
+  proved require writes.size <= pages_beside(@space.geometry, @space.pages)
 
   claim terminates
   claim identical(self, Store { ..old self, space: @space, versions: @versions })
@@ -621,6 +637,7 @@ fn Store.save(edit self, writes: [Update]) {
   claim has_applied(writes, earlier, later)
   claim if succeeds { @space.pages == later and @space.is_ready() }
   claim if succeeds { Store.write_ring.calls.size == 1 }
+  claim before Store.write_ring(_, pages) { pages.size == writes.size }
   claim if succeeds and (old self).holds_its_pages() { @holds_its_pages() }
   claim if fails and (old self).holds_its_pages() {
     will_stand_for_either(@space.image(), earlier, later)
@@ -799,9 +816,9 @@ spec fn Store.allows(self, writes: [Update]) -> Bool {
   are_within(writes, @key_count, @max_value_size)
 }
 
-// Whether these make a ring that there's room for. They may include slots.
+// Whether these make a ring. They may include slots.
 spec fn Store.can_write(self, writes: [Update]) -> Bool {
-  writes.size <= @max_writes and are_within(writes, @key_count + @name_room, @max_value_size)
+  are_within(writes, @key_count + @name_room, @max_value_size)
 }
 
 spec fn are_within(writes: [Update], key_count: Int, value_size: Int) -> Bool {

@@ -35,6 +35,8 @@ pub type Index {
   }
   claim @free.all_distinct(slot => slot)
   claim every slot in @free { slot < @contents.size and name_in(@contents[slot]) is none }
+  // A proof's lists have no limit, but these were all the code's.
+  claim every bytes in @contents { (bytes?.size else 0) <= Size.max_items() }
 
 pub fn Index.new() -> Index {
   claim result.contents.is_empty()
@@ -103,24 +105,50 @@ pub fn Index.list(self, prefix: [u8]) -> List<Name> {
 // Lists the names that begin with any of the prefixes, once each, leaving out those that already
 // have an update.
 pub fn Index.covered_by(self, prefixes: [[u8]], updates: [NameUpdate]) -> List<Name> {
+  claim are_covered(result, @contents, prefixes, updates)
+
   if prefixes.is_empty() { return [] }
 
   // In byte order, a prefix comes straight before those that it covers. Skipping them means that no
   // name is visited twice, however the prefixes overlap.
   var names = Set<Name>(), listed: [u8]? = none
-  for prefix in prefixes.sorted() {
+  ordered = prefixes.sorted()
+  for done, prefix in ordered {
+    invariant if listed is some(wider) { ordered[..done].has(wider) }
+    invariant every name: Name {
+      names.has(name)
+        == (value_named(@contents, name) is not none and has_prefix_in(name, ordered[..done]))
+    }
+
     if listed is some(wider) and prefix.starts_with(wider) { continue }
     names.extend(@list(prefix))
     listed = prefix
   }
 
-  for update in updates { names.swap_remove(update.name) }
+  for done, update in updates {
+    invariant every name: Name {
+      names.has(name)
+        == (value_named(@contents, name) is not none
+          and is_covered(name, prefixes, updates[..done]))
+    }
+
+    names.swap_remove(update.name)
+  }
+
   names.into_list()
+}
+
+// Adds a removal for each of these names.
+pub fn with_removals(take updates: List<NameUpdate>, names: [Name]) -> List<NameUpdate> {
+  claim adds_removals(result, old updates, names)
+
+  for name in names { updates.push(NameUpdate { name, value: none }) }
+  updates
 }
 
 // Whether the names that these updates would leave all fit.
 pub fn Index.has_room_for(self, updates: [NameUpdate]) -> Bool {
-  claim result == would_fit(@contents, updates)
+  claim result == would_fit(@contents, updates, 0)
 
   @arriving(updates) <= @free.size + @leaving(updates)
 }
@@ -128,14 +156,20 @@ pub fn Index.has_room_for(self, updates: [NameUpdate]) -> Bool {
 // How many slots `place` would write: one for each name that's set, and one for each that leaves
 // with no new name to take over its slot.
 pub fn Index.page_count(self, updates: [NameUpdate]) -> Int {
+  claim result == pages_needed(@contents, updates, 0)
+
   updates.count(update => update.value is not none) + max(@leaving(updates) - @arriving(updates), 0)
 }
 
 fn Index.arriving(self, updates: [NameUpdate]) -> Int {
+  claim result == arrivals(@contents, updates)
+
   updates.count(update => update.value is not none and @slot_of(update.name) is none)
 }
 
 fn Index.leaving(self, updates: [NameUpdate]) -> Int {
+  claim result == departures(@contents, updates)
+
   updates.count(update => update.value is none and @slot_of(update.name) is not none)
 }
 
@@ -144,17 +178,19 @@ fn Index.leaving(self, updates: [NameUpdate]) -> Int {
 pub fn Index.place(edit self, updates: [NameUpdate]) -> Placement {
   spec earlier = old @contents
 
-  proved require updates.all_distinct(update => update.name) and would_fit(@contents, updates)
+  proved require updates.all_distinct(update => update.name) and would_fit(@contents, updates, 0)
 
   claim has_updated(updates, earlier, @contents)
-  claim is_difference(result, earlier, @contents) and result.size <= updates.size
+  claim is_difference(result, earlier, @contents)
+  claim result.size <= pages_needed(earlier, updates, 0) <= updates.size
   claim has_sizes_of(updates, result)
 
   var placement = Placement()
   for done, update in updates {
     invariant is_difference(placement, earlier, @contents)
     invariant has_sizes_of(updates, placement)
-    invariant placement.size <= updates[..done].count(other => other.value is none)
+    invariant placement.size <= departures(earlier, updates[..done])
+    invariant has_placed_last(placement, @free, departures(earlier, updates[..done]))
     invariant name_count(@contents) == name_count(earlier) - departures(earlier, updates[..done])
     invariant every at, other in updates {
       value_named(@contents, other.name)
@@ -169,7 +205,14 @@ pub fn Index.place(edit self, updates: [NameUpdate]) -> Placement {
   for done, update in updates {
     invariant is_difference(placement, earlier, @contents)
     invariant has_sizes_of(updates, placement)
-    invariant placement.size <= done + updates[done..].count(other => other.value is none)
+    invariant placement.size
+      <= updates[..done].count(other => other.value is not none)
+        + max(departures(earlier, updates) - arrivals(earlier, updates[..done]), 0)
+    invariant has_placed_last(
+      placement,
+      @free,
+      departures(earlier, updates) - arrivals(earlier, updates[..done]),
+    )
     invariant name_count(@contents) + arrivals(earlier, updates[done..]) <= earlier.size
     invariant every at, other in updates {
       if at < done or other.value is none {
@@ -193,7 +236,13 @@ fn Index.remove(edit self, name: [u8], edit placement: Placement) {
   claim has_only_changed(name, earlier, @contents) and value_named(@contents, name) is none
   claim name_count(@contents) == name_count(earlier) - Int(value_named(earlier, name) is not none)
   claim every slot, bytes in placement { bytes is none or (old placement).get(slot) == some(bytes) }
-  claim placement.size <= old placement.size + 1
+  claim placement.size <= old placement.size + Int(value_named(earlier, name) is not none)
+  claim every count: Int {
+    if has_placed_last(old placement, old @free, count) {
+      has_placed_last(placement, @free, count + Int(value_named(earlier, name) is not none))
+    }
+  }
+
   claim every first: Contents {
     if is_difference(old placement, first, earlier) { is_difference(placement, first, @contents) }
   }
@@ -217,6 +266,17 @@ fn Index.set(edit self, name: [u8], value: [u8], edit placement: Placement) {
   }
 
   claim placement.size <= old placement.size + 1
+  claim every count: Int {
+    if has_placed_last(old placement, old @free, count) {
+      if value_named(earlier, name) is none {
+        has_placed_last(placement, @free, count - 1)
+          and (count <= 0 or placement.size == old placement.size)
+      } else {
+        has_placed_last(placement, @free, count)
+      }
+    }
+  }
+
   claim every first: Contents {
     if is_difference(old placement, first, earlier) { is_difference(placement, first, @contents) }
   }
@@ -262,9 +322,41 @@ pub spec fn is_listing(names: [Name], contents: Contents, prefix: [u8]) -> Bool 
     }
 }
 
-pub spec fn would_fit(contents: Contents, updates: [NameUpdate]) -> Bool {
-  name_count(contents) + arrivals(contents, updates) - departures(contents, updates)
+spec fn has_prefix_in(name: [u8], prefixes: [[u8]]) -> Bool {
+  prefixes.any(prefix => name.starts_with(prefix))
+}
+
+// Whether it's left to a prefix to remove this name.
+spec fn is_covered(name: [u8], prefixes: [[u8]], updates: [NameUpdate]) -> Bool {
+  has_prefix_in(name, prefixes) and updates.all(update => update.name != name)
+}
+
+// Whether these are the covered names that have a value, once each.
+pub spec fn are_covered(
+  names: [Name],
+  contents: Contents,
+  prefixes: [[u8]],
+  updates: [NameUpdate],
+) -> Bool {
+  names.all_distinct(name => name) and every name: Name {
+    names.has(name)
+      == (value_named(contents, name) is not none and is_covered(name, prefixes, updates))
+  }
+}
+
+pub spec fn covered_count(contents: Contents, prefixes: [[u8]], updates: [NameUpdate]) -> Int {
+  contents.count(bytes => name_in(bytes) is some(name) and is_covered(name, prefixes, updates))
+}
+
+// `covered` is how many more names leave, here and in `pages_needed`.
+pub spec fn would_fit(contents: Contents, updates: [NameUpdate], covered: Int) -> Bool {
+  name_count(contents) + arrivals(contents, updates) - departures(contents, updates) - covered
     <= contents.size
+}
+
+pub spec fn pages_needed(contents: Contents, updates: [NameUpdate], covered: Int) -> Int {
+  updates.count(update => update.value is not none)
+    + max(departures(contents, updates) + covered - arrivals(contents, updates), 0)
 }
 
 spec fn arrivals(contents: Contents, updates: [NameUpdate]) -> Int {
@@ -311,6 +403,64 @@ pub spec fn is_difference(placement: Placement, earlier: Contents, later: Conten
   later.size == earlier.size
     and (every slot, bytes in placement { slot < later.size and later[slot] == bytes })
     and every slot, bytes in earlier { placement.has(slot) or later[slot] == bytes }
+}
+
+// Whether this many slots, from the end of the free list, already have a page in the placement.
+spec fn has_placed_last(placement: Placement, free: [Slot], count: Int) -> Bool {
+  count <= free.size and every at, slot in free { at < free.size - count or placement.has(slot) }
+}
+
+// Whether `all` is the updates, and then a removal for each of the names.
+pub spec fn adds_removals(all: [NameUpdate], updates: [NameUpdate], names: [Name]) -> Bool {
+  all.size == updates.size + names.size
+    and updates.is_prefix_of(all)
+    and every at in updates.size..all.size {
+      all[at].name == names[at - updates.size] and all[at].value is none
+    }
+}
+
+// The covered names' removals clash with no update, and each is one more departure.
+pub proof fn removals_are_counted(
+  all: [NameUpdate],
+  updates: [NameUpdate],
+  names: [Name],
+  contents: Contents,
+  prefixes: [[u8]],
+) {
+  require adds_removals(all, updates, names) and are_covered(names, contents, prefixes, updates)
+  require updates.all_distinct(update => update.name) and has_each_name_once(contents)
+
+  covered = covered_count(contents, prefixes, updates)
+  claim names.size == covered and all.all_distinct(update => update.name)
+  claim would_fit(contents, all, 0) == would_fit(contents, updates, covered)
+  claim pages_needed(contents, all, 0) == pages_needed(contents, updates, covered)
+
+  covered_names_are_counted(names, contents, prefixes, updates)
+  removals = all[updates.size..]
+  prove all == updates + removals
+  prove departures(contents, removals) == names.size
+  prove arrivals(contents, removals) == 0
+}
+
+proof fn covered_names_are_counted(
+  names: [Name],
+  contents: Contents,
+  prefixes: [[u8]],
+  updates: [NameUpdate],
+) {
+  require are_covered(names, contents, prefixes, updates) and has_each_name_once(contents)
+  decreases contents.size
+
+  claim names.size == covered_count(contents, prefixes, updates)
+
+  last = contents.size - 1
+  if last < 0 {
+    prove if names.size > 0 { names.has(names[0]) }
+  } else if name_in(contents[last]) is some(name) and names.find(name) is some(at) {
+    covered_names_are_counted(names.without(at), contents[..last], prefixes, updates)
+  } else {
+    covered_names_are_counted(names, contents[..last], prefixes, updates)
+  }
 }
 
 // In byte order, the names that begin with a prefix come straight after it.

@@ -41,7 +41,18 @@ pub fn capacity(geometry: Geometry) -> Size {
 
 // The most pages that a ring can have, beside the live ones. A key that has never been written
 // takes none.
-pub fn Space.ring_limit(self) -> Int { capacity(@geometry) - @blocks.live.sum() }
+pub fn Space.ring_limit(self) -> Int {
+  proved require @is_ready()
+
+  claim result == pages_beside(@geometry, @pages)
+
+  proof live_pages_are_counted(self)
+  capacity(@geometry) - @blocks.live.sum()
+}
+
+pub spec fn pages_beside(geometry: Geometry, pages: Pages) -> Int {
+  capacity(geometry) - pages.count(page => page is not none)
+}
 
 // How many pages can be appended without touching the spare. It's negative if there's no spare.
 pub spec fn Space.room(self) -> Int {
@@ -179,7 +190,7 @@ pub fn Space.address_of(self, key: u32) -> Address? {
 
 // Reclaims blocks until this many pages can be appended without touching the spare.
 pub fn Space.make_room(edit self, pages: Size) {
-  proved require @is_ready() and pages <= @ring_limit()
+  proved require @is_ready() and pages <= pages_beside(@geometry, @pages)
 
   claim terminates
   claim if succeeds { @is_ready() and @room() >= pages }
@@ -197,12 +208,13 @@ pub fn Space.make_room(edit self, pages: Size) {
 
 // Chooses a block that's worth reclaiming. Within capacity, there always is one.
 fn Space.victim(self) -> Block {
-  proved require @is_ready() and @room() < @ring_limit()
+  proved require @is_ready() and @room() < pages_beside(@geometry, @pages)
 
   claim never panics
   claim result < @geometry.block_count and @blocks.open != result
   claim 0 < @blocks.live[result] < @geometry.pages_per_block
 
+  proof live_pages_are_counted(self)
   proof full_blocks_hold_their_pages(@blocks.live, @blocks.open, @geometry.pages_per_block)
   @blocks.emptiest() else panic("within capacity, some block has a stale page")
 }

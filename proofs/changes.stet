@@ -20,6 +20,7 @@ spec fn adds_slots(
 proof fn each_change_is_one_update(changes: [Change]) {
   claim changes.filter_map(change => change.to_key()).size
       + changes.filter_map(change => change.to_name()).size
+      + changes.filter_map(change => change.to_prefix()).size
     == changes.size
 
   if changes.size > 0 { each_change_is_one_update(changes[..changes.size - 1]) }
@@ -66,6 +67,8 @@ proof fn slots_are_saved(
 
 proof fn updates_make_the_changes(
   changes: [Change],
+  named: [NameUpdate],
+  covered: [List<u8>],
   earlier: Pages,
   later: Pages,
   key_count: Size,
@@ -76,11 +79,14 @@ proof fn updates_make_the_changes(
     earlier[..key_count],
     later[..key_count],
   )
-  require has_updated(
-    changes.filter_map(change => change.to_name()),
+  require adds_removals(named, changes.filter_map(change => change.to_name()), covered)
+  require are_covered(
+    covered,
     slots_in(earlier, key_count),
-    slots_in(later, key_count),
+    changes.filter_map(change => change.to_prefix()),
+    changes.filter_map(change => change.to_name()),
   )
+  require has_updated(named, slots_in(earlier, key_count), slots_in(later, key_count))
   require has_each_name_once(slots_in(later, key_count))
 
   claim has_changed(changes, earlier, later, key_count)
