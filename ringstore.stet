@@ -475,6 +475,15 @@ pub fn Store.apply(edit self, changes: [Change]) fails Problem | NameProblem | P
     @is_sound() and has_changed(changes, earlier, @space.pages, @key_count)
   }
 
+  // Prefixes on their own take all of their names, and nothing else.
+  claim if succeeds
+      and (old self).is_sound()
+      and changes.all(change => change is :remove_prefix(_)) {
+    has_only_removed(changes, earlier, @space.pages, @key_count)
+  } by {
+    prefixes_only_remove(changes, earlier, @space.pages, @key_count)
+  }
+
   // Wherever the power fails, the flash stands for all of the changes or none of them.
   claim if fails PowerLost(_) and (old self).is_sound() {
     has_each_name_once(slots_in(earlier, @key_count)) and any later: Pages {
@@ -864,6 +873,15 @@ spec fn has_changed(changes: [Change], earlier: Pages, later: Pages, key_count: 
         or changes.any(change => change is :remove_prefix(prefix) and name.starts_with(prefix))
         or value_named(now, name) == value_named(was, name)
     }
+}
+
+// Whether every key is as it was, and so is every name, except that those with a prefix have gone.
+spec fn has_only_removed(changes: [Change], earlier: Pages, later: Pages, key_count: Size) -> Bool {
+  (every key in 0..key_count { later.get(key) == earlier.get(key) }) and every name: List<u8> {
+    is_gone = changes.any(change => change is :remove_prefix(prefix) and name.starts_with(prefix))
+    value_named(slots_in(later, key_count), name)
+      == if is_gone { none } else { value_named(slots_in(earlier, key_count), name) }
+  }
 }
 
 spec fn has_applied(writes: [Update], earlier: Pages, later: Pages) -> Bool {

@@ -91,3 +91,10 @@ proof fn updates_make_the_changes(
 
   claim has_changed(changes, earlier, later, key_count)
 }
+
+proof fn prefixes_only_remove(changes: [Change], earlier: Pages, later: Pages, key_count: Size) {
+  require changes.all(change => change is :remove_prefix(_))
+  require has_changed(changes, earlier, later, key_count)
+
+  claim has_only_removed(changes, earlier, later, key_count)
+}
