@@ -710,8 +710,6 @@ fn Store.name_refusal(self, updates: [NameUpdate]) -> NameProblem? {
       seen.has(name) == updates[..done].any(earlier => earlier.name == name)
     }
 
-    invariant @allows_names(updates[..done])
-
     NameUpdate { name, value } = update
     if not is_name(name) { return :bad_name_size(name.size) }
     if value is some(bytes) and name.size + bytes.size > @max_record_size() {

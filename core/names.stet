@@ -95,6 +95,7 @@ pub fn Index.list(self, prefix: [u8]) -> List<Name> {
     names.push(held.key)
   }
 
+  // This is why the loop can stop at the first name that doesn't match.
   prove every at in names.size..candidates.size { not candidates[at].key.starts_with(prefix) } by {
     matches_are_adjacent(prefix, candidates[names.size].key, candidates[at].key)
   }
@@ -454,12 +455,12 @@ proof fn covered_names_are_counted(
   claim names.size == covered_count(contents, prefixes, updates)
 
   last = contents.size - 1
-  if last < 0 {
-    prove if names.size > 0 { names.has(names[0]) }
-  } else if name_in(contents[last]) is some(name) and names.find(name) is some(at) {
-    covered_names_are_counted(names.without(at), contents[..last], prefixes, updates)
-  } else {
-    covered_names_are_counted(names, contents[..last], prefixes, updates)
+  if last >= 0 {
+    if name_in(contents[last]) is some(name) and names.find(name) is some(at) {
+      covered_names_are_counted(names.without(at), contents[..last], prefixes, updates)
+    } else {
+      covered_names_are_counted(names, contents[..last], prefixes, updates)
+    }
   }
 }
 

@@ -111,20 +111,6 @@ proof fn live_pages_are_counted(space: Space) {
   require space.is_ready()
 
   claim space.blocks.live.sum() == space.pages.count(page => page is not none)
-
-  each_page_has_an_address(space.pages, space.addresses, space.mirror.cells)
-}
-
-proof fn each_page_has_an_address(pages: Pages, addresses: [Address?], cells: [Cell]) {
-  require are_at(pages, addresses, cells)
-  decreases pages.size
-
-  claim pages.count(page => page is not none) == addresses.count(found => found is not none)
-
-  last = pages.size - 1
-  if last >= 0 {
-    each_page_has_an_address(pages[..last], addresses[..last], cells)
-  }
 }
 
 proof fn some_block_is_empty(space: Space) {
