@@ -44,6 +44,11 @@ store.apply([:set_name("MSKU 907032", "A1"), :set_name("TGHU 123456", "B2"), :se
 store.apply([:remove_name("TGHU 123456"), :remove_key(7)])
 place = store.get_named("MSKU 907032")  // "A1"
 ids = store.names("MSKU")               // ["MSKU 907032"]
+
+// When a ship sails, one change removes all of its voyage's names.
+store.apply([:set_name("V1/CMAU 555001", "C3"), :set_name("V1/HLXU 000001", "D4")])
+store.apply([:remove_prefix("V1/"), :set_key(7, "sailed")])
+left = store.names()                    // ["MSKU 907032"]
 ```
 
 | Call | What it does |
@@ -51,7 +56,7 @@ ids = store.names("MSKU")               // ["MSKU 907032"]
 | `Store.open(key_count, name_room = 0)` | Scans the flash and clears away unfinished transactions. A blank flash is an empty store. `name_room` is the most names held at once. |
 | `Store.format()` | Erases the whole flash, whatever it holds. It then opens as an empty store. |
 | `store.commit(writes)` | Makes all of the writes or none. Once it returns, they survive any power failure. |
-| `store.apply(changes)` | The same, for any mix of `set_key`, `remove_key`, `set_name` and `remove_name`. |
+| `store.apply(changes)` | The same, for any mix of `set_key`, `remove_key`, `set_name`, `remove_name` and `remove_prefix`. |
 | `store.get(key)` | Reads a key's value, or returns none if it was never set or has been removed. An empty value isn't none. |
 | `store.get_named(name)` | The same for a name. It reads one page at most. |
 | `store.names(prefix = "")` | Lists the names that begin with the prefix, in byte order. It reads no page. |
@@ -75,10 +80,16 @@ ids = store.names("MSKU")               // ["MSKU 907032"]
 - A name is any 1 to 64 bytes, compared exactly. With its value, it can have `page_size - 40`
   (`store.max_record_size()`). The names are kept in memory too.
 - The keys, the room for names and one transaction share all but three blocks (`store.max_writes`).
-  Each change counts as one write. The fewer pages are left over, the more copying reclamation does.
+  Each change counts as one, even a prefix. The fewer pages are left over, the more copying reclamation does.
 - A transaction fails with `NameProblem.full` just when it would leave more names than there's room
   for, whatever the order of its changes. Any other problem is reported first. A refusal changes nothing.
 - Removing a name frees its room at once. Removing what's absent is allowed.
+- `remove_prefix` removes the names that `names(prefix)` would list just before the transaction, so an
+  empty prefix removes them all. A name that the transaction sets keeps its new value, whatever the order.
+- **A prefix can be too large for a crowded flash.** Each name that it removes takes a page, unless a
+  new name takes its place. If those and the transaction's other pages don't fit beside the live ones,
+  it fails with `too_many_writes`, and changes nothing. Use longer prefixes in several transactions, or
+  leave `max_writes` at least `name_room` plus the keys that the transaction changes.
 - A store can be reopened with more keys, more room or both. Leaving out a key that it has used, even a
   removed one, or room that it has used, fails with `Unrecoverable.unknown_key` and writes nothing.
 - A flash from before there were names opens as it is. Don't go back to that version after removing
@@ -130,6 +141,8 @@ The moves account for about 1,092,000 of those pages, and nearly all the rest ar
 - **A name** is kept with its value in a *slot*, which recovery and reclamation treat as one more key
   (core/slots.stet). A new name takes over the slot of one that has left, so names never hold more
   pages than their room. Opening reads each used slot once more, to build the index (core/names.stet).
+- **A prefix** is never written to the flash. It becomes a removal for each name that it covers, in the
+  transaction's one ring.
 - **Torn pages** are caught by a count of the page's zero bits, and other damage by a CRC
   (core/page.stet).
 
@@ -152,8 +165,9 @@ Proved of a flash that stands for some values, with no name in two slots:
 - **A commit that loses power** leaves the flash standing for all of the transaction or none of it.
   That holds at any read, program or erase, however that's torn, and during reclamation too.
 - **`apply`** leaves the flash standing for all of its changes, or if it loses power, for all or none.
-  What it sets has its new value, what it removes has none, every other key and name is as it was, and
-  no name is in two slots.
+  What it sets has its new value, and what it removes has none, including every name that begins with
+  one of its prefixes and that it doesn't set. Every other key and name is as it was, and no name is in
+  two slots.
 - **`get` and `get_named`** return the committed value, unless the power fails, a commit has been
   interrupted or the store is retired.
 - **`names`** lists just the names that have a value and begin with the prefix, once each and in order.
@@ -168,11 +182,14 @@ Proved whatever the flash held when it was opened:
 - A commit is refused only for a bad or repeated key, a value or a transaction that's over its limit,
   an earlier commit that lost power, or a retired store. It then changes nothing. None is refused for
   lack of room. `apply` is refused for just those reasons, for a bad, oversized or repeated name, or,
-  failing all of those, as full: the names held, plus those added, less those removed, exceed the room.
+  failing all of those, for one of two more. It's full if the names held, plus those added, less those
+  removed by name or by prefix, exceed the room. And only if it has a prefix, it's too large if its ring
+  and the live pages exceed all but three blocks. That counts a page for each key that it changes, each
+  name that it sets, and each name that leaves beyond the number that arrive.
 - Every opening and format begins a session before it touches the flash, even if it then fails.
   Transactions, reads and lists fail with `retired` just when the driver's session isn't the store's own.
 - Apart from reclamation's copies, a commit that succeeds programs exactly one page for each write,
-  and `apply` at most one for each change.
+  and `apply` at most one for each name that a prefix removes, and one for each change that isn't a prefix.
 - `get` only returns a value from a page that passes its checks, and has the right key and version.
   `get_named` reads one page at most, and only returns a value from one that passes and has that name.
 - Recovery takes no key back more than one version from its newest page that's still readable. If it
@@ -192,7 +209,7 @@ Where the proofs stop:
   unreadable, makes no torn page whole, and touches no other. Its geometry is fixed while a store is
   open, its calls return, it never repeats a session number, and the stores' calls on it don't overlap.
 - **Each is about one call.** What one call leaves is what the next one needs, so rules 1 to 3, 6
-  and 11 to 13 of NOTES.md follow for any series of calls. The prover doesn't check that last step.
+  and 11 to 15 of NOTES.md follow for any series of calls. The prover doesn't check that last step.
 - **They say nothing of a call that panics.** Placing and reclaiming pages are proved not to panic for
   lack of room. Other indexes and sums may be checked at run time, such as that a version fits in 64
   bits.
@@ -200,16 +217,18 @@ Where the proofs stop:
 Only tested: whole series of calls, that an interrupted first opening leaves nothing but a torn or
 whole label, what opening finds after a format, that recovery erases torn pages, that each read is of
 a whole page, that a block's pages are programmed in order, which block is reclaimed or reused next,
-how wear is spread, which slot a new name gets, that an older flash still opens, that an opening with
+how wear is spread, which slot a new name gets, the limit that `too_many_writes` gives, that an older flash still opens, that an opening with
 too few keys or too little room is refused, the simulated chip and the demo.
 
 tests/power_loss.tests compares the store with a plain list. It cuts the power at every read, program
 and erase of a small workload, with each kind of tear. After a torn one it cuts again at every
 operation of the recovery, and reopens with more keys and with fewer. It also makes long runs of cuts
 on random geometries. tests/decay.tests damages random pages, and goes on using any flash that opens.
-tests/records.tests compares keys, names and removals with two plain maps, through cuts at every
+tests/records.tests compares keys, names, removals and prefixes with two plain maps, through cuts at every
 program and erase, and reopenings with other numbers of keys and names. test/many_names.stet passes
 100,000 names through room for 200.
+tests/prefixes.tests tries prefixes on each side of their limits, and test/many_prefixes.stet removes
+a quarter of a million names in one transaction.
 tests/geometry.tests opens stores under other geometries, and flashes that hold other data.
 tests/format.tests cuts the power at every operation of a format.
 tests/retirement.tests keeps every store that it opens, and goes on using them, and
