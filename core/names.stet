@@ -110,20 +110,16 @@ pub fn Index.covered_by(self, prefixes: [[u8]], updates: [NameUpdate]) -> List<N
 
   if prefixes.is_empty() { return [] }
 
-  // In byte order, a prefix comes straight before those that it covers. Skipping them means that no
-  // name is visited twice, however the prefixes overlap.
-  var names = Set<Name>(), listed: [u8]? = none
-  ordered = prefixes.sorted()
-  for done, prefix in ordered {
-    invariant if listed is some(wider) { ordered[..done].has(wider) }
+  // Skipping repeats bounds the work, since a name only has one prefix of each size.
+  var names = Set<Name>(), listed = Set<List<u8>>()
+  for done, prefix in prefixes {
+    invariant every earlier in listed { prefixes[..done].has(earlier) }
     invariant every name: Name {
       names.has(name)
-        == (value_named(@contents, name) is not none and has_prefix_in(name, ordered[..done]))
+        == (value_named(@contents, name) is not none and has_prefix_in(name, prefixes[..done]))
     }
 
-    if listed is some(wider) and prefix.starts_with(wider) { continue }
-    names.extend(@list(prefix))
-    listed = prefix
+    if listed.add(prefix) { names.extend(@list(prefix)) }
   }
 
   for done, update in updates {
