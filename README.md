@@ -153,72 +153,81 @@ ones that wrote the key, and can bring back a removed record. Where the links st
 or a name is left with two values, opening fails with `lost_page`.
 
 ## What's proved, and what's tested
-The proofs are about the store's real calls, for every geometry and transaction.
-core/protocol.stet says which committed values a flash *stands for*. A blank one stands for none.
+The proofs are about the store's real calls, for every geometry and transaction. A flash is *sound* if
+it has each record's committed page, a block to spare and no name twice, and its other readable pages
+are older versions or part of one unfinished transaction (core/protocol.stet). A blank flash is sound,
+and has no values.
 
-Proved of a flash that stands for some values, with no name in two slots:
-- **Opening** finds just those values, and leaves no page of an unfinished transaction. It never
-  calls such a flash damaged or short of room. If the power fails meanwhile, the flash still stands
-  for the same values. It can be opened with more keys or room, or with less if no page names the rest.
-- **A commit that returns** leaves the flash standing for the new values, with every other key as it
-  was. Its pages form one ring, each at its key's next version.
-- **A commit that loses power** leaves the flash standing for all of the transaction or none of it.
-  That holds at any read, program or erase, however that's torn, and during reclamation too.
-- **`apply`** leaves the flash standing for all of its changes, or if it loses power, for all or none.
-  What it sets has its new value, and what it removes has none, including every name that begins with
-  one of its prefixes and that it doesn't set. Every other key and name is as it was, and no name is in
-  two slots.
-- **`get` and `get_named`** return the committed value, unless the power fails, a commit has been
-  interrupted or the store is retired.
+Proved of a sound flash, which each of these calls leaves sound:
+- **Opening** finds just the committed values, and leaves no page of an unfinished transaction. It never
+  reports damage, or lacks a block to recover in. If the power fails meanwhile, no value changes. Nor
+  does opening with more keys or room, if they fit, or leaving out some that no page mentions.
+- **A transaction that returns** is on the flash. What it sets has its new value, and what it removes
+  has none, including every name that begins with one of its prefixes and that it doesn't set. Every
+  other key and name is as it was. Its pages form one ring, each at its key's next version.
+- **A transaction that loses power** leaves all of its changes or none. That holds at any read, program
+  or erase, however that's torn, and during reclamation too.
+- **`get` and `get_named`** return the committed value of any valid key or name, unless they fail with
+  `PowerLost`, a transaction has been interrupted or the store is retired.
 - **`names`** lists just the names that have a value and begin with the prefix, once each and in order.
 
 Proved whatever the flash held when it was opened:
-- Opening, committing and formatting come to an end.
-- If opening succeeds, the flash stands for the values that it found, so all of the above holds from
-  then on. This leaves out a flash with pages that one `Store` never writes: two different ones with
-  the same key and version, or one at version 0.
-- Reclamation leaves a block spare. It writes only copies of live pages. No block is erased while it
-  has a live page, or one of the ring that's being written.
-- A commit is refused only for a bad or repeated key, a value or a transaction that's over its limit,
-  an earlier commit that lost power, or a retired store. It then changes nothing. None is refused for
-  lack of room. `apply` is refused for just those reasons, for a bad, oversized or repeated name, or,
-  failing all of those, for one of two more. It's full if the names held, plus those added, less those
-  removed by name or by prefix, exceed the room. And only if it has a prefix, it's too large if its ring
-  and the live pages exceed all but three blocks. That counts a page for each key that it changes, each
-  name that it sets, and each name that leaves beyond the number that arrive.
-- Every opening and format begins a session before it touches the flash, even if it then fails.
-  Transactions, reads and lists fail with `retired` just when the driver's session isn't the store's own.
-- Apart from reclamation's copies, a commit that succeeds programs exactly one page for each write,
-  and `apply` at most one for each name that a prefix removes, and one for each change that isn't a prefix.
-- `get` only returns a value from a page that passes its checks, and has the right key and version.
-  `get_named` reads one page at most, and only returns a value from one that passes and has that name.
+- Opening, transactions and formatting come to an end.
+- A flash that opens is sound, so all of the above holds from then on. But if it was damaged, **the
+  values that opening found may be old or missing**. This leaves out a flash with pages that a `Store`
+  never writes: two different ones with the same key and version, or one at version 0.
 - Recovery takes no key back more than one version from its newest page that's still readable. If it
   refuses a flash, it has written nothing.
+- Reclamation leaves a block spare. It writes only copies of live pages. No block is erased while it
+  has a live page, or one of the ring that's being written.
+- A transaction that's refused changes nothing. It's refused for just these reasons:
+  - The store is retired, or an earlier transaction lost power.
+  - A key or a name is bad or repeated, a value is too large, or there are more than `max_writes` changes.
+  - None of those applies, but it would leave more names than there's room for (`full`).
+  - It has a prefix, and its ring and the live pages don't fit in all but three blocks. The ring has a
+    page for each key changed, each name set, and each name that leaves with no new one to take its place.
+    A removed key or name still has a live page, until it's reused.
+- Apart from reclamation's copies, a `commit` that succeeds programs exactly one page for each write,
+  and `apply` at most one for each name that a prefix removes, and one for each change that isn't a prefix.
+- Every opening and format takes a new session number from the driver before it touches the flash, even
+  if it then fails. Transactions, reads and lists fail with `retired` just when the driver's latest
+  number isn't the store's own.
+- `get` only returns a value from a page that passes its checks, and has the right key and version.
+  `get_named` reads one page at most, and only returns a value from one that passes and has that name.
 - A page decodes to what was encoded. If any of its zero bits are left as ones, as by an interrupted
-  program or erase, it's rejected.
+  program or erase, it's rejected. That the CRC catches other damage is only tested.
 - Opening only succeeds, programs or erases if it has read a whole label of the reported geometry, or
-  has read every page and found a new chip, which may have a torn label. Neither of those is refused
-  as `Unrecognized`.
-- A label decodes to the geometry that it was made for. Recovery and commits never program or erase it.
+  has read every page and found it blank, apart from a torn label. Neither of those is refused as
+  `Unrecognized`. Telling a blank page from one that holds other data is only tested.
+- A label decodes to the geometry that it was made for. Recovery and transactions never program or erase it.
 - A format erases the label's block before any other, programs nothing, and only succeeds once it has
-  erased every block.
+  erased every block that the driver reports.
 
 Where the proofs stop:
 - **They assume that the device behaves** as core/mirror.stet says. A whole page stays as it was until
   its block is erased. An interrupted program or erase leaves each page that it touches whole or
   unreadable, makes no torn page whole, and touches no other. Its geometry is fixed while a store is
   open, its calls return, it never repeats a session number, and the stores' calls on it don't overlap.
-- **Each is about one call.** What one call leaves is what the next one needs, so rules 1 to 3, 6
-  and 11 to 15 of NOTES.md follow for any series of calls. The prover doesn't check that last step.
+- **They assume that a store is only used with the flash that it was opened on.** Nothing checks that,
+  since two devices can have the same session number. On the wrong one, a transaction can succeed and
+  erase committed values.
+- **Each is about one call.** What one call leaves is what the next one needs. So over any series of
+  openings, transactions and power failures, it follows that nothing acknowledged is lost, and nothing
+  removed or unfinished comes back (rules 1 to 3, 6 and 11 to 15 of NOTES.md). The prover doesn't check
+  that last step.
 - **They say nothing of a call that panics.** Placing and reclaiming pages are proved not to panic for
   lack of room. Other indexes and sums may be checked at run time, such as that a version fits in 64
   bits.
 
-Only tested: whole series of calls, that an interrupted first opening leaves nothing but a torn or
-whole label, what opening finds after a format, that recovery erases torn pages, that each read is of
-a whole page, that a block's pages are programmed in order, which block is reclaimed or reused next,
-how wear is spread, which slot a new name gets, the limit that `too_many_writes` gives, that an older flash still opens, that an opening with
-too few keys or too little room is refused, the simulated chip and the demo.
+These are only tested too:
+- Whole series of calls, and that a call only fails with `PowerLost` if the driver did.
+- That an interrupted first opening leaves nothing but a torn or whole label, and what opening finds
+  after a format.
+- That an older flash still opens, and that an opening with too few keys or too little room is refused.
+- That recovery erases torn pages, that each read is of a whole page, and that a block's pages are
+  programmed in order.
+- Which block is reclaimed or reused next, how wear is spread, and which slot a new name gets.
+- The limit that `too_many_writes` gives, the simulated chip and the demo.
 
 tests/power_loss.tests compares the store with a plain list. It cuts the power at every read, program
 and erase of a small workload, with each kind of tear. After a torn one it cuts again at every
