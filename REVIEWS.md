@@ -42,3 +42,47 @@ These behave as README.md says.
   geometry with older values.
 - The version from before names undid a whole transaction that had removed a key, with no error.
 - Cores that opened one new chip at once, without `atomic Flash`, got `not_a_store`.
+
+## 2027-01-06, at 582b2f2
+**No bug found.** This review looked where the one above didn't.
+
+### What I tried
+- A driver of my own on a real file, in an importing project, which also passes `stet prove deps` and
+  `stet release`. I killed it and its builds on the versions before names and before prefixes 7,470 times
+  in 660,000 transactions, and each flash went from older builds to the newest. Every opening matched a
+  model in Python, and left no torn page. A file that was cut short wasn't opened or changed.
+- 400,000 small flashes of keys and names, with blocks shuffled, or pages flipped, zeroed, blanked or
+  copied over others, and then cuts during recovery. Shuffling changed no value. Once a flash had opened,
+  its damage never changed a value again, and no record showed another's.
+- Speed. Transactions with no prefix take as many programs, and about as long, as before the ticket.
+  20,000 voyages of ten names came and went by prefix in 0.3 s, beside a million other names. The worst
+  that I found was 8 s, on a million blocks with `max_writes` at 8.
+- Pages of 2^29 bytes and of one more, a chip replaced by an earlier copy under an open store, and the
+  demo with 0, 1 and 5 million moves, bad options and seeds at the ends of Int.
+
+### For the owner to decide
+Each of these is outside what README.md assumes of a device, or breaks no rule, but could hurt a user.
+In 2 to 4, the flash has 512-byte pages, 64 pages a block and 16 blocks, and is opened with 100 keys.
+
+1. **Two programs on one device can ruin the store, even if their calls never overlap.** README.md says
+   to share one counter, but flash.stet says "a counter in memory will do", which gives each process its
+   own. On a file of 15 blocks of eight 128-byte pages, with 40 keys and room for 40 names, process A made
+   1,041 transactions and paused. B opened it, made 10 to 105, and exited. A made four more. All were
+   acknowledged, but in 19 runs of 20 the next opening refused the flash as damaged. Should the
+   instructions for a driver say to lock the device?
+2. **One block that can't be erased ends up stopping every write.** Have the driver fail each erase of
+   block 4 with `PowerLost`, the only failure that it has. Commit keys 1 and 2 together, and reopen after
+   each failure. 192 commits succeeded, and then none in 1,000 openings, with two pages live. Reading
+   still worked. Each of the 15 data blocks led to the same end. NOTES.md says that openings retry the
+   same blocks, but nothing says that a driver has to hide bad ones.
+3. **One bad read of a good page loses an acknowledged move for good.** Commit keys 1 and 2 = "MSKU" and
+   "empty", and then swap them. During one opening, have the driver flip a bit in what it returns for key
+   1's newest page. That opening undid the swap with no error, and it stayed undone once reads were right
+   again. The owner has accepted this for decay, but here the flash was intact.
+4. **Flickering power can keep the store from opening, even to read.** On a new store, commit keys 0 to
+   63 one at a time, and tear the last. Then open after each `cut_power_after(63, :random_bits)`. All 1,000
+   tries failed, and cost 2,000 erases. With steady power it opened, and had all 63 values.
+
+### Already accepted by the owner
+- One flipped bit in the label makes the whole store `not_a_store`, as NOTES.md says. Its records are
+  intact, but no call can read them, and the message speaks of formatting.
