@@ -1,0 +1,160 @@
+// Garbles what some reads return, and leaves the flash as it is.
+
+import ../chip { Chip }
+import ../flash { Address, Flash, Geometry, PowerLost }
+import ../ringstore { Store, Unrecognized, Write }
+import ./chips { byte_count, chip_with, usual, usual_keys }
+import ./model { values_in }
+
+const small = Geometry { page_size: 128, pages_per_block: 8, block_count: 8 }
+const key_count = 32
+const name_room = 3
+
+fn flip(edit bytes: [u8], bit: Size) { bytes[bit / 8] ^= u8(1) << (bit % 8) }
+
+fn operations(chip: Chip) -> (Int, Int) { (chip.programs, chip.erases) }
+
+// Flips a bit in `length` reads in a row, once the test has made `start` others.
+type Glitch { start: Int, length: Int, bit: Size }
+
+Glitch is Flash {
+  forward geometry, begin_session, session, program, erase
+
+  fn read(self, address: Address, edit bytes: [u8]) {
+    earlier = Flash.read.calls.size
+    Flash.read(address, edit bytes)
+    if @start <= earlier < @start + @length { flip(edit bytes, @bit) }
+  }
+}
+
+// Calls `run` with a glitch at each of its reads in turn. It returns whether its glitch was
+// reached.
+fn glitch_everywhere<E>(run: fn(Glitch) -> Bool fails E) {
+  length = each(1, 2)
+
+  // The label has a zero at one of the first two, and a one at the other. The last is past its end.
+  bit = each(64, 65, 1023)
+  var reads = 0
+  while run(Glitch { start: Flash.read.calls.size + reads, length, bit }) { reads += 1 }
+  expect reads > 0
+}
+
+fn Glitch.has_struck(self) -> Bool { Flash.read.calls.size > @start }
+
+fn swapped_store() -> Store {
+  var store = Store.open(key_count, name_room)
+  store.apply([:set_key(1, "MSKU 907032"), :set_key(2, "empty"), :set_name("MSKU 907032", "A1")])
+  store.apply([:set_key(1, "empty"), :set_key(2, "MSKU 907032"), :set_name("MSKU 907032", "B2")])
+  store
+}
+
+// Opens a flash that has the swap, and checks it before and after reopening. Returns whether the
+// glitch was reached.
+fn expect_swap_despite(glitch: Glitch) -> Bool {
+  var store = with Flash = glitch { Store.open(key_count, name_room) }
+  has_struck = glitch.has_struck()
+  for _ in 0..2 {
+    expect store.get(1) == "empty".bytes and store.get(2) == "MSKU 907032".bytes
+    expect store.get_named("MSKU 907032") == "B2".bytes
+    store = Store.open(key_count, name_room)
+  }
+
+  has_struck
+}
+
+test "a glitch in an opening undoes no move, and writes nothing" {
+  var before = Chip.new(small)
+  with Flash = edit before { _ = swapped_store() }
+
+  glitch_everywhere(glitch => {
+    var chip = copy before
+    has_struck = with Flash = edit chip { expect_swap_despite(glitch) }
+    expect operations(chip) == operations(before)
+    has_struck
+  })
+}
+
+test "nor does one undo a move while recovery clears a torn transaction away" {
+  var before = Chip.new(small)
+  with Flash = edit before {
+    var store = swapped_store()
+    Flash.cut_power_after(1, :random_bits)
+    expect store.apply([:set_key(1, "late"), :set_key(2, "late")]) fails PowerLost {}
+  }
+
+  before.restore_power()
+  glitch_everywhere(glitch => with Flash = copy before { expect_swap_despite(glitch) })
+}
+
+test "a glitch in a reclamation loses no record" {
+  glitch_everywhere(later => with Flash = Chip.new(small) {
+    before = Flash.read.calls.size
+    var store = Store.open(key_count, name_room)
+    for key in 0..key_count { store.commit([Write { key, value: "old" }]) }
+
+    glitch = Glitch { ..later, start: later.start + Flash.read.calls.size - before }
+    with Flash = glitch {
+      for _ in 0..3 {
+        for key in 0..key_count by 2 { store.commit([Write { key, value: "new" }]) }
+      }
+    }
+
+    has_struck = glitch.has_struck()
+    for _ in 0..2 {
+      for key, value in values_in(store) {
+        expect value == if key % 2 == 0 { "new".bytes } else { "old".bytes }
+      }
+
+      store = Store.open(key_count, name_room)
+    }
+
+    has_struck
+  })
+}
+
+test "a blank chip opens as an empty store despite a glitch" {
+  glitch_everywhere(glitch => with Flash = Chip.new(small) {
+    store = with Flash = glitch { Store.open(key_count, name_room) }
+    expect values_in(store).all(value => value is none) and store.names().is_empty()
+    glitch.has_struck()
+  })
+}
+
+test "other data is refused despite a glitch" {
+  before = chip_with(small, List.filled(byte_count(small), u8(0x5a)))
+  glitch_everywhere(glitch => {
+    var chip = copy before
+    with Flash = edit chip, Flash = glitch {
+      expect Store.open(key_count, name_room) fails Unrecognized.not_a_store
+    }
+
+    expect operations(chip) == operations(before)
+    glitch.has_struck()
+  })
+}
+
+// Flips a bit in every read of one page.
+type StuckBit { address: Address, bit: Size }
+
+StuckBit is Flash {
+  forward geometry, begin_session, session, program, erase
+
+  fn read(self, address: Address, edit bytes: [u8]) {
+    Flash.read(address, edit bytes)
+    if address == @address { flip(edit bytes, @bit) }
+  }
+}
+
+test "a label that's always misread is refused after three reads" with Flash = Chip.new(usual) {
+  var store = Store.open(usual_keys)
+  store.commit([Write { key: 1, value: "MSKU 907032" }])
+  before = (Flash.programs, Flash.erases)
+  reads = Flash.read.calls.size
+  with Flash = StuckBit { address: 0, bit: each(0..8) } {
+    expect Store.open(usual_keys) fails Unrecognized.not_a_store
+  }
+
+  expect Flash.read.calls[reads..].count(call => call.args.address == 0) == 3
+  expect (Flash.programs, Flash.erases) == before
+  expect Store.open(usual_keys).get(1) == "MSKU 907032".bytes
+}
