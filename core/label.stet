@@ -60,23 +60,86 @@ pub fn inspect(geometry: Geometry) -> Contents {
     never fails Unrecognized(_)
   }
 
-  var bytes = List.filled(geometry.page_size, u8(0))
-  Flash.read(0, edit bytes)
-  proof torn_label_is_no_other(geometry, bytes)
-  if geometry_in(bytes) is some(own) {
+  // Nor does one bad read decide anything.
+  claim never uses Flash except [read_label, reads_as_blank]
+  claim if fails Unrecognized.not_a_store { read_label failed _ or reads_as_blank returned false }
+
+  if read_label(geometry) is some(own) {
     if own != geometry { fail Unrecognized.other_geometry(own) }
     return :store
   }
 
-  // Nothing else is written until the label is whole, so a torn one is all that a power failure
-  // can leave on a new chip.
-  if not page.could_be_torn_from(bytes, first_page(geometry)) { fail Unrecognized.not_a_store }
+  var bytes = List.filled(geometry.page_size, u8(0))
   for address in 1..geometry.page_count() {
-    Flash.read(address, edit bytes)
-    if not page.is_blank(bytes) { fail Unrecognized.not_a_store }
+    invariant every earlier in 0..address {
+      any Flash.read(at, found) returned _ { at == earlier and is_unused(geometry, at, found) }
+    }
+
+    if not reads_as_blank(address, edit bytes) { fail Unrecognized.not_a_store }
   }
 
   :nothing
+}
+
+// Returns the geometry in the label, or none if the first page could be a new chip's.
+fn read_label(geometry: Geometry) -> Geometry? {
+  proved require can_be_labeled(geometry)
+
+  // The first read that's whole or blank counts.
+  claim Flash.read.calls.size <= 3
+  claim before Flash.read(at, _) {
+    at == 0
+      and every Flash.read(_, earlier) returned _ {
+        geometry_in(earlier) is none and not page.is_blank(earlier)
+      }
+  }
+
+  claim every Flash.read(_, bytes) returned _ {
+    if geometry_in(bytes) is some(own) { succeeds and result == own }
+  }
+
+  claim if succeeds and result is none {
+    any Flash.read(at, bytes) returned _ { at == 0 and is_unused(geometry, at, bytes) }
+  }
+
+  // One or two garbled reads never make a label pass for a torn one, or either for other data.
+  claim if succeeds and result is none {
+    Flash.read.calls.size == 3 or any Flash.read(_, bytes) returned _ { page.is_blank(bytes) }
+  }
+
+  claim if fails Unrecognized(_) {
+    Flash.read.calls.size == 3
+      and every Flash.read(_, bytes) returned _ { not is_unused(geometry, 0, bytes) }
+  }
+
+  var bytes = List.filled(geometry.page_size, u8(0))
+  Flash.read(0, edit bytes)
+  proof torn_label_is_no_other(geometry, bytes)
+  if geometry_in(bytes) is some(own) { return own }
+
+  // Nothing else is written until the label is whole, so a torn one is all that a power failure
+  // can leave on a new chip.
+  if not page.could_be_torn_from(bytes, first_page(geometry)) { fail Unrecognized.not_a_store }
+  none
+}
+
+fn reads_as_blank(address: Address, edit buffer: [u8]) -> Bool {
+  claim before Flash.read(at, _) {
+    at == address and every Flash.read(_, earlier) returned _ { not page.is_blank(earlier) }
+  }
+
+  claim if succeeds {
+    last Flash.read(at, found) returned _
+      and at == address
+      and found == buffer
+      and result == page.is_blank(buffer)
+  }
+
+  // One or two garbled reads never make a blank page pass for other data.
+  claim if succeeds and not result { Flash.read.calls.size == 3 }
+
+  Flash.read(address, edit buffer)
+  page.is_blank(buffer)
 }
 
 // The block is erased even if it reads as blank, since an earlier try may have been cut short.

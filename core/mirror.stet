@@ -83,6 +83,14 @@ pub spec fn reads_agree_with(image: Image, key_count: Size) -> Bool {
   }
 }
 
+// Whether this page has been read three times, and was never whole.
+spec fn is_unreadable(geometry: Geometry, address: Address) -> Bool {
+  Flash.read.calls.size == 3
+    and every Flash.read(at, bytes) returned _ {
+      at == geometry.pages_per_block + address and page.decode(bytes) is none
+    }
+}
+
 // It can't be copied, and a new one can't write until it has surveyed the flash. Otherwise a write
 // could be noted in one mirror while the claims spoke of another.
 pub unique type Mirror { pub readonly cells: ProofOnly<List<Cell>> = proof_only([]) }
@@ -107,6 +115,11 @@ pub fn Mirror.survey(
       and found == bytes
   }
 
+  // One or two garbled reads never make a page pass for a torn one.
+  claim if succeeds {
+    page.decode(bytes) is not none or page.is_blank(bytes) or is_unreadable(geometry, address)
+  }
+
   Flash.read(device_address(geometry, address), edit bytes)
   @cells = proof_only(@cells + [cell_of(bytes, key_count)])
 }
@@ -118,6 +131,11 @@ pub fn reread(geometry: Geometry, address: Address, edit bytes: [u8]) {
     last Flash.read(at, found) returned _
       and at == geometry.pages_per_block + address
       and found == bytes
+  }
+
+  // One or two garbled reads never make a live page pass for a lost one.
+  claim if succeeds {
+    page.decode(bytes) is not none or is_unreadable(geometry, address)
   }
 
   Flash.read(device_address(geometry, address), edit bytes)
@@ -163,6 +181,11 @@ pub fn Mirror.duplicate(
       and last Flash.read(source, found) returned _
       and source == geometry.pages_per_block + from
       and found == written
+  }
+
+  // One or two garbled reads never spoil the copy.
+  claim before Flash.program(_, written) {
+    page.decode(written) is not none or is_unreadable(geometry, from)
   }
 
   claim never uses Flash.erase

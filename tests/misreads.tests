@@ -1,10 +1,12 @@
 // Garbles what some reads return, and leaves the flash as it is.
 
+import random
 import ../chip { Chip }
+import ../core/page
 import ../flash { Address, Flash, Geometry, PowerLost }
 import ../ringstore { Store, Unrecognized, Write }
-import ./chips { byte_count, chip_with, usual, usual_keys }
-import ./model { values_in }
+import ./chips { byte_count, bytes_on, chip_with, usual, usual_keys }
+import ./model { tiny, values_in }
 
 const small = Geometry { page_size: 128, pages_per_block: 8, block_count: 8 }
 const key_count = 32
@@ -157,4 +159,58 @@ test "a label that's always misread is refused after three reads" with Flash = C
   expect Flash.read.calls[reads..].count(call => call.args.address == 0) == 3
   expect (Flash.programs, Flash.erases) == before
   expect Store.open(usual_keys).get(1) == "MSKU 907032".bytes
+}
+
+// Garbles most reads, but never three in a row, and never so that a page looks whole or blank.
+type Noise { seed: Int }
+
+Noise is Flash {
+  forward geometry, begin_session, session, program, erase
+
+  fn read(self, address: Address, edit bytes: [u8]) {
+    Flash.read(address, edit bytes)
+    reads = Flash.read.calls.size
+    var rng = random.stream(@seed, reads), garbled = copy bytes
+    if reads % 3 == 0 or rng.chance(0.2) { return }
+
+    for _ in 0..rng.between(1, 4) { flip(edit garbled, rng.below(8 * bytes.size)) }
+    if not looks_good(garbled) { bytes.copy_from(garbled) }
+  }
+}
+
+// A label is a page of the smallest size.
+fn looks_good(bytes: [u8]) -> Bool {
+  page.is_blank(bytes)
+    or page.decode(bytes) is not none
+    or page.decode(bytes[..page.header_size]) is not none
+}
+
+// Opens a nearly full store, and changes keys and names at random until the power fails.
+fn work(seed: Int) {
+  var store = Store.open(6, name_room: 4), rng = random.new(seed)
+  loop {
+    name = [u8(rng.below(store.name_room))]
+    value = [u8.wrap(rng.next())]
+    store.apply([
+      :set_key(rng.below(store.key_count), value),
+      if rng.chance(0.3) { :remove_name(name) } else { :set_name(name, value) },
+    ])
+  }
+}
+
+test "garbled reads change nothing that's written, from a blank chip onward" (seed: Int) {
+  var rng = random.new(seed), chip = Chip.new(tiny, seed)
+  for _ in 0..25 {
+    // Most cuts come so soon that they tear the label, or interrupt a recovery.
+    chip.cut_power_after(rng.below(if rng.chance(0.7) { 4 } else { 60 }))
+    workload = rng.below(1 << 30)
+    var noisy = copy chip
+    with Flash = edit chip { expect work(workload) fails PowerLost {} }
+    with Flash = edit noisy, Flash = Noise { seed } { expect work(workload) fails PowerLost {} }
+
+    chip.restore_power()
+    noisy.restore_power()
+    (found, expected) = (bytes_on(noisy), bytes_on(chip))
+    expect found == expected and operations(noisy) == operations(chip)
+  }
 }
