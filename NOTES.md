@@ -32,6 +32,8 @@ names fit in all but three blocks.
 14. Once a transaction that removes a prefix is acknowledged, no name with that prefix has a value,
     unless that transaction or a later one set it.
 15. Removing by prefix changes no key, and no name that doesn't begin with the prefix.
+16. One or two garbled reads of an intact page never lose or change an acknowledged move, within the
+    limit that README.md gives.
 
 ## Other rules
 - A transaction that has a key or a name twice is refused, even if it only removes it. One with no
@@ -63,6 +65,10 @@ names fit in all but three blocks.
   to go back to, or only one whose own ring is broken; a page of a broken ring has a copy; no block is
   spare; or a name has two values.
 - A store whose label is damaged is refused as `not_a_store`.
+- A label that looks torn is read three times too. If none of those reads is whole or blank, the chip
+  can still be a new one, so long as any of them could be of a torn label.
+- The three reads are counted afresh each time that a page is needed, as when an opening scans it and
+  then reads its name or copies it.
 - The first write after opening starts a freshly erased block. The rest of a partly written block is
   unused until it's reclaimed.
 - Which free block an opening starts from depends only on what the flash holds. So while the power

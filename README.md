@@ -104,6 +104,17 @@ and `session` returns it. Both have to work while the device has no power. Keep 
 device, and share it among all of that device's drivers. It needn't be saved, but it mustn't start
 again while any `Store` on the device still exists.
 
+### Bad reads
+If an opening, or the copying of a live page, gets a read that fails its checks, it reads that page
+again, up to three reads in all. The first good read counts. That covers the label and a new chip too.
+A page that may rightly be blank, and reads as blank, isn't read again. There are two limits:
+- **A page that's misread three times running is treated as if it had decayed** (see below). An opening
+  takes it for a torn page, which can undo a move for good, or refuses the flash. Reclamation copies
+  the bad read, and so loses the record.
+- **A misread that looks whole or blank may go unnoticed,** and can do the same harm.
+
+`get` and `get_named` read once. After a bad read they fail with `damaged_page`, and can be called again.
+
 ### What can't be told from a new chip
 A flash is taken for a new chip if every byte that the driver shows is 0xff, apart from any part of
 the 36-byte label that this opening would write at the start. So opening doesn't notice foreign data
@@ -144,7 +155,7 @@ The moves account for about 1,092,000 of those pages, and nearly all the rest ar
 - **A prefix** is never written to the flash. It becomes a removal for each name that it covers, in the
   transaction's one ring.
 - **Torn pages** are caught by a count of the page's zero bits, and other damage by a CRC
-  (core/page.stet).
+  (core/page.stet). A page that fails them is read again before that's believed (core/reads.stet).
 
 The store assumes that a whole page stays as it was written. If one decays, `get` fails, but the next
 recovery takes it for a torn page, **usually without warning**. Its key goes back to whichever older
@@ -199,6 +210,9 @@ Proved whatever the flash held when it was opened:
 - Opening only succeeds, programs or erases if it has read a whole label of the reported geometry, or
   has read every page and found it blank, apart from a torn label. Neither of those is refused as
   `Unrecognized`. Telling a blank page from one that holds other data is only tested.
+- An opening or a reclamation only takes a page for torn, damaged or other data, or copies one that
+  fails its checks, after three bad reads of it in a row. That every value then comes through one or
+  two garbled reads, over a whole opening or transaction, is only tested.
 - A label decodes to the geometry that it was made for. Recovery and transactions never program or erase it.
 - A format erases the label's block before any other, programs nothing, and only succeeds once it has
   erased every block that the driver reports.
@@ -239,6 +253,8 @@ program and erase, and reopenings with other numbers of keys and names. test/man
 tests/prefixes.tests tries prefixes on each side of their limits, and test/many_prefixes.stet removes
 a quarter of a million names in one transaction.
 tests/geometry.tests opens stores under other geometries, and flashes that hold other data.
+tests/misreads.tests garbles each read of an opening and of a reclamation in turn, and most reads of
+random workloads through power cuts.
 tests/format.tests cuts the power at every operation of a format.
 tests/retirement.tests keeps every store that it opens, and goes on using them, and
 tests/sharing.tests opens them from several tasks and cores.

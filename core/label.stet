@@ -8,6 +8,7 @@
 
 import ../flash { Address, Flash, Geometry, erased_byte }
 import ./page { Page, Stamp }
+import ./reads { max_reads, read_until }
 
 const label_size = page.header_size
 const mark: u32 = 0x676e_6972
@@ -112,14 +113,20 @@ fn read_label(geometry: Geometry) -> Geometry? {
       and every Flash.read(_, bytes) returned _ { not is_unused(geometry, 0, bytes) }
   }
 
-  var bytes = List.filled(geometry.page_size, u8(0))
-  Flash.read(0, edit bytes)
-  proof torn_label_is_no_other(geometry, bytes)
-  if geometry_in(bytes) is some(own) { return own }
+  var bytes = List.filled(geometry.page_size, u8(0)), may_be_torn = false
+  for _ in 0..max_reads {
+    Flash.read(0, edit bytes)
+    proof torn_label_is_no_other(geometry, bytes)
+    if geometry_in(bytes) is some(own) { return own }
+    if page.is_blank(bytes) { return none }
+
+    // A garbled label can look torn, so this isn't a good read. But it may be the only true one.
+    if page.could_be_torn_from(bytes, first_page(geometry)) { may_be_torn = true }
+  }
 
   // Nothing else is written until the label is whole, so a torn one is all that a power failure
   // can leave on a new chip.
-  if not page.could_be_torn_from(bytes, first_page(geometry)) { fail Unrecognized.not_a_store }
+  if not may_be_torn { fail Unrecognized.not_a_store }
   none
 }
 
@@ -138,7 +145,7 @@ fn reads_as_blank(address: Address, edit buffer: [u8]) -> Bool {
   // One or two garbled reads never make a blank page pass for other data.
   claim if succeeds and not result { Flash.read.calls.size == 3 }
 
-  Flash.read(address, edit buffer)
+  read_until(address, edit buffer, page.is_blank)
   page.is_blank(buffer)
 }
 

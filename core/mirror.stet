@@ -5,6 +5,7 @@
 
 import ../flash { Address, Block, Flash, Geometry }
 import ./page
+import ./reads { read_until }
 import ./slots { renumber }
 
 // The device's first block is the label's. The store's pages go in the others, which are the only
@@ -117,10 +118,17 @@ pub fn Mirror.survey(
 
   // One or two garbled reads never make a page pass for a torn one.
   claim if succeeds {
-    page.decode(bytes) is not none or page.is_blank(bytes) or is_unreadable(geometry, address)
+    page.decode(bytes) is not none
+      or page.is_blank(bytes)
+      or (is_unreadable(geometry, address)
+        and every Flash.read(_, found) returned _ { not page.is_blank(found) })
   }
 
-  Flash.read(device_address(geometry, address), edit bytes)
+  read_until(
+    device_address(geometry, address),
+    edit bytes,
+    found => page.is_blank(found) or page.is_whole(found),
+  )
   @cells = proof_only(@cells + [cell_of(bytes, key_count)])
 }
 
@@ -138,7 +146,7 @@ pub fn reread(geometry: Geometry, address: Address, edit bytes: [u8]) {
     page.decode(bytes) is not none or is_unreadable(geometry, address)
   }
 
-  Flash.read(device_address(geometry, address), edit bytes)
+  read_until(device_address(geometry, address), edit bytes, page.is_whole)
 }
 
 pub fn Mirror.program(
@@ -166,7 +174,8 @@ pub fn Mirror.program(
   @cells = proof_only(@cells.with_item_at(address, cell_of(bytes, key_count)))
 }
 
-// Reads a whole page into `buffer`, and programs it somewhere else.
+// Reads a whole page into `buffer`, and programs it somewhere else. One that has decayed is copied
+// as it is.
 pub fn Mirror.duplicate(
   edit self,
   geometry: Geometry,
@@ -196,7 +205,7 @@ pub fn Mirror.duplicate(
   )
 
   @cells = proof_only(@cells.with_item_at(to, @cells[from].in_doubt()))
-  Flash.read(device_address(geometry, from), edit buffer)
+  read_until(device_address(geometry, from), edit buffer, page.is_whole)
   Flash.program(device_address(geometry, to), buffer)
   @cells = proof_only(@cells.with_item_at(to, @cells[from]))
 }

@@ -4,7 +4,7 @@ import random
 import ../chip { Chip }
 import ../core/page
 import ../flash { Address, Flash, Geometry, PowerLost }
-import ../ringstore { Store, Unrecognized, Write }
+import ../ringstore { Problem, Store, Unrecognized, Write }
 import ./chips { byte_count, bytes_on, chip_with, usual, usual_keys }
 import ./model { tiny, values_in }
 
@@ -15,6 +15,10 @@ const name_room = 3
 fn flip(edit bytes: [u8], bit: Size) { bytes[bit / 8] ^= u8(1) << (bit % 8) }
 
 fn operations(chip: Chip) -> (Int, Int) { (chip.programs, chip.erases) }
+
+fn reads_of(address: Address, since: Size) -> Int {
+  Flash.read.calls[since..].count(call => call.args.address == address)
+}
 
 // Flips a bit in `length` reads in a row, once the test has made `start` others.
 type Glitch { start: Int, length: Int, bit: Size }
@@ -156,9 +160,60 @@ test "a label that's always misread is refused after three reads" with Flash = C
     expect Store.open(usual_keys) fails Unrecognized.not_a_store
   }
 
-  expect Flash.read.calls[reads..].count(call => call.args.address == 0) == 3
+  expect reads_of(0, reads) == 3
   expect (Flash.programs, Flash.erases) == before
   expect Store.open(usual_keys).get(1) == "MSKU 907032".bytes
+}
+
+test "an opening reads a torn page three times, and a whole or blank one once"
+    with Flash = Chip.new(small) {
+  var store = Store.open(key_count)
+  store.commit([Write { key: 1, value: "MSKU 907032" }])
+  Flash.cut_power_after(0, :random_bits)
+  expect store.commit([Write { key: 2, value: "late" }]) fails PowerLost {}
+  Flash.restore_power()
+
+  // Recovery reads the whole page again, to move it out of the torn one's block.
+  programs = Flash.program.calls.map(call => call.args.address)
+  (whole, torn) = (programs[1], programs[2])
+  reads = Flash.read.calls.size
+  _ = Store.open(key_count)
+  expect reads_of(0, reads) == 1
+  for address in small.start_of(1)..small.page_count() {
+    expect reads_of(address, reads)
+      == if address == torn { 3 } else if address == whole { 2 } else { 1 }
+  }
+}
+
+test "a live page that's always misread is copied after three reads, and fails only its own key"
+    with Flash = Chip.new(small) {
+  var store = Store.open(key_count)
+  for key in 0..key_count { store.commit([Write { key, value: "old" }]) }
+
+  // The label was the first page to be programmed, and key 1's the third.
+  address = Flash.program.calls[2].args.address
+  reads = Flash.read.calls.size
+  with Flash = StuckBit { address, bit: 300 } {
+    for turn in 0..1000 {
+      store.commit([Write { key: 2 * turn % key_count, value: "new" }])
+      if reads_of(address, reads) > 0 { break }
+    }
+  }
+
+  expect reads_of(address, reads) == 3
+  expect store.get(1) fails Problem.damaged_page(1)
+  for key in 3..key_count by 2 { expect store.get(key) == "old".bytes }
+}
+
+test "reading a key or a name makes one read, even a bad one" with Flash = Chip.new(small) {
+  store = swapped_store()
+  reads = Flash.read.calls.size
+  with Flash = Glitch { start: reads, length: 2, bit: 64 } {
+    expect store.get(1) fails Problem.damaged_page(1)
+    expect store.get_named("MSKU 907032") fails Problem.damaged_page(_)
+  }
+
+  expect Flash.read.calls.size == reads + 2
 }
 
 // Garbles most reads, but never three in a row, and never so that a page looks whole or blank.
