@@ -1,10 +1,11 @@
 // Uses stores on chips other than their own.
 
+import random
 import ../chip { Chip }
-import ../flash { Flash }
+import ../flash { Flash, Geometry, PowerLost }
 import ../ringstore { Problem, Store, Write }
 import ./chips { usual, usual_keys }
-import ./model { Values, values_in }
+import ./model { Model, tiny, values_in }
 
 test "a store is retired on another chip, and both still work on their own" {
   var a = Chip.new(usual, seed: 7), b = Chip.new(usual, seed: 7)
@@ -37,3 +38,52 @@ fn records() -> Text {
 }
 
 expect "{Problem.retired}".contains("another flash")
+
+fn expect_to_be_untouched_by(edit store: Store) {
+  before = (Flash.read.calls.size, Flash.program.calls.size, Flash.erase.calls.size)
+  expect store.commit([Write { key: 0, value: "stray" }]) fails Problem.retired
+  expect store.apply([:remove_key(0), :remove_prefix("")]) fails Problem.retired
+  expect store.get(0) fails Problem.retired
+  expect store.get_named("MSKU 907032") fails Problem.retired
+  expect store.names() fails Problem.retired
+  expect (Flash.read.calls.size, Flash.program.calls.size, Flash.erase.calls.size) == before
+}
+
+// A chip, what it should hold, and every store that has been opened on it.
+type Device { chip: Chip, model: Model, stores: List<Store> = [] }
+
+// Opens another store, and commits through it until that's done or the power fails.
+fn Device.work(edit self, edit rng: random.Rng) {
+  @chip.cut_power_after(rng.below(30))
+  with Flash = edit @chip {
+    {
+      var store = @model.open()
+      @model.commit_at_random(edit store, rng.below(4)) catch PowerLost(_) {}
+      @stores.push(store)
+    } catch PowerLost(_) {}
+  }
+
+  @chip.restore_power()
+}
+
+test "however often each chip is opened, no store reads or changes another" (seed: Int) {
+  var rng = random.new(seed), devices = List<Device>()
+  for _ in 0..3 {
+    geometry = if rng.chance(0.7) { tiny } else { Geometry { ..tiny, block_count: 9 } }
+    devices.push(Device { chip: Chip.new(geometry, seed), model: Model.new(4, seed) })
+  }
+
+  for _ in 0..12 {
+    devices[rng.below(devices.size)].work(edit rng)
+    for own in 0..devices.size {
+      for other in 0..devices.size {
+        if other == own { continue }
+        devices.edit_two(own, other, (home, away) => with Flash = edit away.chip {
+          for edit store in home.stores { expect_to_be_untouched_by(edit store) }
+        })
+      }
+    }
+  }
+
+  for edit device in devices { device.model.run(edit device.chip, 2) }
+}
