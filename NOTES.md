@@ -34,6 +34,7 @@ names fit in all but three blocks.
 15. Removing by prefix changes no key, and no name that doesn't begin with the prefix.
 16. One or two garbled reads of an intact page never lose or change an acknowledged move, within the
     limit that README.md gives.
+17. A store never reads or changes another chip, within the limit that README.md gives.
 
 ## Other rules
 - A transaction that has a key or a name twice is refused, even if it only removes it. One with no

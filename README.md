@@ -4,7 +4,8 @@ and version in its transaction, and the last names the first, so a closed ring i
 power failure at any point, each transaction is wholly present or wholly absent.
 
 ## Using it
-Add the package with `stet add PATH/TO/ringstore local/ringstore`.
+Add the package with `stet add PATH/TO/ringstore local/ringstore`. If you use the simulated chip,
+put `may use Random` below the package's entry in your package.stet, as that's how chips are told apart.
 
 ```stet
 import local/ringstore { Store, Write }
@@ -66,6 +67,8 @@ left = store.names()                    // ["MSKU 907032"]
 - The newest store wins. Each call that opens or formats a flash retires every earlier `Store` on it,
   even if the call fails. A retired store's transactions, reads and lists fail with `retired`.
   Opening keeps all that it had committed.
+- A store belongs to its own chip. On any other, those calls fail with `retired` too, and read, program
+  and erase nothing. It still works on its own. That takes the driver's help, as described below.
 - Give it the whole device. A store belongs to the geometry that it was made with. Under another,
   opening fails with `Unrecognized.other_geometry`, which names the right one. If the flash holds
   data but no store, it fails with `Unrecognized.not_a_store`, as it does for a store that was written
@@ -103,6 +106,16 @@ Stores are retired by a counter that the driver keeps. `begin_session` adds one 
 and `session` returns it. Both have to work while the device has no power. Keep one counter for each
 device, and share it among all of that device's drivers. It needn't be saved, but it mustn't start
 again while any `Store` on the device still exists.
+
+**Start each device's counter at a random number,** as `Chip.new` does with `clock.random_id(1 << 62)`,
+whatever its seed. A store is accepted wherever `session` returns its number, so that's what keeps it
+off other devices. The chance that a call on the wrong one gets through is then 1 in 2^62. Any other way
+of giving devices different numbers will do. There are two limits:
+- **A driver whose counters all start alike,** say at 0, works as before, but has no such protection.
+  While one device's latest number is that of another's store, that store's transactions succeed on it,
+  and can erase its committed values.
+- **A copy of a `Chip` has the same counter,** so the original and the copy can accept each other's
+  stores, with the same harm. Open a new store on a copy, and use it only there.
 
 ### Bad reads
 If an opening, or the copying of a live page, gets a read that fails its checks, it reads that page
@@ -222,9 +235,8 @@ Where the proofs stop:
   its block is erased. An interrupted program or erase leaves each page that it touches whole or
   unreadable, makes no torn page whole, and touches no other. Its geometry is fixed while a store is
   open, its calls return, it never repeats a session number, and the stores' calls on it don't overlap.
-- **They assume that a store is only used with the flash that it was opened on.** Nothing checks that,
-  since two devices can have the same session number. On the wrong one, a transaction can succeed and
-  erase committed values.
+- **They assume that no other device gives a store's session number.** The store is then proved to fail
+  as retired there. That simulated chips give different numbers is only tested.
 - **Each is about one call.** What one call leaves is what the next one needs. So over any series of
   openings, transactions and power failures, it follows that nothing acknowledged is lost, and nothing
   removed or unfinished comes back (rules 1 to 3, 6 and 11 to 15 of NOTES.md). The prover doesn't check
@@ -257,6 +269,7 @@ tests/misreads.tests garbles each read of an opening and of a reclamation in tur
 random workloads through power cuts.
 tests/format.tests cuts the power at every operation of a format.
 tests/retirement.tests keeps every store that it opens, and goes on using them, and
-tests/sharing.tests opens them from several tasks and cores.
+tests/sharing.tests opens them from several tasks and cores. tests/wrong_chip.tests uses them on each
+other's chips.
 tests/wear.tests and test/wear.stet count each block's erases over many restarts.
 test/full_size.sh runs the demo for 500,000 moves.

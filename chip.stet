@@ -3,6 +3,7 @@
 
 pub module
 
+import clock
 import random
 import ./flash { Address, Block, Flash, Geometry, PowerLost, Session, erased_byte }
 
@@ -21,7 +22,7 @@ pub type Chip {
   writable: List<Address?>,
   power: Power = :on,
   // A power cut leaves this alone, as it does the program's stores.
-  last_session: Session = 0,
+  last_session: Session,
   rng: random.Rng,
   // These count interrupted operations too.
   pub readonly programs: Int = 0,
@@ -29,11 +30,15 @@ pub type Chip {
 }
 
 // Returns a blank chip. The seed decides which bits are torn.
-pub fn Chip.new(geometry: Geometry, seed: Int = 0) -> Chip {
+//
+// Its sessions count up from a number that's drawn afresh, and not from the seed, so it refuses
+// other chips' stores. A copy of it counts on from the same number, and may accept this one's.
+pub fn Chip.new(geometry: Geometry, seed: Int = 0) -> Chip uses Random {
   Chip {
     shape: geometry,
     cells: List.filled(geometry.page_count() * geometry.page_size, erased_byte),
     writable: List.filled_by(geometry.block_count, block => some(geometry.start_of(block))),
+    last_session: clock.random_id(1 << 62),
     rng: random.new(seed),
   }
 }

@@ -34,6 +34,10 @@ pub port Flash {
 
   // Returns a number that this device hasn't given before, through any driver, even if it has no
   // power. A counter in memory will do, so long as it outlives every Store.
+  //
+  // These numbers are all that tells one device from another, so start the counter at
+  // `clock.random_id(1 << 62)`. If two devices give the same one, a Store of either is accepted on
+  // the other, and can erase what was committed there.
   begin_session() -> Session
 
   // Returns the number that the device gave last.

@@ -81,7 +81,10 @@ Problem is Shown {
       :damaged_page(key) if slots.looks_like_slot(key) => "the name's page is damaged"
       :damaged_page(key) => "the page of key {key} is damaged"
       :needs_recovery => "a commit was interrupted, so the store has to be opened again"
-      :retired => "the flash has been opened or formatted again since, so use the newest store"
+      :retired => {
+        "the flash has been opened or formatted again since, or the store belongs to another "
+          + "flash, so use the newest store that was opened on this one"
+      }
     }
   }
 }
@@ -104,8 +107,9 @@ NameProblem is Shown {
   }
 }
 
-// Use a store only with the flash that it was opened on. Any later call that opens or formats that
-// flash retires it, even one that fails.
+// A store belongs to the flash that it was opened on. Any later call that opens or formats that
+// flash retires it, even one that fails. On another flash it fails as retired too, so long as their
+// drivers give different session numbers.
 pub unique type Store {
   pub readonly key_count: Size,
   // The most names that can have a value at once.

@@ -2,7 +2,7 @@
 
 import random
 import ../chip { Chip }
-import ../flash { Flash, Geometry, PowerLost }
+import ../flash { Flash, Geometry, PowerLost, Session }
 import ../ringstore { Problem, Store, Write }
 import ./chips { usual, usual_keys }
 import ./model { Model, tiny, values_in }
@@ -86,4 +86,27 @@ test "however often each chip is opened, no store reads or changes another" (see
   }
 
   for edit device in devices { device.model.run(edit device.chip, 2) }
+}
+
+// A driver with a plain counter, which tells no device from another.
+type CountsFromZero { sessions: Session = 0 }
+
+CountsFromZero is Flash {
+  forward geometry, read, program, erase
+
+  fn begin_session(edit self) -> Session {
+    @sessions += 1
+    @sessions
+  }
+
+  fn session(self) -> Session { @sessions }
+}
+
+test "a driver that counts from zero still works" with Flash = Chip.new(usual) {
+  with Flash = CountsFromZero {} {
+    var first = Store.open(usual_keys)
+    first.commit([Write { key: 1, value: "MSKU 907032" }])
+    expect records() == "1=MSKU 907032"
+    expect first.get(1) fails Problem.retired
+  }
 }
