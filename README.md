@@ -102,10 +102,21 @@ left = store.names()                    // ["MSKU 907032"]
 To use another device, provide the `Flash` port of flash.stet. Its calls may block, but not wait as
 `io.read` does, and can only fail with `PowerLost`.
 
-Stores are retired by a counter that the driver keeps. `begin_session` adds one to it and returns it,
-and `session` returns it. Both have to work while the device has no power. Keep one counter for each
-device, and share it among all of that device's drivers. It needn't be saved, but it mustn't start
-again while any `Store` on the device still exists.
+**Only one program may use a device at a time.** A driver must lock out other programs while any of
+its stores exists, as with an exclusive lock on the device's file, taken before it opens or formats
+anything. The store can't detect a second program, even if their calls never overlap. Both have their
+commits acknowledged, but erase each other's pages, so values are lost or wrong, and the flash may no
+longer open.
+
+**A driver must hide bad blocks,** including those that fail later, behind a geometry that never
+changes, as by mapping each to a spare block of its own. The store doesn't work around one. It takes the
+failure for a power cut, and comes back to that block after each opening. So in the end every write
+fails, however little is stored.
+
+Within a program, stores are retired by a counter that the driver keeps. `begin_session` adds one to it
+and returns it, and `session` returns it. Both have to work while the device has no power. Keep one
+counter for each device, and share it among all of that device's drivers. It needn't be saved, but it
+mustn't start again while any `Store` on the device still exists.
 
 **Start each device's counter at a random number,** as `Chip.new` does with `clock.random_id(1 << 62)`,
 whatever its seed. A store is accepted wherever `session` returns its number, so that's what keeps it
@@ -235,6 +246,7 @@ Where the proofs stop:
   its block is erased. An interrupted program or erase leaves each page that it touches whole or
   unreadable, makes no torn page whole, and touches no other. Its geometry is fixed while a store is
   open, its calls return, it never repeats a session number, and the stores' calls on it don't overlap.
+  No other program uses it while a store exists.
 - **They assume that no other device gives a store's session number.** The store is then proved to fail
   as retired there. That simulated chips give different numbers is only tested.
 - **Each is about one call.** What one call leaves is what the next one needs. So over any series of

@@ -29,11 +29,19 @@ PowerLost is Shown {
 // Tells one opening or format of a device from the others.
 pub type Session = Int
 
+// A driver must lock out other programs while any of its stores exists. The store can't detect a
+// second one, even if they take turns. Both have their commits acknowledged, but erase each other's
+// pages, so values are lost or wrong, and the flash may no longer open.
+//
+// A driver must also hide bad blocks, including those that fail later, behind a geometry that never
+// changes. The store doesn't work around one. It comes back to that block after each opening, so in
+// the end every write fails, however little is stored.
 pub port Flash {
   geometry() readonly -> Geometry
 
   // Returns a number that this device hasn't given before, through any driver, even if it has no
-  // power. A counter in memory will do, so long as it outlives every Store.
+  // power. A counter in memory will do, so long as it outlives every Store, and other programs are
+  // locked out.
   //
   // These numbers are all that tells one device from another, so start the counter at
   // `clock.random_id(1 << 62)`. If two devices give the same one, a Store of either is accepted on
