@@ -199,3 +199,22 @@ test "a ring that doesn't fit beside the live pages is refused, and changes noth
   store.apply(changes)
   expect_records(store, "M=new", "sailed")
 }
+
+test "a refused prefix is told that its names count, and longer ones then work" {
+  var store = Store.open(usual_keys, name_room: 700)
+  store.commit([Write { key: 7, value: "loading" }])
+  names = List.filled_by(700, n => "V1/{1000 + n}")
+  for name in names { store.apply([:set_name(name.bytes, "")]) }
+  for name in names[132..] { store.apply([:remove_name(name.bytes)]) }
+
+  before = operations()
+  expect store.apply([:remove_prefix("V1/")]) fails Problem.too_many_writes(131)
+  expect operations() == before
+  expect "{Problem.too_many_writes(131)}"
+    == "a transaction can have at most 131 writes, and names removed by a prefix count: "
+      + "if it has one, use longer prefixes in several transactions"
+
+  store.apply([:remove_prefix("V1/10")])
+  store.apply([:remove_prefix("V1/11")])
+  expect_records(store, "")
+}
