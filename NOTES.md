@@ -1,14 +1,4 @@
 # Notes
-## Open question
-**Is it acceptable that a prefix is refused if the flash has no pages to remove its names with?** The
-ticket counts a prefix as one change, however many names it covers. But each name takes a page of the
-ring, and the old pages have to stay until the ring is closed. If both don't fit, the ticket clashes
-with the rules below: several rings would break rule 1, a page that tells recovery to finish the job
-would break rule 5, and using up the spare block would break rule 6. So just those transactions are
-refused, with `too_many_writes`, and change nothing. The caller can use longer prefixes, in several
-transactions. It can't happen if the keys, the transaction's changes to keys and twice the room for
-names fit in all but three blocks.
-
 ## Rules that must always hold
 1. A move is wholly present or wholly absent, wherever the power fails, even during recovery or
    reclamation.
@@ -35,6 +25,8 @@ names fit in all but three blocks.
 16. One or two garbled reads of an intact page never lose or change an acknowledged move, within the
     limit that README.md gives.
 17. A store never reads or changes another chip, within the limit that README.md gives.
+18. A prefix whose ring doesn't fit beside the live pages is refused, with `too_many_writes`, and
+    changes nothing.
 
 ## Other rules
 - A transaction that has a key or a name twice is refused, even if it only removes it. One with no

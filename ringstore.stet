@@ -77,7 +77,10 @@ Problem is Shown {
       :no_such_key(key) => "the store has no key {key}"
       :repeated_key(key) => "key {key} is written twice in one transaction"
       :value_too_large(limit) => "a value can have at most {limit} bytes"
-      :too_many_writes(limit) => "a transaction can have at most {limit} writes"
+      :too_many_writes(limit) => {
+        "a transaction can have at most {limit} writes, and names removed by a prefix count: "
+          + "if it has one, use longer prefixes in several transactions"
+      }
       :damaged_page(key) if slots.looks_like_slot(key) => "the name's page is damaged"
       :damaged_page(key) => "the page of key {key} is damaged"
       :needs_recovery => "a commit was interrupted, so the store has to be opened again"
