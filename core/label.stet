@@ -8,7 +8,7 @@
 
 import ../flash { Address, Flash, Geometry, erased_byte }
 import ./page { Page, Stamp }
-import ./reads { max_reads, read_until }
+import ./reads { max_reads }
 
 const label_size = page.header_size
 const mark: u32 = 0x676e_6972
@@ -145,8 +145,12 @@ fn reads_as_blank(address: Address, edit buffer: [u8]) -> Bool {
   // One or two garbled reads never make a blank page pass for other data.
   claim if succeeds and not result { Flash.read.calls.size == 3 }
 
-  read_until(address, edit buffer, page.is_blank)
-  page.is_blank(buffer)
+  for _ in 0..max_reads {
+    Flash.read(address, edit buffer)
+    if page.is_blank(buffer) { return true }
+  }
+
+  false
 }
 
 // The block is erased even if it reads as blank, since an earlier try may have been cut short.

@@ -5,7 +5,7 @@
 
 import ../flash { Address, Block, Flash, Geometry }
 import ./page
-import ./reads { read_until }
+import ./reads { Reading, read_page }
 import ./slots { renumber }
 
 // The device's first block is the label's. The store's pages go in the others, which are the only
@@ -105,11 +105,12 @@ pub fn Mirror.survey(
   address: Address,
   edit bytes: [u8],
   key_count: ProofOnly<Size>,
-) {
+) -> Reading {
   proved require address == @cells.size
 
   claim never uses Flash except [Flash.read]
   claim if succeeds { @cells == old @cells + [cell_of(bytes, key_count)] }
+  claim if succeeds { result.describes(bytes) }
   claim if succeeds {
     last Flash.read(at, found) returned _
       and at == geometry.pages_per_block + address
@@ -124,12 +125,9 @@ pub fn Mirror.survey(
         and every Flash.read(_, found) returned _ { not page.is_blank(found) })
   }
 
-  read_until(
-    device_address(geometry, address),
-    edit bytes,
-    found => page.is_blank(found) or page.is_whole(found),
-  )
+  reading = read_page(device_address(geometry, address), edit bytes, may_be_blank: true)
   @cells = proof_only(@cells + [cell_of(bytes, key_count)])
+  reading
 }
 
 // Reads a page again, after the survey and before anything has been written.
@@ -146,7 +144,7 @@ pub fn reread(geometry: Geometry, address: Address, edit bytes: [u8]) {
     page.decode(bytes) is not none or is_unreadable(geometry, address)
   }
 
-  read_until(device_address(geometry, address), edit bytes, page.is_whole)
+  _ = read_page(device_address(geometry, address), edit bytes)
 }
 
 pub fn Mirror.program(
@@ -205,7 +203,7 @@ pub fn Mirror.duplicate(
   )
 
   @cells = proof_only(@cells.with_item_at(to, @cells[from].in_doubt()))
-  read_until(device_address(geometry, from), edit buffer, page.is_whole)
+  _ = read_page(device_address(geometry, from), edit buffer)
   Flash.program(device_address(geometry, to), buffer)
   @cells = proof_only(@cells.with_item_at(to, @cells[from]))
 }

@@ -64,8 +64,6 @@ pub fn decode(bytes: [u8]) -> Page? {
   Page { stamp: load_stamp(bytes, stamp_at), next: load_stamp(bytes, next_at), value }
 }
 
-pub fn is_whole(bytes: [u8]) -> Bool { decode(bytes) is not none }
-
 pub fn is_blank(bytes: [u8]) -> Bool { bytes.all(byte => byte == erased_byte) }
 
 // Whether an interrupted program or erase of `whole` could have left these bytes.

@@ -398,17 +398,17 @@ fn scan(geometry: Geometry, key_count: Size, name_room: Size) -> Scan {
       if was_found(image, key_count) { mirror.cells.is_prefix_of(image.cells) }
     }
 
-    mirror.survey(geometry, address, edit bytes, proof_only(key_count))
-    if page.decode(bytes) is some(found) {
-      stamp = renumber_stamp(found.stamp, key_count)
-      next = renumber_stamp(found.next, key_count)
+    reading = mirror.survey(geometry, address, edit bytes, proof_only(key_count))
+    if reading is :whole(own, link) {
+      stamp = renumber_stamp(own, key_count)
+      next = renumber_stamp(link, key_count)
       highest_key = max(stamp.key, next.key)
       if highest_key >= histories.size {
         fail Unrecoverable.unknown_key(renumber(highest_key, key_count))
       }
 
       histories[stamp.key].add(Found { head: Head { version: stamp.version, next }, address })
-    } else if not page.is_blank(bytes) {
+    } else if reading is :bad {
       torn_blocks.add(geometry.block_of(address))
     }
   }
