@@ -246,7 +246,7 @@ Where the proofs stop:
   its block is erased. An interrupted program or erase leaves each page that it touches whole or
   unreadable, makes no torn page whole, and touches no other. Its geometry is fixed while a store is
   open, its calls return, it never repeats a session number, and the stores' calls on it don't overlap.
-  No other program uses it while a store exists.
+  No other program uses it while a store exists. Of a page's reads, the one that counts is true.
 - **They assume that no other device gives a store's session number.** The store is then proved to fail
   as retired there. That simulated chips give different numbers is only tested.
 - **Each is about one call.** What one call leaves is what the next one needs. So over any series of
@@ -284,4 +284,4 @@ tests/retirement.tests keeps every store that it opens, and goes on using them, 
 tests/sharing.tests opens them from several tasks and cores. tests/wrong_chip.tests uses them on each
 other's chips.
 tests/wear.tests and test/wear.stet count each block's erases over many restarts.
-test/full_size.sh runs the demo for 500,000 moves.
+test/full_size.sh runs the demo for 500,000 moves, and counts the default run's programs and erases.

@@ -14,3 +14,5 @@ done
 report=$(timeout 30 tmp/yard)
 echo "$report"
 [ "$(echo "$report" | sed -n 's/ different containers passed through.*//p')" -gt 32768 ]
+echo "$report" | grep -qx '1612492 pages programmed, 25224 blocks erased'
+echo "$report" | grep -qx 'every record matches the yard'
