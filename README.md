@@ -234,9 +234,9 @@ Proved whatever the flash held when it was opened:
 - Opening only succeeds, programs or erases if it has read a whole label of the reported geometry, or
   has read every page and found it blank, apart from a torn label. Neither of those is refused as
   `Unrecognized`. Telling a blank page from one that holds other data is only tested.
-- An opening or a reclamation only takes a page for torn, damaged or other data, or copies one that
-  fails its checks, after three bad reads of it in a row. That every value then comes through one or
-  two garbled reads, over a whole opening or transaction, is only tested.
+- An opening or a reclamation only goes by a read that fails its checks once it has had three such reads
+  of that page in a row. That every value then comes through one or two garbled reads, over a whole
+  opening or transaction, is only tested.
 - A label decodes to the geometry that it was made for. Recovery and transactions never program or erase it.
 - A format erases the label's block before any other, programs nothing, and only succeeds once it has
   erased every block that the driver reports.
