@@ -64,6 +64,7 @@ left = store.names()                    // ["MSKU 907032"]
 | `chip.cut_power_after(n, tear)` | Lets n programs and erases finish, and tears the next. |
 
 - A commit that fails with `PowerLost` may or may not have happened. Open the store again and read it.
+  Until then, transactions, reads and lists fail with `needs_recovery`.
 - The newest store wins. Each call that opens or formats a flash retires every earlier `Store` on it,
   even if the call fails. A retired store's transactions, reads and lists fail with `retired`.
   Opening keeps all that it had committed.
@@ -251,7 +252,7 @@ Where the proofs stop:
   as retired there. That simulated chips give different numbers is only tested.
 - **Each is about one call.** What one call leaves is what the next one needs. So over any series of
   openings, transactions and power failures, it follows that nothing acknowledged is lost, and nothing
-  removed or unfinished comes back (rules 1 to 3, 6 and 11 to 15 of NOTES.md). The prover doesn't check
+  removed or unfinished comes back (rules 1 to 3, 6 and 11 to 13 of NOTES.md). The prover doesn't check
   that last step.
 - **They say nothing of a call that panics.** Placing and reclaiming pages are proved not to panic for
   lack of room. Other indexes and sums may be checked at run time, such as that a version fits in 64
