@@ -37,6 +37,11 @@ pub fn chip_with(geometry: Geometry, bytes: [u8]) -> Chip {
   chip
 }
 
+// Returns a chip that's full of data, but holds no store.
+pub fn chip_of_other_data(geometry: Geometry) -> Chip {
+  chip_with(geometry, List.filled(byte_count(geometry), u8(0x5a)))
+}
+
 // The usual flash, after each key has been given "1" in turn, then "2", and so on to "7".
 pub fn chip_of_sevens() -> Chip {
   var chip = Chip.new(usual)
