@@ -16,3 +16,10 @@ echo "$report"
 [ "$(echo "$report" | sed -n 's/ different containers passed through.*//p')" -gt 32768 ]
 echo "$report" | grep -qx '1612492 pages programmed, 25224 blocks erased'
 echo "$report" | grep -qx 'every record matches the yard'
+
+# With no moves, only the label is written.
+report=$(timeout 30 tmp/yard --moves 0)
+echo "$report"
+echo "$report" | grep -q '^0 moves and 0 power cuts'
+echo "$report" | grep -qx '1 pages programmed, 1 blocks erased'
+echo "$report" | grep -qx 'every record matches the yard'

@@ -3,7 +3,7 @@
 import random
 import ../chip { Chip }
 import ../core/page
-import ../flash { Address, Flash, Geometry, PowerLost }
+import ../flash { Address, Flash, Geometry, PowerLost, erased_byte }
 import ../ringstore { Problem, Store, Unrecognized, Write }
 import ./chips { byte_count, bytes_on, chip_with, usual, usual_keys }
 import ./model { tiny, values_in }
@@ -20,8 +20,13 @@ fn reads_of(address: Address, since: Size) -> Int {
   Flash.read.calls[since..].count(call => call.args.address == address)
 }
 
-// Flips a bit in `length` reads in a row, once the test has made `start` others.
-type Glitch { start: Int, length: Int, bit: Size }
+type Garbling = flipped_bit(Size) | all_ones
+
+// The label has a zero at one of the first two, and a one at the other. The last is past its end.
+const flipped_bits: List<Garbling> = [:flipped_bit(64), :flipped_bit(65), :flipped_bit(1023)]
+
+// Garbles `length` reads in a row, once the test has made `start` others.
+type Glitch { start: Int, length: Int, garbling: Garbling }
 
 Glitch is Flash {
   forward geometry, begin_session, session, program, erase
@@ -29,20 +34,23 @@ Glitch is Flash {
   fn read(self, address: Address, edit bytes: [u8]) {
     earlier = Flash.read.calls.size
     Flash.read(address, edit bytes)
-    if @start <= earlier < @start + @length { flip(edit bytes, @bit) }
+    if not @start <= earlier < @start + @length { return }
+
+    match @garbling {
+      :flipped_bit(bit) => flip(edit bytes, bit)
+      :all_ones => bytes.fill(erased_byte)
+    }
   }
 }
 
-// Calls `run` with a glitch at each of its reads in turn. It returns whether its glitch was
-// reached.
-fn glitch_everywhere<E>(run: fn(Glitch) -> Bool fails E) {
+// Calls `run` with a glitch at each of its reads in turn, and returns the number of reads. `run`
+// returns whether its glitch was reached.
+fn glitch_everywhere<E>(garbling: Garbling, run: fn(Glitch) -> Bool fails E) -> Int {
   length = each(1, 2)
-
-  // The label has a zero at one of the first two, and a one at the other. The last is past its end.
-  bit = each(64, 65, 1023)
   var reads = 0
-  while run(Glitch { start: Flash.read.calls.size + reads, length, bit }) { reads += 1 }
+  while run(Glitch { start: Flash.read.calls.size + reads, length, garbling }) { reads += 1 }
   expect reads > 0
+  reads
 }
 
 fn Glitch.has_struck(self) -> Bool { Flash.read.calls.size > @start }
@@ -72,7 +80,7 @@ test "a glitch in an opening undoes no move, and writes nothing" {
   var before = Chip.new(small)
   with Flash = edit before { _ = swapped_store() }
 
-  glitch_everywhere(glitch => {
+  _ = glitch_everywhere(each(flipped_bits), glitch => {
     var chip = copy before
     has_struck = with Flash = edit chip { expect_swap_despite(glitch) }
     expect operations(chip) == operations(before)
@@ -89,11 +97,15 @@ test "nor does one undo a move while recovery clears a torn transaction away" {
   }
 
   before.restore_power()
-  glitch_everywhere(glitch => with Flash = copy before { expect_swap_despite(glitch) })
+  _ = glitch_everywhere(each(flipped_bits), glitch => with Flash = copy before {
+    expect_swap_despite(glitch)
+  })
 }
 
 test "a glitch in a reclamation loses no record" {
-  glitch_everywhere(later => with Flash = Chip.new(small) {
+  // A live page is never blank, so a read that looks blank is a bad one too.
+  garbling = each(flipped_bits + [Garbling.all_ones])
+  reads = glitch_everywhere(garbling, later => with Flash = Chip.new(small) {
     before = Flash.read.calls.size
     var store = Store.open(key_count, name_room)
     for key in 0..key_count { store.commit([Write { key, value: "old" }]) }
@@ -116,10 +128,12 @@ test "a glitch in a reclamation loses no record" {
 
     has_struck
   })
+
+  expect reads == 16
 }
 
 test "a blank chip opens as an empty store despite a glitch" {
-  glitch_everywhere(glitch => with Flash = Chip.new(small) {
+  _ = glitch_everywhere(each(flipped_bits), glitch => with Flash = Chip.new(small) {
     store = with Flash = glitch { Store.open(key_count, name_room) }
     expect values_in(store).all(value => value is none) and store.names().is_empty()
     glitch.has_struck()
@@ -128,7 +142,7 @@ test "a blank chip opens as an empty store despite a glitch" {
 
 test "other data is refused despite a glitch" {
   before = chip_with(small, List.filled(byte_count(small), u8(0x5a)))
-  glitch_everywhere(glitch => {
+  _ = glitch_everywhere(each(flipped_bits), glitch => {
     var chip = copy before
     with Flash = edit chip, Flash = glitch {
       expect Store.open(key_count, name_room) fails Unrecognized.not_a_store
@@ -208,7 +222,7 @@ test "a live page that's always misread is copied after three reads, and fails o
 test "reading a key or a name makes one read, even a bad one" with Flash = Chip.new(small) {
   store = swapped_store()
   reads = Flash.read.calls.size
-  with Flash = Glitch { start: reads, length: 2, bit: 64 } {
+  with Flash = Glitch { start: reads, length: 2, garbling: :flipped_bit(64) } {
     expect store.get(1) fails Problem.damaged_page(1)
     expect store.get_named("MSKU 907032") fails Problem.damaged_page(_)
   }

@@ -4,7 +4,8 @@
 import random
 import ../chip { Chip, Tear }
 import ../flash { Address, Block, Flash, Geometry, PowerLost }
-import ../ringstore { Store, Unrecoverable }
+import ../ringstore { Store, Unrecoverable, Write }
+import ./chips { usual, usual_keys }
 import ./model { Model, Values, expect_to_carry_on, tiny }
 
 // Runs from the same start with a cut at each operation in turn, and passes on what each one left.
@@ -220,4 +221,24 @@ test "four blocks are enough, however often the power fails" {
   }
 
   expect_to_carry_on(chip, model)
+}
+
+test "an opening that never has power for a block's worth of programs loses nothing"
+    with Flash = Chip.new(usual) {
+  set_time_limit(120s)
+  var store = Store.open(usual_keys)
+  for key in 0..63 { store.commit([Write { key, value: [u8(key)] }]) }
+  Flash.cut_power_after(0, :random_bits)
+  expect store.commit([Write { key: 63, value: "torn" }]) fails PowerLost {}
+  Flash.restore_power()
+
+  for _ in 0..1000 {
+    Flash.cut_power_after(63, :random_bits)
+    expect Store.open(usual_keys) fails PowerLost {}
+    Flash.restore_power()
+  }
+
+  store = Store.open(usual_keys)
+  for key in 0..63 { expect store.get(key) == [u8(key)] }
+  expect store.get(63) is none
 }

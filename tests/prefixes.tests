@@ -1,9 +1,10 @@
 // Removes names by prefix.
 
+import crc
 import ../chip { Chip }
-import ../flash { Flash, PowerLost }
+import ../flash { Flash, Geometry, PowerLost }
 import ../ringstore { Change, NameProblem, Problem, Store, Write }
-import ./chips { usual, usual_keys }
+import ./chips { bytes_on, usual, usual_keys }
 
 with Flash = Chip.new(usual)
 
@@ -217,4 +218,37 @@ test "a refused prefix is told that its names count, and longer ones then work" 
   store.apply([:remove_prefix("V1/10")])
   store.apply([:remove_prefix("V1/11")])
   expect_records(store, "")
+}
+
+// Each voyage has four names, which go when the voyage after the next one starts.
+fn sail_fifty_voyages() -> Store {
+  var store = Store.open(10, name_room: 12)
+  for n in 0..200 {
+    voyage = n / 4
+    (name, value, sailed) = ("V{voyage}/{n % 4}", "{n}", "V{voyage - 2}/")
+    var changes: List<Change> = [
+      :set_name(name.bytes, value.bytes),
+      :set_key(n * n % 10, value.bytes),
+    ]
+    if n % 4 == 0 and n >= 8 { changes.push(:remove_prefix(sailed.bytes)) }
+    store.apply(changes)
+    if (n + 1) % 50 == 0 { store = Store.open(10, name_room: 12) }
+  }
+
+  store
+}
+
+test "a workload of keys, names and prefixes leaves just the bytes that earlier versions did" {
+  var chip = Chip.new(Geometry { page_size: 128, pages_per_block: 8, block_count: 8 })
+  with Flash = edit chip {
+    store = sail_fifty_voyages()
+    expect store.names() == List.filled_by(8, n => "V{48 + n / 4}/{n % 4}".into_bytes())
+    for n, name in store.names() { expect store.get_named(name) == "{192 + n}".into_bytes() }
+
+    values = List.filled_by(10, key => store.get(key)?.utf8_lossy() else "none")
+    expect values.join(" ") == "190 199 none none 198 195 196 none none 197"
+  }
+
+  expect chip.programs == 545 and chip.erases == 70
+  expect crc.crc32(0, bytes_on(chip)) == 62_748_110
 }
