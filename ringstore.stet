@@ -8,9 +8,12 @@
 //     store = Store.open(key_count: 100, name_room: 50)
 //     store.apply([:set_name("MSKU 907032", "A1"), :remove_key(2)])
 //     place = store.get_named("MSKU 907032")
+//
+// This file has the calls that a user makes, and what's proved of each. Their steps are in store/.
 
 pub module
 
+part store/problems, store/refusals, store/updates, store/pages, store/specification
 part proofs/changes
 
 import ./core/entry
@@ -49,66 +52,6 @@ pub type Change =
   | remove_name([u8])
   // Removes the names that `names` would list just before the transaction, unless it sets them.
   | remove_prefix([u8])
-
-// What one page of a ring says. With no value, it's a removal.
-data Update { key: Int, value: [u8]? }
-
-pub type Unrecognized = label.Unrecognized
-pub type Unrecoverable = recovery.Unrecoverable
-
-pub type Problem =
-  | bad_page_size(Size)
-  | too_many_keys(Size)
-  | too_few_blocks
-  | no_such_key(Int)
-  | repeated_key(Int)
-  | value_too_large(Size)
-  | too_many_writes(Size)
-  | damaged_page(Int)
-  | needs_recovery
-  | retired
-
-Problem is Shown {
-  fn text(self) -> Text {
-    match self {
-      :bad_page_size(size) => "a page needs {page.header_size} to {max_page_size} bytes, not {size}"
-      :too_many_keys(limit) => "this flash has room for at most {limit} keys, less any names"
-      :too_few_blocks => "even a store with no keys needs two blocks"
-      :no_such_key(key) => "the store has no key {key}"
-      :repeated_key(key) => "key {key} is written twice in one transaction"
-      :value_too_large(limit) => "a value can have at most {limit} bytes"
-      :too_many_writes(limit) => {
-        "a transaction can have at most {limit} writes, and names removed by a prefix count: "
-          + "if it has one, use longer prefixes in several transactions"
-      }
-      :damaged_page(key) if slots.looks_like_slot(key) => "the name's page is damaged"
-      :damaged_page(key) => "the page of key {key} is damaged"
-      :needs_recovery => "a commit was interrupted, so the store has to be opened again"
-      :retired => {
-        "the flash has been opened or formatted again since, or the store belongs to another "
-          + "flash, so use the newest store that was opened on this one"
-      }
-    }
-  }
-}
-
-// Only the calls that take names fail with these.
-pub type NameProblem =
-  | bad_name_size(Size)
-  | record_too_large(Size)
-  | repeated_name(List<u8>)
-  | full(Size)
-
-NameProblem is Shown {
-  fn text(self) -> Text {
-    match self {
-      :bad_name_size(size) => "a name needs 1 to {max_name_size} bytes, not {size}"
-      :record_too_large(limit) => "a name and its value can have at most {limit} bytes together"
-      :repeated_name(name) => "the name \"{name.utf8_lossy()}\" appears twice in one transaction"
-      :full(room) => "the store is full: it was opened with room for {room} names"
-    }
-  }
-}
 
 // A store belongs to the flash that it was opened on. Any later call that opens or formats that
 // flash retires it, even one that fails. On another flash it fails as retired too, so long as their
@@ -390,17 +333,6 @@ pub fn Store.names(self, prefix: [u8] = []) -> List<List<u8>> fails Problem uses
 // The most bytes that a name and its value can have together.
 pub fn Store.max_record_size(self) -> Size { max(@max_value_size - entry.header_size, 0) }
 
-// Reads the live page of a key or a slot.
-fn Store.read_value(self, key: Int) -> List<u8>? {
-  address = try @space.address_of(u32(key))
-  var bytes = @page_buffer()
-  Flash.read(device_address(@space.geometry, address), edit bytes)
-  expected = @stamp(key)
-  found = page.decode(bytes) else fail Problem.damaged_page(expected.key)
-  if found.stamp != expected { fail Problem.damaged_page(expected.key) }
-  found.value
-}
-
 // Makes all of the writes or none of them. Once it returns, they survive any power failure.
 //
 // A Problem changes nothing. After PowerLost, open the store again and read it to learn whether the
@@ -584,338 +516,4 @@ pub fn Store.apply(edit self, changes: [Change]) fails Problem | NameProblem | P
 
   @save(updates)
   @is_interrupted = false
-}
-
-fn updates_for(writes: [Write]) -> List<Update> {
-  // The claims on `commit` call this too, so they wouldn't notice a slip in it.
-  claim result.size == writes.size and every at, write in writes {
-    result[at].key == write.key and result[at].value == write.value
-  }
-
-  writes.map(write => Update { key: write.key, value: write.value })
-}
-
-fn key_updates(changes: [Change]) -> List<Update> { changes.filter_map(change => change.to_key()) }
-
-fn name_updates(changes: [Change]) -> List<NameUpdate> {
-  changes.filter_map(change => change.to_name())
-}
-
-fn prefixes_in(changes: [Change]) -> List<[u8]> { changes.filter_map(change => change.to_prefix()) }
-
-// Adds an update for each slot, whose key comes after the caller's.
-fn with_slots(keyed: [Update], placement: Placement, key_count: Size) -> List<Update> {
-  claim adds_slots(result, keyed, placement, key_count)
-
-  var updates = copy keyed
-  for done in 0..placement.size {
-    updates.push(Update {
-      key: key_count + placement.key_at(done),
-      value: placement.value_at(done),
-    })
-  }
-
-  updates
-}
-
-fn Change.to_key(self) -> Update? {
-  match self {
-    :set_key(key, value) => Update { key, value }
-    :remove_key(key) => Update { key, value: none }
-    :set_name(_, _) | :remove_name(_) | :remove_prefix(_) => none
-  }
-}
-
-fn Change.to_name(self) -> NameUpdate? {
-  match self {
-    :set_name(name, value) => NameUpdate { name, value }
-    :remove_name(name) => NameUpdate { name, value: none }
-    :set_key(_, _) | :remove_key(_) | :remove_prefix(_) => none
-  }
-}
-
-fn Change.to_prefix(self) -> [u8]? {
-  if self is :remove_prefix(prefix) { prefix } else { none }
-}
-
-// Writes one ring, and makes its pages the live ones.
-fn Store.save(edit self, writes: [Update]) {
-  spec earlier = (old @space).pages
-  spec ring = ring_for(earlier, writes)
-  spec later = with_ring(earlier, ring)
-
-  proved require @is_interrupted and @space.is_ready() and @can_write(writes)
-  proved require writes.size <= pages_beside(@space.geometry, @space.pages)
-
-  claim terminates
-  claim identical(self, Store { ..old self, space: @space, versions: @versions })
-  claim @space.geometry == (old @space).geometry
-  claim has_applied(writes, earlier, later)
-  claim if succeeds { @space.pages == later and @space.is_ready() }
-  claim if succeeds { Store.write_ring.calls.size == 1 }
-  claim before Store.write_ring(_, pages) { pages.size == writes.size }
-  claim if succeeds and (old self).holds_its_pages() { @holds_its_pages() }
-  claim if fails and (old self).holds_its_pages() {
-    will_stand_for_either(@space.image(), earlier, later)
-  } by {
-    if @space.has_kept(old @space) { doubt_is_harmless(@space.image(), earlier, []) }
-  }
-
-  proof writes_form_a_ring(earlier, writes)
-  @space.make_room(writes.size)
-  proof if (old self).holds_its_pages() {
-    copies_are_harmless(@space.image(), (old @space).image(), earlier, [])
-  }
-
-  addresses = @write_ring(writes)
-
-  // The old pages had to stay live until now, as recovery would have gone back to them.
-  spec written = @space
-  for at, write in writes {
-    invariant @space.is_valid() and @space.is_mirrored() and @space.room() >= 0
-    invariant @space.image() == written.image() and @space.addresses.size == @key_count + @name_room
-    invariant @space.pending == written.pending[at..]
-      and @space.pages == with_ring(earlier, ring[..at])
-    invariant are_current(@versions, @space.pages)
-
-    prove @space.pages[write.key] == earlier[write.key]
-    @space.assign(u32(write.key), addresses[at])
-    @versions[write.key] += 1
-  }
-}
-
-// `count` includes the transaction's changes to names.
-fn Store.refusal(self, writes: [Update], count: Size) -> Problem? {
-  claim (result is none) == (not @is_interrupted and count <= @max_writes and @allows(writes))
-  claim result != Problem.retired
-
-  if @is_interrupted { return :needs_recovery }
-  if count > @max_writes { return :too_many_writes(@max_writes) }
-
-  var keys = Set<Int>()
-  for done, write in writes {
-    invariant every key: Int {
-      keys.has(key) == writes[..done].any(earlier => earlier.key == key)
-    }
-
-    if not 0 <= write.key < @key_count { return :no_such_key(write.key) }
-    if (write.value?.size else 0) > @max_value_size { return :value_too_large(@max_value_size) }
-    if keys.has(write.key) { return :repeated_key(write.key) }
-    keys.add(write.key)
-  }
-
-  none
-}
-
-fn Store.name_refusal(self, updates: [NameUpdate]) -> NameProblem? {
-  claim (result is none) == @allows_names(updates)
-  claim if result is some(problem) { problem is not :full(_) }
-
-  var seen = Set<List<u8>>()
-  for done, update in updates {
-    invariant every name: List<u8> {
-      seen.has(name) == updates[..done].any(earlier => earlier.name == name)
-    }
-
-    NameUpdate { name, value } = update
-    if not is_name(name) { return :bad_name_size(name.size) }
-    if value is some(bytes) and name.size + bytes.size > @max_record_size() {
-      return :record_too_large(@max_record_size())
-    }
-
-    if not seen.add(name) { return :repeated_name(name) }
-  }
-
-  none
-}
-
-fn is_name(bytes: [u8]) -> Bool { 1 <= bytes.size <= max_name_size }
-
-// Programs a page for each write, and returns their addresses.
-fn Store.write_ring(edit self, writes: [Update]) -> List<Address> {
-  spec earlier = old @space
-  spec ring = ring_for(earlier.pages, writes)
-  spec later = with_ring(earlier.pages, ring)
-
-  proved require @is_interrupted and @can_write(writes)
-  proved require @space.is_ready() and @space.room() >= writes.size
-
-  claim if succeeds { Flash.program.calls.size == writes.size }
-  claim before Mirror.program(key_count: count) { count == old @key_count }
-  claim identical(self, Store { ..old self, space: @space }) and @space.pages == earlier.pages
-  claim is_start_of(ring, @space.pending) and @space.has_appended_to(earlier)
-  claim if succeeds {
-    @space.is_mirrored()
-      and result.size == writes.size
-      and @space.pending.map(draft => draft.address) == result
-  }
-
-  claim if (old self).holds_its_pages() {
-    if succeeds {
-      holds(@space.image(), later, [])
-    } else {
-      will_stand_for_either(@space.image(), earlier.pages, later)
-    }
-  } by {
-    writes_form_a_ring(earlier.pages, writes)
-    space.has_a_spare(@space)
-    ring_is_atomic(
-      @space.image(),
-      earlier.image(),
-      earlier.pages,
-      ring,
-      @space.pending,
-      @space.spare(),
-    )
-    if succeeds {
-      closed_ring_is_present(
-        @space.image(),
-        earlier.image(),
-        earlier.pages,
-        ring,
-        @space.pending,
-        @space.spare(),
-      )
-    }
-  }
-
-  var addresses = List<Address>(), bytes = @page_buffer()
-  for at, write in writes {
-    invariant is_start_of(ring, @space.pending) and @space.has_appended_to(earlier)
-    invariant @space.is_mirrored() and @space.room() >= writes.size - at
-    invariant @space.pending.map(draft => draft.address) == addresses and addresses.size == at
-
-    stamp = @new_stamp(write.key)
-    next = @new_stamp(writes[(at + 1) % writes.size].key)
-    page.encode(Page { stamp, next, value: write.value }, edit bytes)
-    prove cell_of(bytes, @key_count) == :whole(ring[at])
-    addresses.push(@space.append(bytes, proof_only(@key_count)))
-  }
-
-  addresses
-}
-
-// The stamp that's on a key's live page.
-fn Store.stamp(self, key: Int) -> Stamp {
-  Stamp { key: renumber(u32(key), @key_count), version: @versions[key] }
-}
-
-fn Store.new_stamp(self, key: Int) -> Stamp { Stamp { ..@stamp(key), version: @versions[key] + 1 } }
-
-fn Store.page_buffer(self) -> List<u8> { List.filled(page.header_size + @max_value_size, u8(0)) }
-
-// Whether the flash stands for this store's pages and has no unfinished ones, and the index has
-// just their names.
-pub spec fn Store.is_sound(self) -> Bool {
-  @holds_its_pages() and @index.contents == slots_in(@space.pages, @key_count)
-}
-
-spec fn Store.holds_its_pages(self) -> Bool { holds(@space.image(), @space.pages, []) }
-
-// Whether the flash has said that this session is its latest.
-spec fn is_newest(session: Session) -> Bool { Flash.session returned session }
-
-// Whether these keys and names leave room for a write, outside the first block, the spare and the
-// open one.
-spec fn can_hold(geometry: Geometry, key_count: Int, name_room: Int) -> Bool {
-  most_keys = (geometry.block_count - 3) * geometry.pages_per_block - 1
-  page.header_size <= geometry.page_size <= max_page_size
-    and key_count <= max_key_count
-    and (name_room == 0 or most_keys + name_room <= max_key_count)
-    and geometry.block_count > 1
-    and (key_count + name_room == 0 or key_count + name_room <= most_keys)
-}
-
-spec fn Store.allows(self, writes: [Update]) -> Bool {
-  are_within(writes, @key_count, @max_value_size)
-}
-
-// Whether these make a ring. They may include slots.
-spec fn Store.can_write(self, writes: [Update]) -> Bool {
-  are_within(writes, @key_count + @name_room, @max_value_size)
-}
-
-spec fn are_within(writes: [Update], key_count: Int, value_size: Int) -> Bool {
-  writes.all_distinct(write => write.key) and every write in writes {
-    0 <= write.key < key_count and if write.value is some(value) { value.size <= value_size }
-  }
-}
-
-// A name and its value may take a page less 40 bytes.
-spec fn Store.allows_names(self, updates: [NameUpdate]) -> Bool {
-  page_size = page.header_size + @max_value_size
-  updates.all_distinct(update => update.name) and every update in updates {
-    1 <= update.name.size <= 64
-      and if update.value is some(value) { update.name.size + value.size <= page_size - 40 }
-  }
-}
-
-// Whether each change has been made, and every other key and name is as it was.
-spec fn has_changed(changes: [Change], earlier: Pages, later: Pages, key_count: Size) -> Bool {
-  opaque
-  (was, now) = (slots_in(earlier, key_count), slots_in(later, key_count))
-  key_count <= later.size
-    and later.size == earlier.size
-    and has_each_name_once(now)
-    and (every change in changes {
-      match change {
-        :set_key(key, value) => 0 <= key < key_count and later[key]?.value == value
-        :remove_key(key) => 0 <= key < key_count and later[key]?.value is none
-        :set_name(name, value) => value_named(now, name) == value
-        :remove_name(name) => value_named(now, name) is none
-        :remove_prefix(prefix) => every name: List<u8> {
-          if name.starts_with(prefix) and value_named(now, name) is not none {
-            changes.any(other => other is :set_name(kept, _) and kept == name)
-          }
-        }
-      }
-    })
-    and (every key in 0..key_count {
-      changes.any(change => change.to_key()?.key == key) or later[key] == earlier[key]
-    })
-    and every name: List<u8> {
-      changes.any(change => change.to_name()?.name == name)
-        or changes.any(change => change is :remove_prefix(prefix) and name.starts_with(prefix))
-        or value_named(now, name) == value_named(was, name)
-    }
-}
-
-// Whether every key is as it was, and so is every name, except that those with a prefix have gone.
-spec fn has_only_removed(changes: [Change], earlier: Pages, later: Pages, key_count: Size) -> Bool {
-  (every key in 0..key_count { later.get(key) == earlier.get(key) }) and every name: List<u8> {
-    is_gone = changes.any(change => change is :remove_prefix(prefix) and name.starts_with(prefix))
-    value_named(slots_in(later, key_count), name)
-      == if is_gone { none } else { value_named(slots_in(earlier, key_count), name) }
-  }
-}
-
-spec fn has_applied(writes: [Update], earlier: Pages, later: Pages) -> Bool {
-  later.size == earlier.size
-    and (every write in writes {
-      later.get(write.key) is some(some(page)) and page.value == write.value
-    })
-    and every key, page in earlier { writes.any(write => write.key == key) or later[key] == page }
-}
-
-// The pages that a transaction should write.
-spec fn ring_for(pages: Pages, writes: [Update]) -> [Record] {
-  range_list(0, writes.size).map(at => {
-    Update { key, value } = writes[at]
-    next_key = writes[if at + 1 < writes.size { at + 1 } else { 0 }].key
-    Record {
-      key,
-      version: version_in(pages, key) + 1,
-      next_key,
-      next_version: version_in(pages, next_key) + 1,
-      value,
-    }
-  })
-}
-
-proof fn writes_form_a_ring(pages: Pages, writes: [Update]) {
-  require writes.all_distinct(write => write.key),
-    every write in writes { 0 <= write.key < pages.size }
-
-  claim is_ring(pages, ring_for(pages, writes))
-  claim has_applied(writes, pages, with_ring(pages, ring_for(pages, writes)))
 }

@@ -17,6 +17,14 @@ spec fn adds_slots(
     }
 }
 
+proof fn writes_form_a_ring(pages: Pages, writes: [Update]) {
+  require writes.all_distinct(write => write.key),
+    every write in writes { 0 <= write.key < pages.size }
+
+  claim is_ring(pages, ring_for(pages, writes))
+  claim has_applied(writes, pages, with_ring(pages, ring_for(pages, writes)))
+}
+
 proof fn each_change_is_one_update(changes: [Change]) {
   claim changes.filter_map(change => change.to_key()).size
       + changes.filter_map(change => change.to_name()).size
