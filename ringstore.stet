@@ -263,8 +263,7 @@ pub fn Store.get(self, key: Int) -> List<u8>? fails Problem | PowerLost uses Fla
 
   claim if is_newest(@session) and @is_interrupted { fails Problem.needs_recovery }
 
-  if Flash.session() != @session { fail Problem.retired }
-  if @is_interrupted { fail Problem.needs_recovery }
+  @check_is_usable()
   if not 0 <= key < @key_count { fail Problem.no_such_key(key) }
 
   @read_value(key)
@@ -299,8 +298,7 @@ pub fn Store.get_named(self, name: [u8]) -> List<u8>? fails Problem | NameProble
       or (succeeds and result == value_named(slots_in(@space.pages, @key_count), name))
   }
 
-  if Flash.session() != @session { fail Problem.retired }
-  if @is_interrupted { fail Problem.needs_recovery }
+  @check_is_usable()
   if not is_name(name) { fail NameProblem.bad_name_size(name.size) }
 
   key = @key_count + try @index.slot_of(name)
@@ -324,9 +322,7 @@ pub fn Store.names(self, prefix: [u8] = []) -> List<List<u8>> fails Problem uses
     is_listing(result, slots_in(@space.pages, @key_count), prefix)
   }
 
-  if Flash.session() != @session { fail Problem.retired }
-  if @is_interrupted { fail Problem.needs_recovery }
-
+  @check_is_usable()
   @index.list(prefix)
 }
 
@@ -383,7 +379,7 @@ pub fn Store.commit(edit self, writes: [Write]) fails Problem | PowerLost uses F
   claim @max_writes == old @max_writes and @max_value_size == old @max_value_size
   claim @space.geometry == (old @space).geometry
 
-  if Flash.session() != @session { fail Problem.retired }
+  @check_is_usable()
   updates = updates_for(writes)
   if @refusal(updates, writes.size) is some(problem) { fail problem }
 
@@ -476,7 +472,7 @@ pub fn Store.apply(edit self, changes: [Change]) fails Problem | NameProblem | P
   claim @max_writes == old @max_writes and @max_value_size == old @max_value_size
   claim @space.geometry == (old @space).geometry
 
-  if Flash.session() != @session { fail Problem.retired }
+  @check_is_usable()
   keyed = key_updates(changes)
   by_name = name_updates(changes)
   if @refusal(keyed, changes.size) is some(problem) { fail problem }

@@ -2,12 +2,17 @@
 
 part of ringstore
 
+// Every call on a store starts with this, so these two refusals come ahead of any other.
+fn Store.check_is_usable(self) {
+  if Flash.session() != @session { fail Problem.retired }
+  if @is_interrupted { fail Problem.needs_recovery }
+}
+
 // `count` includes the transaction's changes to names.
 fn Store.refusal(self, writes: [Update], count: Size) -> Problem? {
-  claim (result is none) == (not @is_interrupted and count <= @max_writes and @allows(writes))
+  claim (result is none) == (count <= @max_writes and @allows(writes))
   claim result != Problem.retired
 
-  if @is_interrupted { return :needs_recovery }
   if count > @max_writes { return :too_many_writes(@max_writes) }
 
   var keys = Set<Int>()
