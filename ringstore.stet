@@ -13,8 +13,8 @@
 
 pub module
 
-part store/problems, store/refusals, store/updates, store/pages, store/specification
-part proofs/changes
+part store/problems, store/limits, store/refusals, store/updates, store/pages
+part store/specification, proofs/changes
 
 import ./core/entry
 import ./core/label
@@ -33,13 +33,10 @@ import ./core/protocol {
   will_stand_for_either, with_ring,
 }
 import ./core/recovery { slots_in }
-import ./core/slots { max_key_count, renumber }
+import ./core/slots { max_key_count, max_slot_count, renumber }
 import ./core/space { Space, pages_beside }
 import ./core/survival { Pages }
 import ./flash { Address, Flash, Geometry, PowerLost, Session }
-
-// The page format gives 32 bits to a page's count of zero bits.
-const max_page_size = 1 << 29
 
 pub const max_name_size = 64
 
@@ -188,10 +185,8 @@ pub fn Store.open(key_count: Size, name_room: Size = 0) -> Store
   // This comes first, as a wrong geometry may also be too small for the keys.
   contents = label.inspect(geometry)
 
-  capacity = if geometry.block_count > 1 { space.capacity(data_blocks(geometry)) } else { 0 }
-  key_limit = min(max(capacity - 1, 0), max_key_count)
-  shared_limit = min(key_limit, key_count + slots.limit(key_limit))
-  if key_count + name_room > shared_limit { fail Problem.too_many_keys(shared_limit) }
+  most_records = max_keys_and_names(geometry, key_count)
+  if key_count + name_room > most_records { fail Problem.too_many_keys(most_records) }
   if geometry.block_count == 1 { fail Problem.too_few_blocks }
 
   // Recovery has nothing to write on a new chip, so the label is still the first thing written.
@@ -201,7 +196,7 @@ pub fn Store.open(key_count: Size, name_room: Size = 0) -> Store
     key_count,
     name_room,
     max_value_size: geometry.page_size - page.header_size,
-    max_writes: capacity - key_count - name_room,
+    max_writes: usable_pages(geometry) - key_count - name_room,
     session,
     space: recovered.space,
     versions: recovered.versions,

@@ -23,7 +23,7 @@ pub fn renumber_stamp(stamp: Stamp, key_count: Size) -> Stamp {
 
 // The most slots that a flash can have, if no later opening is to take one for a key. It only
 // limits a flash of more than 2^31 pages.
-pub fn limit(most_keys: Size) -> Int { max_key_count - most_keys }
+pub fn max_slot_count(most_keys: Size) -> Int { max_key_count - most_keys }
 
 // Whether a key from the flash is a slot's. It can be wrong on such a flash, so it's only for the
 // wording of errors.
