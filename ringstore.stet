@@ -24,7 +24,7 @@ import ./core/mirror {
 import ./core/names {
   Contents, has_sizes_of, Index, NameUpdate, Placement, has_each_name_once, has_updated,
   is_difference, is_listing, value_named, would_fit, adds_removals, are_covered, covered_count,
-  pages_needed, removals_are_counted, with_removals,
+  pages_needed, removals_are_counted, add_removals,
 }
 import ./core/page { Page, Stamp }
 import ./core/protocol {
@@ -368,7 +368,7 @@ pub fn Store.commit(edit self, writes: [Write]) fails Problem | PowerLost uses F
     == (not is_newest(@session)
       or old @is_interrupted
       or writes.size > @max_writes
-      or not (old self).allows(updates_for(writes)))
+      or not (old self).allows_keys(updates_for(writes)))
   claim if fails Problem(_) { Flash.program never called and Flash.erase never called }
   claim if fails Problem(_) { identical(self, old self) }
   claim @max_writes == old @max_writes and @max_value_size == old @max_value_size
@@ -443,7 +443,7 @@ pub fn Store.apply(edit self, changes: [Change]) fails Problem | NameProblem | P
     == (not is_newest(@session)
       or old @is_interrupted
       or changes.size > @max_writes
-      or not (old self).allows(key_updates(changes))
+      or not (old self).allows_keys(key_updates(changes))
       or (not prefixes_in(changes).is_empty()
         and (old self).allows_names(name_updates(changes))
         and would_fit(held, name_updates(changes), by_prefix)
@@ -468,41 +468,41 @@ pub fn Store.apply(edit self, changes: [Change]) fails Problem | NameProblem | P
   claim @space.geometry == (old @space).geometry
 
   @check_is_usable()
-  keyed = key_updates(changes)
-  by_name = name_updates(changes)
-  if @refusal(keyed, changes.size) is some(problem) { fail problem }
-  if @name_refusal(by_name) is some(problem) { fail problem }
+  keys = key_updates(changes)
+  var names = name_updates(changes)
+  if @refusal(keys, changes.size) is some(problem) { fail problem }
+  if @name_refusal(names) is some(problem) { fail problem }
 
   prefixes = prefixes_in(changes)
-  covered = @index.covered_by(prefixes, by_name)
-  named = with_removals(by_name, covered)
+  covered = @index.covered_by(prefixes, names)
+  add_removals(edit names, covered)
   proof each_change_is_one_update(changes)
-  proof removals_are_counted(named, name_updates(changes), covered, @index.contents, prefixes)
-  if not @index.has_room_for(named) { fail NameProblem.full(@name_room) }
+  proof removals_are_counted(names, name_updates(changes), covered, @index.contents, prefixes)
+  if not @index.has_room_for(names) { fail NameProblem.full(@name_room) }
 
   // Only a prefix can go past `max_writes`. Its removals can't be split among several rings, as a
   // power failure would leave some of them.
-  if keyed.size + named.size > @max_writes {
+  if keys.size + names.size > @max_writes {
     limit = @space.ring_limit()
-    if keyed.size + @index.page_count(named) > limit { fail Problem.too_many_writes(limit) }
+    if keys.size + @index.page_count(names) > limit { fail Problem.too_many_writes(limit) }
   }
 
   // The index runs ahead of the flash from here, but an interrupted store never uses it.
   @is_interrupted = true
-  placement = @index.place(named)
-  updates = with_slots(keyed, placement, @key_count)
+  placement = @index.place(names)
+  updates = with_slots(keys, placement, @key_count)
   spec later = with_ring(earlier, ring_for(earlier, updates))
   prove @can_write(updates) by {
-    slots_are_within(updates, keyed, named, placement, @key_count, @name_room, @max_value_size)
+    slots_are_within(updates, keys, names, placement, @key_count, @name_room, @max_value_size)
   }
 
-  proof writes_form_a_ring(earlier, updates)
+  proof updates_form_a_ring(earlier, updates)
   prove if (old self).is_sound() {
     slots_in(later, @key_count) == @index.contents
       and has_changed(changes, earlier, later, @key_count)
   } by {
-    slots_are_saved(updates, keyed, placement, earlier, later, @index.contents, @key_count)
-    updates_make_the_changes(changes, named, covered, earlier, later, @key_count)
+    slots_are_saved(updates, keys, placement, earlier, later, @index.contents, @key_count)
+    updates_make_the_changes(changes, names, covered, earlier, later, @key_count)
   }
 
   @save(updates)

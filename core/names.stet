@@ -136,11 +136,12 @@ pub fn Index.covered_by(self, prefixes: [[u8]], updates: [NameUpdate]) -> List<N
 }
 
 // Adds a removal for each of these names.
-pub fn with_removals(take updates: List<NameUpdate>, names: [Name]) -> List<NameUpdate> {
-  claim adds_removals(result, old updates, names)
+pub fn add_removals(edit updates: List<NameUpdate>, names: [Name]) {
+  from names
+
+  claim adds_removals(updates, old updates, names)
 
   for name in names { updates.push(NameUpdate { name, value: none }) }
-  updates
 }
 
 // Whether the names that these updates would leave all fit.

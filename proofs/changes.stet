@@ -2,27 +2,27 @@
 
 part of ringstore
 
-// Whether the updates are the keyed ones, and then one for each slot that was placed.
+// Whether the updates are those of the keys, and then one for each slot that was placed.
 spec fn adds_slots(
-  updates: [Update],
-  keyed: [Update],
+  updates: [KeyUpdate],
+  keys: [KeyUpdate],
   placement: Placement,
   key_count: Size,
 ) -> Bool {
-  updates.size == keyed.size + placement.size
-    and keyed.is_prefix_of(updates)
-    and every at in keyed.size..updates.size {
-      updates[at].key == key_count + placement.key_at(at - keyed.size)
-        and updates[at].value == placement.value_at(at - keyed.size)
+  updates.size == keys.size + placement.size
+    and keys.is_prefix_of(updates)
+    and every at in keys.size..updates.size {
+      updates[at].key == key_count + placement.key_at(at - keys.size)
+        and updates[at].value == placement.value_at(at - keys.size)
     }
 }
 
-proof fn writes_form_a_ring(pages: Pages, writes: [Update]) {
-  require writes.all_distinct(write => write.key),
-    every write in writes { 0 <= write.key < pages.size }
+proof fn updates_form_a_ring(pages: Pages, updates: [KeyUpdate]) {
+  require updates.all_distinct(update => update.key),
+    every update in updates { 0 <= update.key < pages.size }
 
-  claim is_ring(pages, ring_for(pages, writes))
-  claim has_applied(writes, pages, with_ring(pages, ring_for(pages, writes)))
+  claim is_ring(pages, ring_for(pages, updates))
+  claim has_applied(updates, pages, with_ring(pages, ring_for(pages, updates)))
 }
 
 proof fn each_change_is_one_update(changes: [Change]) {
@@ -35,18 +35,18 @@ proof fn each_change_is_one_update(changes: [Change]) {
 }
 
 proof fn slots_are_within(
-  updates: [Update],
-  keyed: [Update],
-  named: [NameUpdate],
+  updates: [KeyUpdate],
+  keys: [KeyUpdate],
+  names: [NameUpdate],
   placement: Placement,
   key_count: Size,
   name_room: Size,
   value_size: Size,
 ) {
-  require adds_slots(updates, keyed, placement, key_count)
-    and are_within(keyed, key_count, value_size)
-  require has_sizes_of(named, placement), every slot, _ in placement { slot < name_room }
-  require every update in named {
+  require adds_slots(updates, keys, placement, key_count)
+    and are_within(keys, key_count, value_size)
+  require has_sizes_of(names, placement), every slot, _ in placement { slot < name_room }
+  require every update in names {
     if update.value is some(value) {
       entry.header_size + update.name.size + value.size <= value_size
     }
@@ -56,26 +56,26 @@ proof fn slots_are_within(
 }
 
 proof fn slots_are_saved(
-  updates: [Update],
-  keyed: [Update],
+  updates: [KeyUpdate],
+  keys: [KeyUpdate],
   placement: Placement,
   earlier: Pages,
   later: Pages,
   contents: Contents,
   key_count: Size,
 ) {
-  require adds_slots(updates, keyed, placement, key_count) and key_count <= earlier.size
-  require every update in keyed { update.key < key_count }
+  require adds_slots(updates, keys, placement, key_count) and key_count <= earlier.size
+  require every update in keys { update.key < key_count }
   require has_applied(updates, earlier, later)
     and is_difference(placement, slots_in(earlier, key_count), contents)
 
-  claim has_applied(keyed, earlier[..key_count], later[..key_count])
+  claim has_applied(keys, earlier[..key_count], later[..key_count])
   claim slots_in(later, key_count) == contents
 }
 
 proof fn updates_make_the_changes(
   changes: [Change],
-  named: [NameUpdate],
+  names: [NameUpdate],
   covered: [List<u8>],
   earlier: Pages,
   later: Pages,
@@ -87,14 +87,14 @@ proof fn updates_make_the_changes(
     earlier[..key_count],
     later[..key_count],
   )
-  require adds_removals(named, changes.filter_map(change => change.to_name()), covered)
+  require adds_removals(names, changes.filter_map(change => change.to_name()), covered)
   require are_covered(
     covered,
     slots_in(earlier, key_count),
     changes.filter_map(change => change.to_prefix()),
     changes.filter_map(change => change.to_name()),
   )
-  require has_updated(named, slots_in(earlier, key_count), slots_in(later, key_count))
+  require has_updated(names, slots_in(earlier, key_count), slots_in(later, key_count))
   require has_each_name_once(slots_in(later, key_count))
 
   claim has_changed(changes, earlier, later, key_count)

@@ -14,21 +14,21 @@ fn Store.read_value(self, key: Int) -> List<u8>? {
 }
 
 // Writes one ring, and makes its pages the live ones.
-fn Store.save(edit self, writes: [Update]) {
+fn Store.save(edit self, updates: [KeyUpdate]) {
   spec earlier = (old @space).pages
-  spec ring = ring_for(earlier, writes)
+  spec ring = ring_for(earlier, updates)
   spec later = with_ring(earlier, ring)
 
-  proved require @is_interrupted and @space.is_ready() and @can_write(writes)
-  proved require writes.size <= pages_beside(@space.geometry, @space.pages)
+  proved require @is_interrupted and @space.is_ready() and @can_write(updates)
+  proved require updates.size <= pages_beside(@space.geometry, @space.pages)
 
   claim terminates
   claim identical(self, Store { ..old self, space: @space, versions: @versions })
   claim @space.geometry == (old @space).geometry
-  claim has_applied(writes, earlier, later)
+  claim has_applied(updates, earlier, later)
   claim if succeeds { @space.pages == later and @space.is_ready() }
   claim if succeeds { Store.write_ring.calls.size == 1 }
-  claim before Store.write_ring(_, pages) { pages.size == writes.size }
+  claim before Store.write_ring(_, pages) { pages.size == updates.size }
   claim if succeeds and (old self).holds_its_pages() { @holds_its_pages() }
   claim if fails and (old self).holds_its_pages() {
     will_stand_for_either(@space.image(), earlier, later)
@@ -36,45 +36,45 @@ fn Store.save(edit self, writes: [Update]) {
     if @space.has_kept(old @space) { doubt_is_harmless(@space.image(), earlier, []) }
   }
 
-  proof writes_form_a_ring(earlier, writes)
-  @space.make_room(writes.size)
+  proof updates_form_a_ring(earlier, updates)
+  @space.make_room(updates.size)
   proof if (old self).holds_its_pages() {
     copies_are_harmless(@space.image(), (old @space).image(), earlier, [])
   }
 
-  addresses = @write_ring(writes)
+  addresses = @write_ring(updates)
 
   // The old pages had to stay live until now, as recovery would have gone back to them.
   spec written = @space
-  for at, write in writes {
+  for at, update in updates {
     invariant @space.is_valid() and @space.is_mirrored() and @space.room() >= 0
     invariant @space.image() == written.image() and @space.addresses.size == @key_count + @name_room
     invariant @space.pending == written.pending[at..]
       and @space.pages == with_ring(earlier, ring[..at])
     invariant are_current(@versions, @space.pages)
 
-    prove @space.pages[write.key] == earlier[write.key]
-    @space.assign(u32(write.key), addresses[at])
-    @versions[write.key] += 1
+    prove @space.pages[update.key] == earlier[update.key]
+    @space.assign(u32(update.key), addresses[at])
+    @versions[update.key] += 1
   }
 }
 
-// Programs a page for each write, and returns their addresses.
-fn Store.write_ring(edit self, writes: [Update]) -> List<Address> {
+// Programs a page for each update, and returns their addresses.
+fn Store.write_ring(edit self, updates: [KeyUpdate]) -> List<Address> {
   spec earlier = old @space
-  spec ring = ring_for(earlier.pages, writes)
+  spec ring = ring_for(earlier.pages, updates)
   spec later = with_ring(earlier.pages, ring)
 
-  proved require @is_interrupted and @can_write(writes)
-  proved require @space.is_ready() and @space.room() >= writes.size
+  proved require @is_interrupted and @can_write(updates)
+  proved require @space.is_ready() and @space.room() >= updates.size
 
-  claim if succeeds { Flash.program.calls.size == writes.size }
+  claim if succeeds { Flash.program.calls.size == updates.size }
   claim before Mirror.program(key_count: count) { count == old @key_count }
   claim identical(self, Store { ..old self, space: @space }) and @space.pages == earlier.pages
   claim is_start_of(ring, @space.pending) and @space.has_appended_to(earlier)
   claim if succeeds {
     @space.is_mirrored()
-      and result.size == writes.size
+      and result.size == updates.size
       and @space.pending.map(draft => draft.address) == result
   }
 
@@ -85,7 +85,7 @@ fn Store.write_ring(edit self, writes: [Update]) -> List<Address> {
       will_stand_for_either(@space.image(), earlier.pages, later)
     }
   } by {
-    writes_form_a_ring(earlier.pages, writes)
+    updates_form_a_ring(earlier.pages, updates)
     space.has_a_spare(@space)
     ring_is_atomic(
       @space.image(),
@@ -108,14 +108,14 @@ fn Store.write_ring(edit self, writes: [Update]) -> List<Address> {
   }
 
   var addresses = List<Address>(), bytes = @page_buffer()
-  for at, write in writes {
+  for at, update in updates {
     invariant is_start_of(ring, @space.pending) and @space.has_appended_to(earlier)
-    invariant @space.is_mirrored() and @space.room() >= writes.size - at
+    invariant @space.is_mirrored() and @space.room() >= updates.size - at
     invariant @space.pending.map(draft => draft.address) == addresses and addresses.size == at
 
-    stamp = @new_stamp(write.key)
-    next = @new_stamp(writes[(at + 1) % writes.size].key)
-    page.encode(Page { stamp, next, value: write.value }, edit bytes)
+    stamp = @new_stamp(update.key)
+    next = @new_stamp(updates[(at + 1) % updates.size].key)
+    page.encode(Page { stamp, next, value: update.value }, edit bytes)
     prove cell_of(bytes, @key_count) == :whole(ring[at])
     addresses.push(@space.append(bytes, proof_only(@key_count)))
   }

@@ -9,22 +9,22 @@ fn Store.check_is_usable(self) {
 }
 
 // `count` includes the transaction's changes to names.
-fn Store.refusal(self, writes: [Update], count: Size) -> Problem? {
-  claim (result is none) == (count <= @max_writes and @allows(writes))
+fn Store.refusal(self, updates: [KeyUpdate], count: Size) -> Problem? {
+  claim (result is none) == (count <= @max_writes and @allows_keys(updates))
   claim result != Problem.retired
 
   if count > @max_writes { return :too_many_writes(@max_writes) }
 
   var keys = Set<Int>()
-  for done, write in writes {
+  for done, update in updates {
     invariant every key: Int {
-      keys.has(key) == writes[..done].any(earlier => earlier.key == key)
+      keys.has(key) == updates[..done].any(earlier => earlier.key == key)
     }
 
-    if not 0 <= write.key < @key_count { return :no_such_key(write.key) }
-    if (write.value?.size else 0) > @max_value_size { return :value_too_large(@max_value_size) }
-    if keys.has(write.key) { return :repeated_key(write.key) }
-    keys.add(write.key)
+    if not 0 <= update.key < @key_count { return :no_such_key(update.key) }
+    if (update.value?.size else 0) > @max_value_size { return :value_too_large(@max_value_size) }
+    if keys.has(update.key) { return :repeated_key(update.key) }
+    keys.add(update.key)
   }
 
   none

@@ -25,18 +25,18 @@ spec fn can_hold(geometry: Geometry, key_count: Int, name_room: Int) -> Bool {
     and (key_count + name_room == 0 or key_count + name_room <= most_keys)
 }
 
-spec fn Store.allows(self, writes: [Update]) -> Bool {
-  are_within(writes, @key_count, @max_value_size)
+spec fn Store.allows_keys(self, updates: [KeyUpdate]) -> Bool {
+  are_within(updates, @key_count, @max_value_size)
 }
 
 // Whether these make a ring. They may include slots.
-spec fn Store.can_write(self, writes: [Update]) -> Bool {
-  are_within(writes, @key_count + @name_room, @max_value_size)
+spec fn Store.can_write(self, updates: [KeyUpdate]) -> Bool {
+  are_within(updates, @key_count + @name_room, @max_value_size)
 }
 
-spec fn are_within(writes: [Update], key_count: Int, value_size: Int) -> Bool {
-  writes.all_distinct(write => write.key) and every write in writes {
-    0 <= write.key < key_count and if write.value is some(value) { value.size <= value_size }
+spec fn are_within(updates: [KeyUpdate], key_count: Int, value_size: Int) -> Bool {
+  updates.all_distinct(update => update.key) and every update in updates {
+    0 <= update.key < key_count and if update.value is some(value) { value.size <= value_size }
   }
 }
 
@@ -88,19 +88,21 @@ spec fn has_only_removed(changes: [Change], earlier: Pages, later: Pages, key_co
   }
 }
 
-spec fn has_applied(writes: [Update], earlier: Pages, later: Pages) -> Bool {
+spec fn has_applied(updates: [KeyUpdate], earlier: Pages, later: Pages) -> Bool {
   later.size == earlier.size
-    and (every write in writes {
-      later.get(write.key) is some(some(page)) and page.value == write.value
+    and (every update in updates {
+      later.get(update.key) is some(some(page)) and page.value == update.value
     })
-    and every key, page in earlier { writes.any(write => write.key == key) or later[key] == page }
+    and every key, page in earlier {
+      updates.any(update => update.key == key) or later[key] == page
+    }
 }
 
 // The pages that a transaction should write.
-spec fn ring_for(pages: Pages, writes: [Update]) -> [Record] {
-  range_list(0, writes.size).map(at => {
-    Update { key, value } = writes[at]
-    next_key = writes[if at + 1 < writes.size { at + 1 } else { 0 }].key
+spec fn ring_for(pages: Pages, updates: [KeyUpdate]) -> [Record] {
+  range_list(0, updates.size).map(at => {
+    KeyUpdate { key, value } = updates[at]
+    next_key = updates[if at + 1 < updates.size { at + 1 } else { 0 }].key
     Record {
       key,
       version: version_in(pages, key) + 1,

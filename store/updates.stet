@@ -1,20 +1,28 @@
-// Turns a transaction's writes or changes into the updates that its ring will hold.
+// Turns what a user asks for into what a ring holds. `Write` and `Change` are only the user's
+// words:
+//
+//  1. Each becomes an update of a key or of a name, which gives it a value or removes it. A prefix
+//     becomes a removal of each name that it covers.
+//  2. The index puts the names in slots, which are updated as keys are.
+//  3. Each KeyUpdate becomes one page of the ring.
 
 part of ringstore
 
-// What one page of a ring says. With no value, it's a removal.
-data Update { key: Int, value: [u8]? }
+// What one page of a ring says of a key or a slot. With no value, it's a removal.
+data KeyUpdate { key: Int, value: [u8]? }
 
-fn updates_for(writes: [Write]) -> List<Update> {
+fn updates_for(writes: [Write]) -> List<KeyUpdate> {
   // The claims on `commit` call this too, so they wouldn't notice a slip in it.
   claim result.size == writes.size and every at, write in writes {
     result[at].key == write.key and result[at].value == write.value
   }
 
-  writes.map(write => Update { key: write.key, value: write.value })
+  writes.map(write => KeyUpdate { key: write.key, value: write.value })
 }
 
-fn key_updates(changes: [Change]) -> List<Update> { changes.filter_map(change => change.to_key()) }
+fn key_updates(changes: [Change]) -> List<KeyUpdate> {
+  changes.filter_map(change => change.to_key())
+}
 
 fn name_updates(changes: [Change]) -> List<NameUpdate> {
   changes.filter_map(change => change.to_name())
@@ -23,12 +31,12 @@ fn name_updates(changes: [Change]) -> List<NameUpdate> {
 fn prefixes_in(changes: [Change]) -> List<[u8]> { changes.filter_map(change => change.to_prefix()) }
 
 // Adds an update for each slot, whose key comes after the caller's.
-fn with_slots(keyed: [Update], placement: Placement, key_count: Size) -> List<Update> {
-  claim adds_slots(result, keyed, placement, key_count)
+fn with_slots(keys: [KeyUpdate], placement: Placement, key_count: Size) -> List<KeyUpdate> {
+  claim adds_slots(result, keys, placement, key_count)
 
-  var updates = copy keyed
+  var updates = copy keys
   for done in 0..placement.size {
-    updates.push(Update {
+    updates.push(KeyUpdate {
       key: key_count + placement.key_at(done),
       value: placement.value_at(done),
     })
@@ -37,10 +45,10 @@ fn with_slots(keyed: [Update], placement: Placement, key_count: Size) -> List<Up
   updates
 }
 
-fn Change.to_key(self) -> Update? {
+fn Change.to_key(self) -> KeyUpdate? {
   match self {
-    :set_key(key, value) => Update { key, value }
-    :remove_key(key) => Update { key, value: none }
+    :set_key(key, value) => KeyUpdate { key, value }
+    :remove_key(key) => KeyUpdate { key, value: none }
     :set_name(_, _) | :remove_name(_) | :remove_prefix(_) => none
   }
 }
