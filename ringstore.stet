@@ -294,7 +294,7 @@ pub fn Store.get_named(self, name: [u8]) -> List<u8>? fails Problem | NameProble
   }
 
   @check_is_usable()
-  if not is_name(name) { fail NameProblem.bad_name_size(name.size) }
+  check_name_size(name)
 
   key = @key_count + try @index.slot_of(name)
   if @read_value(key) is some(bytes) and entry.decode(bytes) is some(found) and found.name == name {
@@ -361,7 +361,6 @@ pub fn Store.commit(edit self, writes: [Write]) fails Problem | PowerLost uses F
 
   // Nothing is written between a power failure and the recovery from it.
   claim if fails PowerLost(_) { @is_interrupted }
-  claim if old @is_interrupted { fails Problem(_) }
 
   // A transaction is never refused for lack of room, and one that's refused changes nothing.
   claim (fails Problem(_))
@@ -375,8 +374,9 @@ pub fn Store.commit(edit self, writes: [Write]) fails Problem | PowerLost uses F
   claim @space.geometry == (old @space).geometry
 
   @check_is_usable()
+  @check_change_count(writes.size)
   updates = updates_for(writes)
-  if @refusal(updates, writes.size) is some(problem) { fail problem }
+  @check_keys(updates)
 
   @is_interrupted = true
   @save(updates)
@@ -468,24 +468,22 @@ pub fn Store.apply(edit self, changes: [Change]) fails Problem | NameProblem | P
   claim @space.geometry == (old @space).geometry
 
   @check_is_usable()
+  @check_change_count(changes.size)
+
   keys = key_updates(changes)
   var names = name_updates(changes)
-  if @refusal(keys, changes.size) is some(problem) { fail problem }
-  if @name_refusal(names) is some(problem) { fail problem }
+  @check_keys(keys)
+  @check_names(names)
 
+  // The last two checks have to count the names that the prefixes remove.
   prefixes = prefixes_in(changes)
   covered = @index.covered_by(prefixes, names)
   add_removals(edit names, covered)
   proof each_change_is_one_update(changes)
   proof removals_are_counted(names, name_updates(changes), covered, @index.contents, prefixes)
-  if not @index.has_room_for(names) { fail NameProblem.full(@name_room) }
 
-  // Only a prefix can go past `max_writes`. Its removals can't be split among several rings, as a
-  // power failure would leave some of them.
-  if keys.size + names.size > @max_writes {
-    limit = @space.ring_limit()
-    if keys.size + @index.page_count(names) > limit { fail Problem.too_many_writes(limit) }
-  }
+  @check_name_room(names)
+  @check_ring_size(keys, names)
 
   // The index runs ahead of the flash from here, but an interrupted store never uses it.
   @is_interrupted = true

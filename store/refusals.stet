@@ -1,4 +1,5 @@
-// Decides whether a call is refused.
+// The checks that can refuse a call on a store. None of them changes anything, and `Store.apply`
+// makes them all, in the order that they have here.
 
 part of ringstore
 
@@ -8,31 +9,31 @@ fn Store.check_is_usable(self) {
   if @is_interrupted { fail Problem.needs_recovery }
 }
 
-// `count` includes the transaction's changes to names.
-fn Store.refusal(self, updates: [KeyUpdate], count: Size) -> Problem? {
-  claim (result is none) == (count <= @max_writes and @allows_keys(updates))
-  claim result != Problem.retired
-
-  if count > @max_writes { return :too_many_writes(@max_writes) }
-
-  var keys = Set<Int>()
-  for done, update in updates {
-    invariant every key: Int {
-      keys.has(key) == updates[..done].any(earlier => earlier.key == key)
-    }
-
-    if not 0 <= update.key < @key_count { return :no_such_key(update.key) }
-    if (update.value?.size else 0) > @max_value_size { return :value_too_large(@max_value_size) }
-    if keys.has(update.key) { return :repeated_key(update.key) }
-    keys.add(update.key)
-  }
-
-  none
+// Each change counts as one, however many pages it takes.
+fn Store.check_change_count(self, count: Size) {
+  if count > @max_writes { fail Problem.too_many_writes(@max_writes) }
 }
 
-fn Store.name_refusal(self, updates: [NameUpdate]) -> NameProblem? {
-  claim (result is none) == @allows_names(updates)
-  claim if result is some(problem) { problem is not :full(_) }
+fn Store.check_keys(self, updates: [KeyUpdate]) {
+  claim succeeds == @allows_keys(updates)
+  claim never fails Problem.retired
+
+  var seen = Set<Int>()
+  for done, update in updates {
+    invariant every key: Int {
+      seen.has(key) == updates[..done].any(earlier => earlier.key == key)
+    }
+
+    KeyUpdate { key, value } = update
+    if not 0 <= key < @key_count { fail Problem.no_such_key(key) }
+    if (value?.size else 0) > @max_value_size { fail Problem.value_too_large(@max_value_size) }
+    if not seen.add(key) { fail Problem.repeated_key(key) }
+  }
+}
+
+fn Store.check_names(self, updates: [NameUpdate]) {
+  claim succeeds == @allows_names(updates)
+  claim never fails NameProblem.full(_)
 
   var seen = Set<List<u8>>()
   for done, update in updates {
@@ -41,15 +42,31 @@ fn Store.name_refusal(self, updates: [NameUpdate]) -> NameProblem? {
     }
 
     NameUpdate { name, value } = update
-    if not is_name(name) { return :bad_name_size(name.size) }
+    check_name_size(name)
     if value is some(bytes) and name.size + bytes.size > @max_record_size() {
-      return :record_too_large(@max_record_size())
+      fail NameProblem.record_too_large(@max_record_size())
     }
 
-    if not seen.add(name) { return :repeated_name(name) }
+    if not seen.add(name) { fail NameProblem.repeated_name(name) }
   }
-
-  none
 }
 
-fn is_name(bytes: [u8]) -> Bool { 1 <= bytes.size <= max_name_size }
+fn check_name_size(name: [u8]) {
+  if not 1 <= name.size <= max_name_size { fail NameProblem.bad_name_size(name.size) }
+}
+
+// Here and below, `names` includes the removals that the prefixes make.
+fn Store.check_name_room(self, names: [NameUpdate]) {
+  if not @index.has_room_for(names) { fail NameProblem.full(@name_room) }
+}
+
+// Only a prefix can make a ring longer than `max_writes`. Its removals can't be split among several
+// rings, as a power failure would leave some of them.
+fn Store.check_ring_size(self, keys: [KeyUpdate], names: [NameUpdate]) {
+  proved require @space.is_ready()
+
+  if keys.size + names.size <= @max_writes { return }
+
+  limit = @space.ring_limit()
+  if keys.size + @index.page_count(names) > limit { fail Problem.too_many_writes(limit) }
+}
