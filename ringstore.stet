@@ -96,7 +96,7 @@ pub fn Store.open(key_count: Size, name_room: Size = 0) -> Store
     label.inspect,
     label.write,
     Mirror.survey,
-    mirror.reread,
+    mirror.read_surveyed,
     Mirror.duplicate,
     Mirror.erase,
   ]

@@ -8,7 +8,7 @@
 
 import ../flash { Address, Flash, Geometry, erased_byte }
 import ./page { Page, Stamp }
-import ./reads { max_reads }
+import ./reads { read_until }
 
 const label_size = page.header_size
 const mark: u32 = 0x676e_6972
@@ -113,21 +113,21 @@ fn read_label(geometry: Geometry) -> Geometry? {
       and every Flash.read(_, bytes) returned _ { not is_unused(geometry, 0, bytes) }
   }
 
-  var bytes = List.filled(geometry.page_size, u8(0)), may_be_torn = false
-  for _ in 0..max_reads {
-    Flash.read(0, edit bytes)
-    proof torn_label_is_no_other(geometry, bytes)
-    if geometry_in(bytes) is some(own) { return own }
-    if page.is_blank(bytes) { return none }
+  var bytes = List.filled(geometry.page_size, u8(0)), own: Geometry? = none, may_be_torn = false
+  is_known = read_until(0, edit bytes, found => {
+    proof torn_label_is_no_other(geometry, found)
+    own = geometry_in(found)
+    if own is not none or page.is_blank(found) { return true }
 
     // A garbled label can look torn, so this isn't a good read. But it may be the only true one.
-    if page.could_be_torn_from(bytes, first_page(geometry)) { may_be_torn = true }
-  }
+    if page.could_be_torn_from(found, first_page(geometry)) { may_be_torn = true }
+    false
+  })
 
   // Nothing else is written until the label is whole, so a torn one is all that a power failure
   // can leave on a new chip.
-  if not may_be_torn { fail Unrecognized.not_a_store }
-  none
+  if not is_known and not may_be_torn { fail Unrecognized.not_a_store }
+  own
 }
 
 fn reads_as_blank(address: Address, edit buffer: [u8]) -> Bool {
@@ -145,12 +145,7 @@ fn reads_as_blank(address: Address, edit buffer: [u8]) -> Bool {
   // One or two garbled reads never make a blank page pass for other data.
   claim if succeeds and not result { Flash.read.calls.size == 3 }
 
-  for _ in 0..max_reads {
-    Flash.read(address, edit buffer)
-    if page.is_blank(buffer) { return true }
-  }
-
-  false
+  read_until(address, edit buffer, page.is_blank)
 }
 
 // The block is erased even if it reads as blank, since an earlier try may have been cut short.

@@ -2,10 +2,11 @@
 // which notes its effect. None of the notes is kept at run time.
 //
 // This file is all that the proofs assume of the device: that it holds what its Mirror says.
+// Each page that it needs takes one call of reads.stet, which says when a read is believed.
 
 import ../flash { Address, Block, Flash, Geometry }
-import ./page
-import ./reads { Reading, read_page }
+import ./page { Header }
+import ./reads { Reading, read_whole, read_whole_or_blank }
 import ./slots { renumber }
 
 // The device's first block is the label's. The store's pages go in the others, which are the only
@@ -67,12 +68,12 @@ pub spec fn block_at(geometry: Geometry, address: Int) -> Int { address / geomet
 // A whole flash, with a cell for each address.
 pub spec data Image { geometry: Geometry, cells: List<Cell> }
 
-// Whether every page that has been surveyed or reread is as it is in this image.
+// Whether every page that has been surveyed, or read since, is as it is in this image.
 pub spec fn was_found(image: Image, key_count: Size) -> Bool {
   (every Mirror.survey(_, _, address, bytes) returned _ {
     image.cells.get(address) == cell_of(bytes, key_count)
   })
-    and every reread(_, address, bytes) returned _ {
+    and every read_surveyed(_, address, bytes) returned _ {
       image.cells.get(address) == cell_of(bytes, key_count)
     }
 }
@@ -82,14 +83,6 @@ pub spec fn reads_agree_with(image: Image, key_count: Size) -> Bool {
   every Flash.read(at, bytes) returned _ {
     image.cells.get(at - image.geometry.pages_per_block) == cell_of(bytes, key_count)
   }
-}
-
-// Whether this page has been read three times, and was never whole.
-spec fn is_unreadable(geometry: Geometry, address: Address) -> Bool {
-  Flash.read.calls.size == 3
-    and every Flash.read(at, bytes) returned _ {
-      at == geometry.pages_per_block + address and page.decode(bytes) is none
-    }
 }
 
 // It can't be copied, and a new one can't write until it has surveyed the flash. Otherwise a write
@@ -108,7 +101,8 @@ pub fn Mirror.survey(
 ) -> Reading {
   proved require address == @cells.size
 
-  claim never uses Flash except [Flash.read]
+  claim never uses Flash except [read_whole_or_blank]
+  claim read_whole_or_blank.calls.size == 1 and if succeeds { read_whole_or_blank returned _ }
   claim if succeeds { @cells == old @cells + [cell_of(bytes, key_count)] }
   claim if succeeds { result.describes(bytes) }
   claim if succeeds {
@@ -117,34 +111,23 @@ pub fn Mirror.survey(
       and found == bytes
   }
 
-  // One or two garbled reads never make a page pass for a torn one.
-  claim if succeeds {
-    page.decode(bytes) is not none
-      or page.is_blank(bytes)
-      or (is_unreadable(geometry, address)
-        and every Flash.read(_, found) returned _ { not page.is_blank(found) })
-  }
-
-  reading = read_page(device_address(geometry, address), edit bytes, may_be_blank: true)
+  reading = read_whole_or_blank(device_address(geometry, address), edit bytes)
   @cells = proof_only(@cells + [cell_of(bytes, key_count)])
   reading
 }
 
-// Reads a page again, after the survey and before anything has been written.
-pub fn reread(geometry: Geometry, address: Address, edit bytes: [u8]) {
-  claim never uses Flash except [Flash.read]
+// Reads a page that the survey found whole, before anything has been written.
+pub fn read_surveyed(geometry: Geometry, address: Address, edit bytes: [u8]) -> Header? {
+  claim never uses Flash except [read_whole]
+  claim read_whole.calls.size == 1 and if succeeds { read_whole returned _ }
+  claim if succeeds { result == page.decode(bytes)?.header() }
   claim if succeeds {
     last Flash.read(at, found) returned _
       and at == geometry.pages_per_block + address
       and found == bytes
   }
 
-  // One or two garbled reads never make a live page pass for a lost one.
-  claim if succeeds {
-    page.decode(bytes) is not none or is_unreadable(geometry, address)
-  }
-
-  _ = read_page(device_address(geometry, address), edit bytes)
+  read_whole(device_address(geometry, address), edit bytes)
 }
 
 pub fn Mirror.program(
@@ -190,11 +173,8 @@ pub fn Mirror.duplicate(
       and found == written
   }
 
-  // One or two garbled reads never spoil the copy.
-  claim before Flash.program(_, written) {
-    page.decode(written) is not none or is_unreadable(geometry, from)
-  }
-
+  claim never uses Flash except [read_whole, Flash.program]
+  claim before Flash.program(_, _) { read_whole.calls.size == 1 and read_whole returned _ }
   claim never uses Flash.erase
   claim Flash.program.calls.size <= 1 and if succeeds { Flash.program returned _ }
   claim @cells == (old @cells).with_item_at(
@@ -203,7 +183,7 @@ pub fn Mirror.duplicate(
   )
 
   @cells = proof_only(@cells.with_item_at(to, @cells[from].in_doubt()))
-  _ = read_page(device_address(geometry, from), edit buffer)
+  _ = read_whole(device_address(geometry, from), edit buffer)
   Flash.program(device_address(geometry, to), buffer)
   @cells = proof_only(@cells.with_item_at(to, @cells[from]))
 }

@@ -32,6 +32,21 @@ pub data Stamp { key: u32, version: u64 }
 // older pages, and other rings may need its version as evidence that they committed.
 pub data Page { stamp: Stamp, next: Stamp, value: [u8]? }
 
+// A page without its value. It borrows nothing, so a call that fills a buffer can return it.
+pub data Header { stamp: Stamp, next: Stamp, value_size: Size? }
+
+pub fn Page.header(self) -> Header {
+  Header { stamp: @stamp, next: @next, value_size: @value?.size }
+}
+
+// Finds the value in the bytes that this header was decoded from, without checking them again.
+pub fn Header.value_in(self, bytes: [u8]) -> [u8]? {
+  claim if decode(bytes) is some(page) and page.header() == self { result == page.value }
+
+  size = try @value_size
+  bytes[header_size..header_size + size]
+}
+
 pub fn encode(page: Page, edit bytes: [u8]) {
   require header_size + (page.value?.size else 0) <= bytes.size <= no_value
 

@@ -22,7 +22,7 @@ test "a page has the documented layout" {
 test "a page reads back as it was written" (stamp: Stamp, next: Stamp, value: List<u8>, slack: u8) {
   page = Page { stamp, next, value }
   bytes = encoded(page, header_size + value.size + slack)
-  expect decode(bytes) == page
+  expect decode(bytes) == page and page.header().value_in(bytes) == value[..]
   expect not is_blank(bytes)
 }
 

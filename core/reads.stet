@@ -1,47 +1,94 @@
-// A read can be garbled though the flash is intact, so one bad read isn't believed.
+// A read can be garbled though the flash is intact, so one bad read isn't believed. Openings and
+// reclamation make all of their reads through `read_until`.
 
 import ../flash { Address, Flash }
-import ./page { Stamp }
+import ./page { Header }
 
-pub const max_reads = 3
+const max_reads = 3
 
-// A `whole` page has its own stamp and the next page's. A `bad` one failed its checks in every
-// read.
-pub type Reading = whole(Stamp, Stamp) | blank | bad
+// Reads a page until a read is good, and returns false if none was. The last is left in `bytes`.
+pub fn read_until(address: Address, edit bytes: [u8], is_good: fn([u8]) -> Bool) -> Bool {
+  for _ in 0..max_reads {
+    Flash.read(address, edit bytes)
+    if is_good(bytes) { return true }
+  }
 
-// Leaves the page's first good read in `bytes`. If none is good, it leaves the last.
-pub fn read_page(address: Address, edit bytes: [u8], may_be_blank: Bool = false) -> Reading {
+  false
+}
+
+// What one read of a page shows.
+pub type Reading = whole(Header) | blank | bad
+
+fn reading_of(bytes: [u8]) -> Reading {
+  if page.decode(bytes) is some(found) { return :whole(found.header()) }
+  if page.is_blank(bytes) { :blank } else { :bad }
+}
+
+// Reads a page that could hold anything.
+pub fn read_whole_or_blank(address: Address, edit bytes: [u8]) -> Reading {
   claim Flash.read.calls.size <= 3
   claim before Flash.read(at, _) {
-    at == address and every Flash.read(_, earlier) returned _ { not is_good(earlier, may_be_blank) }
+    at == address and every Flash.read(_, earlier) returned _ { is_bad(earlier) }
   }
 
   claim if succeeds {
     last Flash.read(_, found) returned _
       and found == bytes
       and result.describes(bytes)
-      and (result is :bad) != is_good(bytes, may_be_blank)
+      and (result is :bad) == is_bad(bytes)
   }
 
-  claim if succeeds and result is :bad { Flash.read.calls.size == 3 }
-
-  for _ in 0..max_reads {
-    Flash.read(address, edit bytes)
-    if page.decode(bytes) is some(found) { return :whole(found.stamp, found.next) }
-    if may_be_blank and page.is_blank(bytes) { return :blank }
+  // One or two garbled reads never make a page pass for a torn one.
+  claim if succeeds and result is :bad {
+    is_unreadable(address) and every Flash.read(_, found) returned _ { not page.is_blank(found) }
   }
 
-  :bad
+  var reading = Reading.bad
+  _ = read_until(address, edit bytes, found => {
+    reading = reading_of(found)
+    reading is not :bad
+  })
+
+  reading
+}
+
+// Reads a page that's known to have been written, so even a blank read is a bad one.
+pub fn read_whole(address: Address, edit bytes: [u8]) -> Header? {
+  claim Flash.read.calls.size <= 3
+  claim before Flash.read(at, _) {
+    at == address and every Flash.read(_, earlier) returned _ { page.decode(earlier) is none }
+  }
+
+  claim if succeeds {
+    last Flash.read(_, found) returned _
+      and found == bytes
+      and result == page.decode(bytes)?.header()
+  }
+
+  // One or two garbled reads never make a live page pass for a lost one, or spoil its copy.
+  claim if succeeds and result is none { is_unreadable(address) }
+
+  var reading = Reading.bad
+  _ = read_until(address, edit bytes, found => {
+    reading = reading_of(found)
+    reading is :whole(_)
+  })
+
+  if reading is :whole(header) { header } else { none }
 }
 
 pub spec fn Reading.describes(self, bytes: [u8]) -> Bool {
   if page.decode(bytes) is some(found) {
-    self == :whole(found.stamp, found.next)
+    self == :whole(found.header())
   } else {
-    self is not :whole(_, _)
+    self is not :whole(_)
   }
 }
 
-spec fn is_good(bytes: [u8], may_be_blank: Bool) -> Bool {
-  page.decode(bytes) is not none or (may_be_blank and page.is_blank(bytes))
+spec fn is_bad(bytes: [u8]) -> Bool { page.decode(bytes) is none and not page.is_blank(bytes) }
+
+// Whether this page has been read three times, and was never whole.
+spec fn is_unreadable(address: Address) -> Bool {
+  Flash.read.calls.size == 3
+    and every Flash.read(at, bytes) returned _ { at == address and page.decode(bytes) is none }
 }

@@ -3,7 +3,7 @@
 part proofs/histories, proofs/verdicts
 
 import ../flash { Address, Block, Flash, Geometry, PowerLost }
-import ./mirror { Cell, Image, Mirror, Record, block_at, reread, was_found }
+import ./mirror { Cell, Image, Mirror, Record, block_at, read_surveyed, was_found }
 import ./names { Contents, Index, has_each_name_once }
 import ./page
 import ./protocol {
@@ -53,8 +53,8 @@ data Plan { space: Space, versions: List<u64>, dirty_blocks: List<Block> }
 
 // It's safe to interrupt, since erasing part of a broken ring leaves the rest broken.
 pub fn recover(geometry: Geometry, key_count: Size, name_room: Size = 0) -> Recovered {
-  claim never uses Flash except [Mirror.survey, reread, Plan.carry_out]
-  claim before reread(_, _, _) { Plan.carry_out never called }
+  claim never uses Flash except [Mirror.survey, read_surveyed, Plan.carry_out]
+  claim before read_surveyed(_, _, _) { Plan.carry_out never called }
   claim if fails Unrecoverable(_) { Flash.program never called and Flash.erase never called }
   claim if succeeds {
     result.space.is_ready() and result.space.geometry == geometry
@@ -109,7 +109,7 @@ fn read_names(space: Space, key_count: Size) -> Index {
 
   proved require space.has_its_pages() and key_count <= space.addresses.size
 
-  claim never uses Flash except [reread]
+  claim never uses Flash except [read_surveyed]
   claim if succeeds { result.contents.size == space.addresses.size - key_count }
   claim if was_found(space.image(), key_count) {
     if succeeds {
@@ -126,9 +126,8 @@ fn read_names(space: Space, key_count: Size) -> Index {
 
     damage = Unrecoverable.lost_page(renumber(u32(slot), key_count))
     value = if space.address_of(u32(slot)) is some(address) {
-      reread(space.geometry, address, edit bytes)
-      found = page.decode(bytes) else fail damage
-      found.value
+      header = read_surveyed(space.geometry, address, edit bytes) else fail damage
+      header.value_in(bytes)
     } else {
       none
     }
@@ -399,9 +398,9 @@ fn scan(geometry: Geometry, key_count: Size, name_room: Size) -> Scan {
     }
 
     reading = mirror.survey(geometry, address, edit bytes, proof_only(key_count))
-    if reading is :whole(own, link) {
-      stamp = renumber_stamp(own, key_count)
-      next = renumber_stamp(link, key_count)
+    if reading is :whole(header) {
+      stamp = renumber_stamp(header.stamp, key_count)
+      next = renumber_stamp(header.next, key_count)
       highest_key = max(stamp.key, next.key)
       if highest_key >= histories.size {
         fail Unrecoverable.unknown_key(renumber(highest_key, key_count))
