@@ -22,9 +22,8 @@ import ./core/mirror {
   Image, Mirror, Record, cell_of, data_blocks, device_address, reads_agree_with, record_in,
 }
 import ./core/names {
-  Contents, has_sizes_of, Index, NameUpdate, Placement, has_each_name_once, has_updated,
-  is_difference, is_listing, value_named, would_fit, adds_removals, are_covered, covered_count,
-  pages_needed, removals_are_counted, add_removals,
+  Index, NameUpdate, Placement, add_removals, adds_removals, are_covered, covered_count,
+  has_sizes_of, has_updated, is_difference, pages_needed, removals_are_counted, would_fit,
 }
 import ./core/page { Page, Stamp }
 import ./core/protocol {
@@ -32,7 +31,8 @@ import ./core/protocol {
   has_one_page_per_version, holds, is_ring, is_start_of, ring_is_atomic, stands_for, version_in,
   will_stand_for_either, with_ring,
 }
-import ./core/recovery { slots_in }
+import ./core/recovery
+import ./core/slot_contents { Contents, has_each_name_once, is_listing, slots_in, value_named }
 import ./core/slots { max_key_count, max_slot_count, renumber }
 import ./core/space { Space, pages_beside }
 import ./core/survival { Pages }
@@ -183,7 +183,7 @@ pub fn Store.open(key_count: Size, name_room: Size = 0) -> Store
   }
 
   // This comes first, as a wrong geometry may also be too small for the keys.
-  contents = label.inspect(geometry)
+  finding = label.inspect(geometry)
 
   most_records = max_keys_and_names(geometry, key_count)
   if key_count + name_room > most_records { fail Problem.too_many_keys(most_records) }
@@ -191,7 +191,7 @@ pub fn Store.open(key_count: Size, name_room: Size = 0) -> Store
 
   // Recovery has nothing to write on a new chip, so the label is still the first thing written.
   recovered = recovery.recover(data_blocks(geometry), key_count, name_room)
-  if contents == :nothing { label.write(geometry) }
+  if finding == :nothing { label.write(geometry) }
   Store {
     key_count,
     name_room,

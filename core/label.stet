@@ -32,10 +32,10 @@ Unrecognized is Shown {
   }
 }
 
-pub type Contents = store | nothing
+pub type Finding = store | nothing
 
 // Finds out whether the flash holds a store of this geometry, or has never held anything.
-pub fn inspect(geometry: Geometry) -> Contents {
+pub fn inspect(geometry: Geometry) -> Finding {
   proved require can_be_labeled(geometry)
 
   claim never uses Flash except [Flash.read]

@@ -3,14 +3,12 @@
 
 import sorted { SortedMap }
 import ./entry { Entry, name_in, value_in }
+import ./slot_contents { Contents, has_each_name_once, is_listing, name_count, value_named }
 
 pub type Name = List<u8>
 
 // Slots are numbered from 0 here.
 pub type Slot = Size
-
-// Each slot's bytes, or none if it has no value.
-pub type Contents = List<List<u8>?>
 
 // With no value, it's a removal.
 pub data NameUpdate { name: [u8], value: [u8]? }
@@ -286,38 +284,6 @@ fn Index.set(edit self, name: [u8], value: [u8], edit placement: Placement) {
   if held is none { _ = @slots.put(copy name, slot) }
   @contents = proof_only(@contents.with_item_at(slot, some(bytes)))
   placement[slot] = bytes
-}
-
-// The value that these slots give a name.
-pub spec fn value_named(contents: Contents, name: [u8]) -> List<u8>? {
-  opaque
-
-  claim (result is none) == contents.all(bytes => name_in(bytes) != name)
-  claim result is none
-    or any bytes in contents { name_in(bytes) == name and value_in(bytes) == result }
-
-  slot = try contents.find_where(bytes => name_in(bytes) == name)
-  value_in(contents[slot])
-}
-
-pub spec fn name_count(contents: Contents) -> Int {
-  contents.count(bytes => name_in(bytes) is not none)
-}
-
-pub spec fn has_each_name_once(contents: Contents) -> Bool {
-  every slot, bytes in contents {
-    name_in(bytes) is none or every lower in 0..slot { name_in(contents[lower]) != name_in(bytes) }
-  }
-}
-
-// Whether these are the names that have a value and begin with the prefix, in order and once each.
-pub spec fn is_listing(names: [Name], contents: Contents, prefix: [u8]) -> Bool {
-  (every at, name in names {
-    every lower in 0..at { names[lower] < name }
-  })
-    and every name: Name {
-      names.has(name) == (name.starts_with(prefix) and value_named(contents, name) is not none)
-    }
 }
 
 spec fn has_prefix_in(name: [u8], prefixes: [[u8]]) -> Bool {

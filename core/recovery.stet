@@ -4,7 +4,7 @@ part proofs/histories, proofs/verdicts
 
 import ../flash { Address, Block, Flash, Geometry, PowerLost }
 import ./mirror { Cell, Image, Mirror, Record, block_at, read_surveyed, was_found }
-import ./names { Contents, Index, has_each_name_once }
+import ./names { Index }
 import ./page
 import ./protocol {
   BrokenRing, are_closed, are_current, are_recent, copies_change_nothing, has_keys_below,
@@ -12,6 +12,7 @@ import ./protocol {
   will_stand_for,
 }
 import ./rings { Group, Head, is_committed, obeys_link }
+import ./slot_contents { has_each_name_once, slots_in }
 import ./slots { looks_like_slot, renumber, renumber_stamp }
 import ./space { Space, avoids }
 import ./survival { Draft, Pages, survive }
@@ -141,11 +142,6 @@ fn read_names(space: Space, key_count: Size) -> Index {
 
   index.finish_adding()
   index
-}
-
-// What these pages have in their slots.
-pub spec fn slots_in(pages: Pages, key_count: Size) -> Contents {
-  range_list(key_count, max(pages.size, key_count)).map(key => pages[key]?.value)
 }
 
 // Whether this is the flash that the scan read.
