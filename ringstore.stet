@@ -21,11 +21,12 @@ import ./core/label
 import ./core/mirror {
   Image, Mirror, Record, cell_of, data_blocks, device_address, reads_agree_with, record_in,
 }
-import ./core/names {
-  Index, NameUpdate, Placement, add_removals, adds_removals, are_covered, covered_count,
-  has_sizes_of, has_updated, is_difference, pages_needed, removals_are_counted, would_fit,
-}
+import ./core/names { Index, NameUpdate, Placement, has_sizes_of, has_updated, is_difference }
 import ./core/page { Page, Stamp }
+import ./core/prefixes {
+  add_removals, adds_removals, are_covered, covered_count, covered_names, removals_are_counted,
+  turnover_with_prefixes,
+}
 import ./core/protocol {
   are_current, are_recent, closed_ring_is_present, copies_are_harmless, doubt_is_harmless,
   has_one_page_per_version, holds, is_ring, is_start_of, ring_is_atomic, stands_for, version_in,
@@ -395,7 +396,8 @@ pub fn Store.apply(edit self, changes: [Change]) fails Problem | NameProblem | P
 
   // How many names are removed by a prefix, and by no other change.
   spec by_prefix = covered_count(held, prefixes_in(changes), name_updates(changes))
-  spec ring_size = key_updates(changes).size + pages_needed(held, name_updates(changes), by_prefix)
+  spec turnover = turnover_with_prefixes(held, prefixes_in(changes), name_updates(changes))
+  spec ring_size = key_updates(changes).size + turnover.pages_needed()
 
   claim terminates
 
@@ -446,12 +448,12 @@ pub fn Store.apply(edit self, changes: [Change]) fails Problem | NameProblem | P
       or not (old self).allows_keys(key_updates(changes))
       or (not prefixes_in(changes).is_empty()
         and (old self).allows_names(name_updates(changes))
-        and would_fit(held, name_updates(changes), by_prefix)
+        and turnover.fits_in(held)
         and ring_size > pages_beside(@space.geometry, earlier)))
   claim if not fails Problem(_) {
     if not (old self).allows_names(name_updates(changes)) {
       fails NameProblem(_) and not fails NameProblem.full(_)
-    } else if would_fit(held, name_updates(changes), by_prefix) {
+    } else if turnover.fits_in(held) {
       never fails NameProblem(_)
     } else {
       fails NameProblem.full(_)
@@ -477,7 +479,7 @@ pub fn Store.apply(edit self, changes: [Change]) fails Problem | NameProblem | P
 
   // The last two checks have to count the names that the prefixes remove.
   prefixes = prefixes_in(changes)
-  covered = @index.covered_by(prefixes, names)
+  covered = covered_names(@index, prefixes, names)
   add_removals(edit names, covered)
   proof each_change_is_one_update(changes)
   proof removals_are_counted(names, name_updates(changes), covered, @index.contents, prefixes)

@@ -101,50 +101,9 @@ pub fn Index.list(self, prefix: [u8]) -> List<Name> {
   names
 }
 
-// Lists the names that begin with any of the prefixes, once each, leaving out those that already
-// have an update.
-pub fn Index.covered_by(self, prefixes: [[u8]], updates: [NameUpdate]) -> List<Name> {
-  claim are_covered(result, @contents, prefixes, updates)
-
-  if prefixes.is_empty() { return [] }
-
-  // Skipping repeats bounds the work, since a name only has one prefix of each size.
-  var names = Set<Name>(), listed = Set<List<u8>>()
-  for done, prefix in prefixes {
-    invariant every earlier in listed { prefixes[..done].has(earlier) }
-    invariant every name: Name {
-      names.has(name)
-        == (value_named(@contents, name) is not none and has_prefix_in(name, prefixes[..done]))
-    }
-
-    if listed.add(prefix) { names.extend(@list(prefix)) }
-  }
-
-  for done, update in updates {
-    invariant every name: Name {
-      names.has(name)
-        == (value_named(@contents, name) is not none
-          and is_covered(name, prefixes, updates[..done]))
-    }
-
-    names.swap_remove(update.name)
-  }
-
-  names.into_list()
-}
-
-// Adds a removal for each of these names.
-pub fn add_removals(edit updates: List<NameUpdate>, names: [Name]) {
-  from names
-
-  claim adds_removals(updates, old updates, names)
-
-  for name in names { updates.push(NameUpdate { name, value: none }) }
-}
-
 // Whether the names that these updates would leave all fit.
 pub fn Index.has_room_for(self, updates: [NameUpdate]) -> Bool {
-  claim result == would_fit(@contents, updates, 0)
+  claim result == turnover_of(@contents, updates).fits_in(@contents)
 
   @arriving(updates) <= @free.size + @leaving(updates)
 }
@@ -152,7 +111,7 @@ pub fn Index.has_room_for(self, updates: [NameUpdate]) -> Bool {
 // How many slots `place` would write: one for each name that's set, and one for each that leaves
 // with no new name to take over its slot.
 pub fn Index.page_count(self, updates: [NameUpdate]) -> Int {
-  claim result == pages_needed(@contents, updates, 0)
+  claim result == turnover_of(@contents, updates).pages_needed()
 
   updates.count(update => update.value is not none) + max(@leaving(updates) - @arriving(updates), 0)
 }
@@ -174,11 +133,12 @@ fn Index.leaving(self, updates: [NameUpdate]) -> Int {
 pub fn Index.place(edit self, updates: [NameUpdate]) -> Placement {
   spec earlier = old @contents
 
-  proved require updates.all_distinct(update => update.name) and would_fit(@contents, updates, 0)
+  proved require updates.all_distinct(update => update.name)
+  proved require turnover_of(@contents, updates).fits_in(@contents)
 
   claim has_updated(updates, earlier, @contents)
   claim is_difference(result, earlier, @contents)
-  claim result.size <= pages_needed(earlier, updates, 0) <= updates.size
+  claim result.size <= turnover_of(earlier, updates).pages_needed() <= updates.size
   claim has_sizes_of(updates, result)
 
   var placement = Placement()
@@ -286,42 +246,22 @@ fn Index.set(edit self, name: [u8], value: [u8], edit placement: Placement) {
   placement[slot] = bytes
 }
 
-spec fn has_prefix_in(name: [u8], prefixes: [[u8]]) -> Bool {
-  prefixes.any(prefix => name.starts_with(prefix))
-}
+// How many names a transaction sets, how many of those are new, and how many others leave.
+pub spec data Turnover { set: Int, arriving: Int, leaving: Int }
 
-// Whether it's left to a prefix to remove this name.
-spec fn is_covered(name: [u8], prefixes: [[u8]], updates: [NameUpdate]) -> Bool {
-  has_prefix_in(name, prefixes) and updates.all(update => update.name != name)
-}
-
-// Whether these are the covered names that have a value, once each.
-pub spec fn are_covered(
-  names: [Name],
-  contents: Contents,
-  prefixes: [[u8]],
-  updates: [NameUpdate],
-) -> Bool {
-  names.all_distinct(name => name) and every name: Name {
-    names.has(name)
-      == (value_named(contents, name) is not none and is_covered(name, prefixes, updates))
+pub spec fn turnover_of(contents: Contents, updates: [NameUpdate]) -> Turnover {
+  Turnover {
+    set: updates.count(update => update.value is not none),
+    arriving: arrivals(contents, updates),
+    leaving: departures(contents, updates),
   }
 }
 
-pub spec fn covered_count(contents: Contents, prefixes: [[u8]], updates: [NameUpdate]) -> Int {
-  contents.count(bytes => name_in(bytes) is some(name) and is_covered(name, prefixes, updates))
+pub spec fn Turnover.fits_in(self, contents: Contents) -> Bool {
+  name_count(contents) + @arriving - @leaving <= contents.size
 }
 
-// `covered` is how many more names leave, here and in `pages_needed`.
-pub spec fn would_fit(contents: Contents, updates: [NameUpdate], covered: Int) -> Bool {
-  name_count(contents) + arrivals(contents, updates) - departures(contents, updates) - covered
-    <= contents.size
-}
-
-pub spec fn pages_needed(contents: Contents, updates: [NameUpdate], covered: Int) -> Int {
-  updates.count(update => update.value is not none)
-    + max(departures(contents, updates) + covered - arrivals(contents, updates), 0)
-}
+pub spec fn Turnover.pages_needed(self) -> Int { @set + max(@leaving - @arriving, 0) }
 
 spec fn arrivals(contents: Contents, updates: [NameUpdate]) -> Int {
   updates.count(update => update.value is not none and value_named(contents, update.name) is none)
@@ -372,59 +312,6 @@ pub spec fn is_difference(placement: Placement, earlier: Contents, later: Conten
 // Whether this many slots, from the end of the free list, already have a page in the placement.
 spec fn has_placed_last(placement: Placement, free: [Slot], count: Int) -> Bool {
   count <= free.size and every at, slot in free { at < free.size - count or placement.has(slot) }
-}
-
-// Whether `all` is the updates, and then a removal for each of the names.
-pub spec fn adds_removals(all: [NameUpdate], updates: [NameUpdate], names: [Name]) -> Bool {
-  all.size == updates.size + names.size
-    and updates.is_prefix_of(all)
-    and every at in updates.size..all.size {
-      all[at].name == names[at - updates.size] and all[at].value is none
-    }
-}
-
-// The covered names' removals clash with no update, and each is one more departure.
-pub proof fn removals_are_counted(
-  all: [NameUpdate],
-  updates: [NameUpdate],
-  names: [Name],
-  contents: Contents,
-  prefixes: [[u8]],
-) {
-  require adds_removals(all, updates, names) and are_covered(names, contents, prefixes, updates)
-  require updates.all_distinct(update => update.name) and has_each_name_once(contents)
-
-  covered = covered_count(contents, prefixes, updates)
-  claim names.size == covered and all.all_distinct(update => update.name)
-  claim would_fit(contents, all, 0) == would_fit(contents, updates, covered)
-  claim pages_needed(contents, all, 0) == pages_needed(contents, updates, covered)
-
-  covered_names_are_counted(names, contents, prefixes, updates)
-  removals = all[updates.size..]
-  prove all == updates + removals
-  prove departures(contents, removals) == names.size
-  prove arrivals(contents, removals) == 0
-}
-
-proof fn covered_names_are_counted(
-  names: [Name],
-  contents: Contents,
-  prefixes: [[u8]],
-  updates: [NameUpdate],
-) {
-  require are_covered(names, contents, prefixes, updates) and has_each_name_once(contents)
-  decreases contents.size
-
-  claim names.size == covered_count(contents, prefixes, updates)
-
-  last = contents.size - 1
-  if last >= 0 {
-    if name_in(contents[last]) is some(name) and names.find(name) is some(at) {
-      covered_names_are_counted(names.without(at), contents[..last], prefixes, updates)
-    } else {
-      covered_names_are_counted(names, contents[..last], prefixes, updates)
-    }
-  }
 }
 
 // In byte order, the names that begin with a prefix come straight after it.

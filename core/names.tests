@@ -37,34 +37,6 @@ test "a name can't be in two slots" {
   expect not index.add_slot(bytes[..])
 }
 
-fn index_of(names: [Str]) -> Index {
-  var index = Index.new()
-  for name in names {
-    bytes = entry.encode(Entry { name: name.bytes, value: "" })
-    expect index.add_slot(bytes[..])
-  }
-
-  index
-}
-
-fn Index.covered(self, prefixes: [Str], updates: [NameUpdate] = []) -> Text {
-  names = @covered_by(prefixes.map(prefix => prefix.bytes), updates)
-  names.sorted().map(name => name.utf8_lossy()).join(" ")
-}
-
-test "prefixes cover each name once, in whatever order they come" {
-  index = index_of(["BA", "A", "ABC", "B", "AB", "C"])
-  expect index.covered([]) == "" and index.covered(["ABCD", "a"]) == ""
-  expect index.covered(["C", "AB", "BA", "AB"]) == "AB ABC BA C"
-  expect index.covered(["ABC", "B", "A", "AA"]) == "A AB ABC B BA"
-  expect index.covered(["B", ""]) == "A AB ABC B BA C"
-}
-
-test "a prefix leaves out a name that has its own update" {
-  index = index_of(["A", "AB", "AC"])
-  expect index.covered(["A"], [setting("A"), removing("AC"), setting("AD")]) == "AB"
-}
-
 test "the pages are counted before they're placed" {
   var index = sample(), updates = List<NameUpdate>()
   for name in ["A", "B", "C"] { updates.extend(each([], [setting(name)], [removing(name)])) }
