@@ -26,9 +26,7 @@ proof fn updates_form_a_ring(pages: Pages, updates: [KeyUpdate]) {
 }
 
 proof fn each_change_is_one_update(changes: [Change]) {
-  claim changes.filter_map(change => change.to_key()).size
-      + changes.filter_map(change => change.to_name()).size
-      + changes.filter_map(change => change.to_prefix()).size
+  claim key_updates(changes).size + name_updates(changes).size + prefixes_in(changes).size
     == changes.size
 
   if changes.size > 0 { each_change_is_one_update(changes[..changes.size - 1]) }
@@ -82,17 +80,13 @@ proof fn updates_make_the_changes(
   key_count: Size,
 ) {
   require key_count <= later.size and later.size == earlier.size
-  require has_applied(
-    changes.filter_map(change => change.to_key()),
-    earlier[..key_count],
-    later[..key_count],
-  )
-  require adds_removals(names, changes.filter_map(change => change.to_name()), covered)
+  require has_applied(key_updates(changes), earlier[..key_count], later[..key_count])
+  require adds_removals(names, name_updates(changes), covered)
   require are_covered(
     covered,
     slots_in(earlier, key_count),
-    changes.filter_map(change => change.to_prefix()),
-    changes.filter_map(change => change.to_name()),
+    prefixes_in(changes),
+    name_updates(changes),
   )
   require has_updated(names, slots_in(earlier, key_count), slots_in(later, key_count))
   require has_each_name_once(slots_in(later, key_count))
