@@ -1,4 +1,4 @@
-const small = Geometry { page_size: 8, pages_per_block: 2, block_count: 2 }
+const four_pages = Geometry { page_size: 8, pages_per_block: 2, block_count: 2 }
 const blank = [erased_byte; 8]
 const zeros = [u8(0); 8]
 
@@ -9,7 +9,7 @@ fn page_at(edit chip: Chip, address: Address) -> [u8; 8] {
 }
 
 test "a page keeps what was programmed until its own block is erased" {
-  var chip = Chip.new(small)
+  var chip = Chip.new(four_pages)
   with Flash = edit chip {
     for address in 0..4 { Flash.program(address, [u8(address); 8]) }
     Flash.erase(0)
@@ -23,7 +23,7 @@ test "a page keeps what was programmed until its own block is erased" {
 }
 
 test "nothing works between a cut and the power's return" {
-  var chip = Chip.new(small)
+  var chip = Chip.new(four_pages)
   chip.cut_power_after(1, :nothing)
   with Flash = edit chip {
     Flash.program(0, zeros)
@@ -41,7 +41,7 @@ test "nothing works between a cut and the power's return" {
 test "a cut changes as many bits as its tear says, and spoils the block for writing" {
   tear = each(Tear.all)
   is_erase = each(false, true)
-  var chip = Chip.new(small)
+  var chip = Chip.new(four_pages)
   chip.cut_power_after(Int(is_erase), tear)
   with Flash = edit chip {
     if is_erase {
@@ -67,7 +67,7 @@ test "a cut changes as many bits as its tear says, and spoils the block for writ
 }
 
 test "a mixed erase leaves whole, blank and torn pages" {
-  var chip = Chip.new(Geometry { ..small, pages_per_block: 64 })
+  var chip = Chip.new(Geometry { ..four_pages, pages_per_block: 64 })
   chip.cut_power_after(64)
   with Flash = edit chip {
     for address in 0..64 { Flash.program(address, zeros) }

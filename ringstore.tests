@@ -1,10 +1,11 @@
 import ./chip { Chip }
 import ./flash { Geometry }
 
-const small = Geometry { page_size: 40, pages_per_block: 4, block_count: 5 }
+// A value can have four bytes, and the keys and a transaction share eight pages.
+const eight_usable_pages = Geometry { page_size: 40, pages_per_block: 4, block_count: 5 }
 const label_programs = 1
 
-with Flash = Chip.new(small)
+with Flash = Chip.new(eight_usable_pages)
 
 fn same_value(keys: [Int], value: [u8]) -> List<Write> { keys.map(key => Write { key, value }) }
 
@@ -37,7 +38,7 @@ test "a page stays committed after the rest of its ring is erased" {
   var store = Store.open(2)
   for _ in 0..3 { store.commit(same_value([1], "pad")) }
   store.commit(same_value([0, 1], "cold"))  // This ring straddles two blocks.
-  second_block = small.block_of(last_programmed())
+  second_block = eight_usable_pages.block_of(last_programmed())
   for _ in 0..50 { store.commit(same_value([1], "hot")) }
   expect Flash.erase.calls.count(call => call.args.block == second_block) > 1
   expect Store.open(2).get(0) == "cold".bytes
@@ -72,15 +73,15 @@ test "a bad transaction is refused, and changes nothing" {
 
 test "a flash that's too small is refused" {
   expect Store.open(8) fails Problem.too_many_keys(7)
-  with Flash = Chip.new(Geometry { ..small, block_count: each(1, 2, 3) }) {
+  with Flash = Chip.new(Geometry { ..eight_usable_pages, block_count: each(1, 2, 3) }) {
     expect Store.open(1) fails Problem.too_many_keys(0)
   }
 
-  with Flash = Chip.new(Geometry { ..small, block_count: 1 }) {
+  with Flash = Chip.new(Geometry { ..eight_usable_pages, block_count: 1 }) {
     expect Store.open(0) fails Problem.too_few_blocks
   }
 
-  with Flash = Chip.new(Geometry { ..small, page_size: 35 }) {
+  with Flash = Chip.new(Geometry { ..eight_usable_pages, page_size: 35 }) {
     expect Store.open(1) fails Problem.bad_page_size(35)
   }
 }
@@ -89,7 +90,7 @@ test "a page that's changed behind the store's back isn't returned" {
   var store = Store.open(2)
   store.commit(same_value([0], "mine"))
   address = last_programmed()
-  Flash.erase(small.block_of(address))
+  Flash.erase(eight_usable_pages.block_of(address))
   expect store.get(0) fails Problem.damaged_page(0)
 
   stamp = Stamp { key: 1, version: 1 }
@@ -108,7 +109,7 @@ test "another version of the right key isn't returned" {
   var bytes = store.page_buffer()
   page.encode(Page { stamp, next: stamp, value: "not" }, edit bytes)
   second = last_programmed()
-  Flash.erase(small.block_of(second))
+  Flash.erase(eight_usable_pages.block_of(second))
   for address in second - 1..=second { Flash.program(address, bytes) }
   expect store.get(0) fails Problem.damaged_page(0)
 }
@@ -151,11 +152,11 @@ test "the keys, the room for names and one transaction share the pages" {
 }
 
 test "a name's page isn't returned if it's damaged, or has another name" {
-  with Flash = Chip.new(Geometry { ..small, page_size: 48 }) {
+  with Flash = Chip.new(Geometry { ..eight_usable_pages, page_size: 48 }) {
     var store = Store.open(2, name_room: 1)
     store.apply([:set_name("A", "mine")])
     address = last_programmed()
-    Flash.erase(small.block_of(address))
+    Flash.erase(eight_usable_pages.block_of(address))
     expect store.get_named("A") fails Problem(e) and "{e}" == "the name's page is damaged"
 
     stamp = store.stamp(2)

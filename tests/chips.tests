@@ -1,4 +1,5 @@
-// Moves bytes on and off simulated chips, so that a test can damage them or divide them up anew.
+// The geometries that tests share, and ways to move bytes on and off simulated chips, so that a
+// test can damage them or divide them up anew.
 
 import ../chip { Chip }
 import ../flash { Flash, Geometry, erased_byte }
@@ -6,6 +7,20 @@ import ../ringstore { Store, Write }
 
 pub const usual = Geometry { page_size: 512, pages_per_block: 64, block_count: 16 }
 pub const usual_keys = 100
+
+// These are ways that a driver could misreport the usual flash.
+pub const wrong_geometries = [
+  Geometry { page_size: 256, pages_per_block: 128, block_count: 16 },
+  Geometry { page_size: 1024, pages_per_block: 32, block_count: 16 },
+  Geometry { page_size: 512, pages_per_block: 32, block_count: 32 },
+  Geometry { page_size: 512, pages_per_block: 64, block_count: 8 },
+]
+
+// This has few enough pages for a test to try a fault at each, and room for a container's name.
+pub const eight_blocks = Geometry { page_size: 128, pages_per_block: 8, block_count: 8 }
+
+// A few commits fill this one, so nearly every workload makes it reclaim.
+pub const tiny = Geometry { page_size: 48, pages_per_block: 3, block_count: 7 }
 
 pub fn byte_count(geometry: Geometry) -> Size { geometry.page_count() * geometry.page_size }
 

@@ -6,23 +6,23 @@ import ../chip { Chip }
 import ../core/page { Stamp }
 import ../flash { Address, Flash, Geometry }
 import ../ringstore { Store, Unrecognized, Unrecoverable, Write }
-import ./chips { bytes_on, chip_with }
-import ./model { Model, expect_to_carry_on, tiny, values_in }
+import ./chips { bytes_on, chip_with, tiny }
+import ./model { Model, expect_to_carry_on, values_in }
 
-const geometry = Geometry { ..tiny, block_count: 5 }
+const five_blocks = Geometry { ..tiny, block_count: 5 }
 
 // Returns a chip with the same pages, except that one bit is flipped in each of these.
 fn decayed(original: Chip, addresses: [Address]) -> Chip {
   var bytes = bytes_on(original)
-  for address in Set.of(addresses) { bytes[address * geometry.page_size] ^= 1 }
-  chip_with(geometry, bytes)
+  for address in Set.of(addresses) { bytes[address * five_blocks.page_size] ^= 1 }
+  chip_with(five_blocks, bytes)
 }
 
 fn addresses_of(chip: Chip, key: u32, version: u64) -> List<Address> {
   bytes = bytes_on(chip)
-  List.filled_by(geometry.page_count(), address => Address(address)).filter(address => {
-    start = address * geometry.page_size
-    page.decode(bytes[start..start + geometry.page_size])?.stamp == Stamp { key, version }
+  List.filled_by(five_blocks.page_count(), address => Address(address)).filter(address => {
+    start = address * five_blocks.page_size
+    page.decode(bytes[start..start + five_blocks.page_size])?.stamp == Stamp { key, version }
   })
 }
 
@@ -44,7 +44,7 @@ fn expect_refusal(damaged: Chip, key_count: Size, key: u32) {
 }
 
 test "a key doesn't go back to a page whose own ring is broken" {
-  var chip = Chip.new(geometry)
+  var chip = Chip.new(five_blocks)
   commit_each(edit chip, 3, [[1], [1], [0, 1], [0, 1]])
 
   // This goes on until it has reused the block that had key 0's first page.
@@ -55,7 +55,7 @@ test "a key doesn't go back to a page whose own ring is broken" {
 }
 
 test "a page that reclamation has copied isn't taken for an unfinished one" {
-  var chip = Chip.new(geometry)
+  var chip = Chip.new(five_blocks)
 
   // The ring straddles two blocks, and the last commit reclaims the first of them.
   commit_each(edit chip, 4, [[2], [2], [0, 1], [3], [2], [2], [2], [2], [2]])
@@ -64,7 +64,7 @@ test "a page that reclamation has copied isn't taken for an unfinished one" {
 }
 
 test "a name that damage has left in two slots is refused, before anything is erased" {
-  var chip = Chip.new(geometry)
+  var chip = Chip.new(five_blocks)
   with Flash = edit chip {
     var store = Store.open(0, name_room: 2)
     store.apply([:set_name("A", "old"), :set_name("B", "")])
@@ -83,9 +83,9 @@ test "a name that damage has left in two slots is refused, before anything is er
 }
 
 fn has_whole_label(chip: Chip) -> Bool {
-  var fresh = Chip.new(geometry)
+  var fresh = Chip.new(five_blocks)
   commit_each(edit fresh, 1, [])
-  bytes_on(chip).starts_with(bytes_on(fresh)[..geometry.page_size])
+  bytes_on(chip).starts_with(bytes_on(fresh)[..five_blocks.page_size])
 }
 
 // Whatever values are found, they and the moves that follow have to last.
@@ -114,14 +114,14 @@ fn Model.take_over(edit self, commits: Size) {
 }
 
 test "whichever pages decay, the flash is refused or keeps every later move" (seed: Int) {
-  var rng = random.new(seed), chip = Chip.new(geometry, seed)
+  var rng = random.new(seed), chip = Chip.new(five_blocks, seed)
   var model = Model.new(2 + rng.below(3), seed)
   for _ in 0..50 {
     chip.cut_power_after(rng.below(40))
     model.run(edit chip, rng.below(8))
     chip.restore_power()
 
-    addresses = List.filled_by(1 + rng.below(3), _ => Address(rng.below(geometry.page_count())))
+    addresses = List.filled_by(1 + rng.below(3), _ => Address(rng.below(five_blocks.page_count())))
     expect_refusal_or_a_working_store(decayed(chip, addresses), model, rng.below(3))
   }
 }

@@ -2,10 +2,13 @@
 
 import random
 import ../chip { Chip, Tear }
-import ../flash { Flash, Geometry, PowerLost }
+import ../flash { Flash, PowerLost }
 import ../ringstore { Store, Unrecognized }
-import ./chips { byte_count, bytes_on, chip_of_sevens, chip_with, usual, usual_keys }
-import ./model { Model, Values, expect_to_carry_on, tiny, values_in }
+import ./chips {
+  byte_count, bytes_on, chip_of_other_data, chip_of_sevens, chip_with, tiny, usual, usual_keys,
+  wrong_geometries,
+}
+import ./model { Model, Values, expect_to_carry_on, values_in }
 
 // Returns false if the power failed.
 fn format(edit chip: Chip) -> Bool {
@@ -41,7 +44,7 @@ fn expect_all_or_nothing(chip: Chip, old_values: Values) {
 }
 
 test "a flash that was full of other data is an empty store once it's formatted" {
-  var chip = chip_with(usual, List.filled(byte_count(usual), u8(0x5a)))
+  var chip = chip_of_other_data(usual)
   expect values_on(chip, usual_keys) is none
   expect format(edit chip) and is_empty_store(chip, usual_keys)
 }
@@ -82,13 +85,7 @@ test "no old value comes back, however many formats are cut short" (seed: Int) {
 
 test "a format under another geometry never leaves part of the store" {
   set_time_limit(120s)
-  other = each(
-    Geometry { page_size: 256, pages_per_block: 128, block_count: 16 },
-    Geometry { page_size: 1024, pages_per_block: 32, block_count: 16 },
-    Geometry { page_size: 512, pages_per_block: 32, block_count: 32 },
-    Geometry { page_size: 512, pages_per_block: 64, block_count: 8 },
-  )
-
+  other = each(wrong_geometries)
   bytes = bytes_on(chip_of_sevens())
   sevens: Values = List.filled(usual_keys, some(copy "7".bytes))
   for operations in 0..=other.block_count {

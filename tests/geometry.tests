@@ -4,15 +4,10 @@ import random
 import ../chip { Chip }
 import ../flash { Flash, Geometry, erased_byte }
 import ../ringstore { Store, Unrecognized, Write }
-import ./chips { byte_count, bytes_on, chip_of_sevens, chip_with, usual, usual_keys }
-import ./model { Model, expect_to_carry_on, tiny, values_in }
-
-const wrong_geometries = [
-  Geometry { page_size: 256, pages_per_block: 128, block_count: 16 },
-  Geometry { page_size: 1024, pages_per_block: 32, block_count: 16 },
-  Geometry { page_size: 512, pages_per_block: 32, block_count: 32 },
-  Geometry { page_size: 512, pages_per_block: 64, block_count: 8 },
-]
+import ./chips {
+  byte_count, bytes_on, chip_of_sevens, chip_with, tiny, usual, usual_keys, wrong_geometries,
+}
+import ./model { Model, expect_to_carry_on, values_in }
 
 fn expect_refusal(geometry: Geometry, bytes: [u8], key_count: Size, reason: Unrecognized) {
   before = chip_with(geometry, bytes)

@@ -3,12 +3,11 @@
 import random
 import ../chip { Chip }
 import ../core/page
-import ../flash { Address, Flash, Geometry, PowerLost, erased_byte }
+import ../flash { Address, Flash, PowerLost, erased_byte }
 import ../ringstore { Problem, Store, Unrecognized, Write }
-import ./chips { byte_count, bytes_on, chip_with, usual, usual_keys }
-import ./model { tiny, values_in }
+import ./chips { bytes_on, chip_of_other_data, eight_blocks, tiny, usual, usual_keys }
+import ./model { values_in }
 
-const small = Geometry { page_size: 128, pages_per_block: 8, block_count: 8 }
 const key_count = 32
 const name_room = 3
 
@@ -77,7 +76,7 @@ fn expect_swap_despite(glitch: Glitch) -> Bool {
 }
 
 test "a glitch in an opening undoes no move, and writes nothing" {
-  var before = Chip.new(small)
+  var before = Chip.new(eight_blocks)
   with Flash = edit before { _ = swapped_store() }
 
   _ = glitch_everywhere(each(flipped_bits), glitch => {
@@ -89,7 +88,7 @@ test "a glitch in an opening undoes no move, and writes nothing" {
 }
 
 test "nor does one undo a move while recovery clears a torn transaction away" {
-  var before = Chip.new(small)
+  var before = Chip.new(eight_blocks)
   with Flash = edit before {
     var store = swapped_store()
     Flash.cut_power_after(1, :random_bits)
@@ -105,7 +104,7 @@ test "nor does one undo a move while recovery clears a torn transaction away" {
 test "a glitch in a reclamation loses no record" {
   // A live page is never blank, so a read that looks blank is a bad one too.
   garbling = each(flipped_bits + [Garbling.all_ones])
-  reads = glitch_everywhere(garbling, later => with Flash = Chip.new(small) {
+  reads = glitch_everywhere(garbling, later => with Flash = Chip.new(eight_blocks) {
     before = Flash.read.calls.size
     var store = Store.open(key_count, name_room)
     for key in 0..key_count { store.commit([Write { key, value: "old" }]) }
@@ -133,7 +132,7 @@ test "a glitch in a reclamation loses no record" {
 }
 
 test "a blank chip opens as an empty store despite a glitch" {
-  _ = glitch_everywhere(each(flipped_bits), glitch => with Flash = Chip.new(small) {
+  _ = glitch_everywhere(each(flipped_bits), glitch => with Flash = Chip.new(eight_blocks) {
     store = with Flash = glitch { Store.open(key_count, name_room) }
     expect values_in(store).all(value => value is none) and store.names().is_empty()
     glitch.has_struck()
@@ -141,7 +140,7 @@ test "a blank chip opens as an empty store despite a glitch" {
 }
 
 test "other data is refused despite a glitch" {
-  before = chip_with(small, List.filled(byte_count(small), u8(0x5a)))
+  before = chip_of_other_data(eight_blocks)
   _ = glitch_everywhere(each(flipped_bits), glitch => {
     var chip = copy before
     with Flash = edit chip, Flash = glitch {
@@ -180,7 +179,7 @@ test "a label that's always misread is refused after three reads" with Flash = C
 }
 
 test "an opening reads a torn page three times, and a whole or blank one once"
-    with Flash = Chip.new(small) {
+    with Flash = Chip.new(eight_blocks) {
   var store = Store.open(key_count)
   store.commit([Write { key: 1, value: "MSKU 907032" }])
   Flash.cut_power_after(0, :random_bits)
@@ -193,14 +192,14 @@ test "an opening reads a torn page three times, and a whole or blank one once"
   reads = Flash.read.calls.size
   _ = Store.open(key_count)
   expect reads_of(0, reads) == 1
-  for address in small.start_of(1)..small.page_count() {
+  for address in eight_blocks.start_of(1)..eight_blocks.page_count() {
     expect reads_of(address, reads)
       == if address == torn { 3 } else if address == whole { 2 } else { 1 }
   }
 }
 
 test "a live page that's always misread is copied after three reads, and fails only its own key"
-    with Flash = Chip.new(small) {
+    with Flash = Chip.new(eight_blocks) {
   var store = Store.open(key_count)
   for key in 0..key_count { store.commit([Write { key, value: "old" }]) }
 
@@ -219,7 +218,7 @@ test "a live page that's always misread is copied after three reads, and fails o
   for key in 3..key_count by 2 { expect store.get(key) == "old".bytes }
 }
 
-test "reading a key or a name makes one read, even a bad one" with Flash = Chip.new(small) {
+test "reading a key or a name makes one read, even a bad one" with Flash = Chip.new(eight_blocks) {
   store = swapped_store()
   reads = Flash.read.calls.size
   with Flash = Glitch { start: reads, length: 2, garbling: :flipped_bit(64) } {

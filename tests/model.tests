@@ -2,7 +2,7 @@
 
 import random
 import ../chip { Chip }
-import ../flash { Flash, Geometry, PowerLost }
+import ../flash { Flash, PowerLost }
 import ../ringstore { Store, Write }
 
 pub type Values = List<List<u8>?>
@@ -71,5 +71,3 @@ pub fn expect_to_carry_on(crashed_chip: Chip, crashed_model: Model) {
   model.run(edit chip, 2)
   model.run(edit chip, 0)
 }
-
-pub const tiny = Geometry { page_size: 48, pages_per_block: 3, block_count: 7 }

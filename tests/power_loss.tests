@@ -5,8 +5,8 @@ import random
 import ../chip { Chip, Tear }
 import ../flash { Address, Block, Flash, Geometry, PowerLost }
 import ../ringstore { Store, Unrecoverable, Write }
-import ./chips { usual, usual_keys }
-import ./model { Model, Values, expect_to_carry_on, tiny }
+import ./chips { tiny, usual, usual_keys }
+import ./model { Model, Values, expect_to_carry_on }
 
 // Runs from the same start with a cut at each operation in turn, and passes on what each one left.
 // Returns the number of operations.

@@ -2,9 +2,9 @@
 
 import crc
 import ../chip { Chip }
-import ../flash { Flash, Geometry, PowerLost }
+import ../flash { Flash, PowerLost }
 import ../ringstore { Change, NameProblem, Problem, Store, Write }
-import ./chips { bytes_on, usual, usual_keys }
+import ./chips { bytes_on, eight_blocks, usual, usual_keys }
 
 with Flash = Chip.new(usual)
 
@@ -239,7 +239,7 @@ fn sail_fifty_voyages() -> Store {
 }
 
 test "a workload of keys, names and prefixes leaves just the bytes that earlier versions did" {
-  var chip = Chip.new(Geometry { page_size: 128, pages_per_block: 8, block_count: 8 })
+  var chip = Chip.new(eight_blocks)
   with Flash = edit chip {
     store = sail_fifty_voyages()
     expect store.names() == List.filled_by(8, n => "V{48 + n / 4}/{n % 4}".into_bytes())

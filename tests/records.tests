@@ -4,7 +4,7 @@ import random
 import ../chip { Chip, Tear }
 import ../flash { Flash, Geometry, PowerLost }
 import ../ringstore { Change, NameProblem, Problem, Store, Unrecoverable }
-import ./chips { usual, usual_keys }
+import ./chips { tiny, usual, usual_keys }
 
 data Records { keyed: Map<Int, List<u8>> = Map(), named: Map<List<u8>, List<u8>> = Map() }
 
@@ -144,7 +144,8 @@ fn cut_every_recovery(crashed_chip: Chip, crashed_ledger: Ledger, tear: Tear) {
   }
 }
 
-const small = Geometry { page_size: 52, pages_per_block: 3, block_count: 7 }
+// The tiny flash's pages are too small for the workload's longest name and value.
+const tiny_for_names = Geometry { ..tiny, page_size: 52 }
 
 test "a cut at any operation of an exchange, and at any of the next opening" {
   set_time_limit(120s)
@@ -184,19 +185,24 @@ test "a cut at any operation of a workload that reclaims, and at any of the reco
   tear = each(Tear.all)
   var operations = 0
   loop {
-    var chip = Chip.new(small), ledger = Ledger { key_count: 3, name_room: 5 }
+    var chip = Chip.new(tiny_for_names), ledger = Ledger { key_count: 3, name_room: 5 }
     chip.cut_power_after(operations, tear)
     if ledger.run(edit chip, 100, seed: 1) { break }
     cut_every_recovery(chip, ledger, tear)
     operations += 1
   }
 
-  expect operations > 3 * small.page_count()
+  expect operations > 3 * tiny_for_names.page_count()
 }
 
 test "a long run of cuts, with the keys and the room growing" (seed: Int) {
   var rng = random.new(seed)
-  geometry = Geometry { ..small, pages_per_block: 1 + rng.below(5), block_count: 5 + rng.below(4) }
+  geometry = Geometry {
+    ..tiny_for_names,
+    pages_per_block: 1 + rng.below(5),
+    block_count: 5 + rng.below(4),
+  }
+
   limit = (geometry.block_count - 3) * geometry.pages_per_block - 1
   var chip = Chip.new(geometry, seed), ledger = Ledger { key_count: 0, name_room: 0 }
   for _ in 0..100 {
@@ -212,7 +218,7 @@ test "a long run of cuts, with the keys and the room growing" (seed: Int) {
 }
 
 test "an opening with fewer keys or less room keeps every record, or writes nothing" (seed: Int) {
-  var rng = random.new(seed), chip = Chip.new(small, seed)
+  var rng = random.new(seed), chip = Chip.new(tiny_for_names, seed)
   var ledger = Ledger { key_count: 4, name_room: 4 }
   for _ in 0..20 {
     chip.cut_power_after(rng.below(8))
@@ -251,7 +257,8 @@ test "a cut at any operation of a prefix's longest ring, and at any of the recov
   changes: List<Change> = [:set_name("10", "new"), :remove_prefix(""), :set_key(0, "sailed")]
   var operations = 0, has_finished = false
   while not has_finished {
-    var chip = Chip.new(small), ledger = ledger_with_prefixes(edit chip, 1, name_room: 8, names: 5)
+    var chip = Chip.new(tiny_for_names)
+    var ledger = ledger_with_prefixes(edit chip, 1, name_room: 8, names: 5)
     with Flash = edit chip {
       // These leave stale pages among the live ones, so the ring has to wait for reclamation.
       var store = ledger.open()
@@ -275,7 +282,12 @@ test "a cut at any operation of a prefix's longest ring, and at any of the recov
 
 test "a long run of cuts, with prefixes among the changes" (seed: Int) {
   var rng = random.new(seed)
-  geometry = Geometry { ..small, pages_per_block: 2 + rng.below(4), block_count: 6 + rng.below(3) }
+  geometry = Geometry {
+    ..tiny_for_names,
+    pages_per_block: 2 + rng.below(4),
+    block_count: 6 + rng.below(3),
+  }
+
   key_count = rng.below(3)
   name_room = (geometry.block_count - 3) * geometry.pages_per_block - key_count - 1 - rng.below(3)
   var chip = Chip.new(geometry, seed)

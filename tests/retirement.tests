@@ -4,8 +4,8 @@ import random
 import ../chip { Chip }
 import ../flash { Flash, PowerLost }
 import ../ringstore { Problem, Store, Unrecoverable, Write }
-import ./chips { usual, usual_keys }
-import ./model { Model, tiny }
+import ./chips { tiny, usual, usual_keys }
+import ./model { Model }
 
 with Flash = Chip.new(usual)
 

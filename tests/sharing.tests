@@ -5,7 +5,7 @@ import tasks
 import ../chip { Chip }
 import ../flash { Address, Block, Flash, Geometry, PowerLost, Session }
 import ../ringstore { Problem, Store, Write }
-import ./model { tiny }
+import ./chips { tiny }
 
 const callers = [0, 1, 2]
 

@@ -2,7 +2,7 @@ import random
 import ../chip { Chip }
 import ../flash { Flash, Geometry, PowerLost }
 import ../ringstore { Store, Write }
-import ./model { tiny }
+import ./chips { tiny }
 
 // The number of writes between restarts may well share a factor with the number of free blocks.
 test "however regular the restarts are, every free block takes a fair share of the erases" (

@@ -4,8 +4,8 @@ import random
 import ../chip { Chip }
 import ../flash { Flash, Geometry, PowerLost, Session }
 import ../ringstore { Problem, Store, Write }
-import ./chips { usual, usual_keys }
-import ./model { Model, tiny, values_in }
+import ./chips { tiny, usual, usual_keys }
+import ./model { Model, values_in }
 
 test "a store is retired on another chip, and both still work on their own" {
   var a = Chip.new(usual, seed: 7), b = Chip.new(usual, seed: 7)
