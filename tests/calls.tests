@@ -1,12 +1,34 @@
 // Watches the calls that a test makes on the flash, whichever chip or driver answers them.
 
-import ../flash { Flash }
+import ../flash { Address, Flash }
 
-fn operations() -> (Int, Int) { (Flash.program.calls.size, Flash.erase.calls.size) }
+// Counts the calls that are made after it's created. A driver that wraps the chip uses one too,
+// since its `read` may not edit a count of its own.
+pub type CallCounter { earlier_reads: Size, earlier_programs: Size, earlier_erases: Size }
+
+pub fn CallCounter.new() -> CallCounter {
+  CallCounter {
+    earlier_reads: Flash.read.calls.size,
+    earlier_programs: Flash.program.calls.size,
+    earlier_erases: Flash.erase.calls.size,
+  }
+}
+
+pub fn CallCounter.reads(self) -> Int { Flash.read.calls.size - @earlier_reads }
+
+pub fn CallCounter.reads_of(self, address: Address) -> Int {
+  Flash.read.calls[@earlier_reads..].count(call => call.args.address == address)
+}
+
+pub fn CallCounter.programs(self) -> Int { Flash.program.calls.size - @earlier_programs }
+
+pub fn CallCounter.has_written(self) -> Bool {
+  @programs() > 0 or Flash.erase.calls.size > @earlier_erases
+}
 
 // Checks that `run` programs and erases nothing.
 pub fn expect_no_writes<E>(run: fn() fails E) {
-  before = operations()
+  calls = CallCounter.new()
   run()
-  expect operations() == before
+  expect not calls.has_written()
 }

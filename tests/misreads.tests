@@ -5,6 +5,7 @@ import ../chip { Chip }
 import ../core/page
 import ../flash { Address, Flash, PowerLost, erased_byte }
 import ../ringstore { Problem, Store, Unrecognized, Write }
+import ./calls { CallCounter }
 import ./chips { bytes_on, chip_of_other_data, eight_blocks, tiny, usual, usual_keys }
 import ./model { values_in }
 
@@ -15,44 +16,43 @@ fn flip(edit bytes: [u8], bit: Size) { bytes[bit / 8] ^= u8(1) << (bit % 8) }
 
 fn operations(chip: Chip) -> (Int, Int) { (chip.programs, chip.erases) }
 
-fn reads_of(address: Address, since: Size) -> Int {
-  Flash.read.calls[since..].count(call => call.args.address == address)
-}
-
 type Garbling = flipped_bit(Size) | all_ones
 
 // The label has a zero at one of the first two, and a one at the other. The last is past its end.
 const flipped_bits: List<Garbling> = [:flipped_bit(64), :flipped_bit(65), :flipped_bit(1023)]
 
-// Garbles `length` reads in a row, once the test has made `start` others.
-type Glitch { start: Int, length: Int, garbling: Garbling }
+// Garbles `length` reads in a row, after letting `good_reads` through.
+data Fault { good_reads: Int, length: Int, garbling: Garbling }
+
+type Glitch { fault: Fault, calls: CallCounter }
+
+fn Glitch.new(fault: Fault) -> Glitch { Glitch { fault, calls: CallCounter.new() } }
+
+fn Glitch.has_struck(self) -> Bool { @calls.reads() > @fault.good_reads }
 
 Glitch is Flash {
   forward geometry, begin_session, session, program, erase
 
   fn read(self, address: Address, edit bytes: [u8]) {
-    earlier = Flash.read.calls.size
     Flash.read(address, edit bytes)
-    if not @start <= earlier < @start + @length { return }
+    if not @has_struck() or @calls.reads() > @fault.good_reads + @fault.length { return }
 
-    match @garbling {
+    match @fault.garbling {
       :flipped_bit(bit) => flip(edit bytes, bit)
       :all_ones => bytes.fill(erased_byte)
     }
   }
 }
 
-// Calls `run` with a glitch at each of its reads in turn, and returns the number of reads. `run`
-// returns whether its glitch was reached.
-fn glitch_everywhere<E>(garbling: Garbling, run: fn(Glitch) -> Bool fails E) -> Int {
+// Calls `run` with a fault at each of its reads in turn, and returns the number of reads. `run`
+// returns whether its fault was reached.
+fn glitch_everywhere<E>(garbling: Garbling, run: fn(Fault) -> Bool fails E) -> Int {
   length = each(1, 2)
   var reads = 0
-  while run(Glitch { start: Flash.read.calls.size + reads, length, garbling }) { reads += 1 }
+  while run(Fault { good_reads: reads, length, garbling }) { reads += 1 }
   expect reads > 0
   reads
 }
-
-fn Glitch.has_struck(self) -> Bool { Flash.read.calls.size > @start }
 
 fn swapped_store() -> Store {
   var store = Store.open(key_count, name_room)
@@ -62,8 +62,9 @@ fn swapped_store() -> Store {
 }
 
 // Opens a flash that has the swap, and checks it before and after reopening. Returns whether the
-// glitch was reached.
-fn expect_swap_despite(glitch: Glitch) -> Bool {
+// fault was reached.
+fn expect_swap_despite(fault: Fault) -> Bool {
+  glitch = Glitch.new(fault)
   var store = with Flash = glitch { Store.open(key_count, name_room) }
   has_struck = glitch.has_struck()
   for _ in 0..2 {
@@ -79,9 +80,9 @@ test "a glitch in an opening undoes no move, and writes nothing" {
   var before = Chip.new(eight_blocks)
   with Flash = edit before { _ = swapped_store() }
 
-  _ = glitch_everywhere(each(flipped_bits), glitch => {
+  _ = glitch_everywhere(each(flipped_bits), fault => {
     var chip = copy before
-    has_struck = with Flash = edit chip { expect_swap_despite(glitch) }
+    has_struck = with Flash = edit chip { expect_swap_despite(fault) }
     expect operations(chip) == operations(before)
     has_struck
   })
@@ -96,20 +97,19 @@ test "nor does one undo a move while recovery clears a torn transaction away" {
   }
 
   before.restore_power()
-  _ = glitch_everywhere(each(flipped_bits), glitch => with Flash = copy before {
-    expect_swap_despite(glitch)
+  _ = glitch_everywhere(each(flipped_bits), fault => with Flash = copy before {
+    expect_swap_despite(fault)
   })
 }
 
 test "a glitch in a reclamation loses no record" {
   // A live page is never blank, so a read that looks blank is a bad one too.
   garbling = each(flipped_bits + [Garbling.all_ones])
-  reads = glitch_everywhere(garbling, later => with Flash = Chip.new(eight_blocks) {
-    before = Flash.read.calls.size
+  reads = glitch_everywhere(garbling, fault => with Flash = Chip.new(eight_blocks) {
     var store = Store.open(key_count, name_room)
     for key in 0..key_count { store.commit([Write { key, value: "old" }]) }
 
-    glitch = Glitch { ..later, start: later.start + Flash.read.calls.size - before }
+    glitch = Glitch.new(fault)
     with Flash = glitch {
       for _ in 0..3 {
         for key in 0..key_count by 2 { store.commit([Write { key, value: "new" }]) }
@@ -132,7 +132,8 @@ test "a glitch in a reclamation loses no record" {
 }
 
 test "a blank chip opens as an empty store despite a glitch" {
-  _ = glitch_everywhere(each(flipped_bits), glitch => with Flash = Chip.new(eight_blocks) {
+  _ = glitch_everywhere(each(flipped_bits), fault => with Flash = Chip.new(eight_blocks) {
+    glitch = Glitch.new(fault)
     store = with Flash = glitch { Store.open(key_count, name_room) }
     expect values_in(store).all(value => value is none) and store.names().is_empty()
     glitch.has_struck()
@@ -141,8 +142,9 @@ test "a blank chip opens as an empty store despite a glitch" {
 
 test "other data is refused despite a glitch" {
   before = chip_of_other_data(eight_blocks)
-  _ = glitch_everywhere(each(flipped_bits), glitch => {
+  _ = glitch_everywhere(each(flipped_bits), fault => {
     var chip = copy before
+    glitch = Glitch.new(fault)
     with Flash = edit chip, Flash = glitch {
       expect Store.open(key_count, name_room) fails Unrecognized.not_a_store
     }
@@ -168,12 +170,12 @@ test "a label that's always misread is refused after three reads" with Flash = C
   var store = Store.open(usual_keys)
   store.commit([Write { key: 1, value: "MSKU 907032" }])
   before = (Flash.programs, Flash.erases)
-  reads = Flash.read.calls.size
+  calls = CallCounter.new()
   with Flash = StuckBit { address: 0, bit: each(0..8) } {
     expect Store.open(usual_keys) fails Unrecognized.not_a_store
   }
 
-  expect reads_of(0, reads) == 3
+  expect calls.reads_of(0) == 3
   expect (Flash.programs, Flash.erases) == before
   expect Store.open(usual_keys).get(1) == "MSKU 907032".bytes
 }
@@ -189,11 +191,11 @@ test "an opening reads a torn page three times, and a whole or blank one once"
   // Recovery reads the whole page again, to move it out of the torn one's block.
   programs = Flash.program.calls.map(call => call.args.address)
   (whole, torn) = (programs[1], programs[2])
-  reads = Flash.read.calls.size
+  calls = CallCounter.new()
   _ = Store.open(key_count)
-  expect reads_of(0, reads) == 1
+  expect calls.reads_of(0) == 1
   for address in eight_blocks.start_of(1)..eight_blocks.page_count() {
-    expect reads_of(address, reads)
+    expect calls.reads_of(address)
       == if address == torn { 3 } else if address == whole { 2 } else { 1 }
   }
 }
@@ -205,39 +207,39 @@ test "a live page that's always misread is copied after three reads, and fails o
 
   // The label was the first page to be programmed, and key 1's the third.
   address = Flash.program.calls[2].args.address
-  reads = Flash.read.calls.size
+  calls = CallCounter.new()
   with Flash = StuckBit { address, bit: 300 } {
     for turn in 0..1000 {
       store.commit([Write { key: 2 * turn % key_count, value: "new" }])
-      if reads_of(address, reads) > 0 { break }
+      if calls.reads_of(address) > 0 { break }
     }
   }
 
-  expect reads_of(address, reads) == 3
+  expect calls.reads_of(address) == 3
   expect store.get(1) fails Problem.damaged_page(1)
   for key in 3..key_count by 2 { expect store.get(key) == "old".bytes }
 }
 
 test "reading a key or a name makes one read, even a bad one" with Flash = Chip.new(eight_blocks) {
   store = swapped_store()
-  reads = Flash.read.calls.size
-  with Flash = Glitch { start: reads, length: 2, garbling: :flipped_bit(64) } {
+  calls = CallCounter.new()
+  with Flash = Glitch.new(Fault { good_reads: 0, length: 2, garbling: :flipped_bit(64) }) {
     expect store.get(1) fails Problem.damaged_page(1)
     expect store.get_named("MSKU 907032") fails Problem.damaged_page(_)
   }
 
-  expect Flash.read.calls.size == reads + 2
+  expect calls.reads() == 2
 }
 
 // Garbles most reads, but never three in a row, and never so that a page looks whole or blank.
-type Noise { seed: Int }
+type Noise { seed: Int, calls: CallCounter }
 
 Noise is Flash {
   forward geometry, begin_session, session, program, erase
 
   fn read(self, address: Address, edit bytes: [u8]) {
     Flash.read(address, edit bytes)
-    reads = Flash.read.calls.size
+    reads = @calls.reads()
     var rng = random.stream(@seed, reads), garbled = copy bytes
     if reads % 3 == 0 or rng.chance(0.2) { return }
 
@@ -268,13 +270,14 @@ fn work(seed: Int) {
 
 test "garbled reads change nothing that's written, from a blank chip onward" (seed: Int) {
   var rng = random.new(seed), chip = Chip.new(tiny, seed)
+  noise = Noise { seed, calls: CallCounter.new() }
   for _ in 0..25 {
     // Most cuts come so soon that they tear the label, or interrupt a recovery.
     chip.cut_power_after(rng.below(if rng.chance(0.7) { 4 } else { 60 }))
     workload = rng.below(1 << 30)
     var noisy = copy chip
     with Flash = edit chip { expect work(workload) fails PowerLost {} }
-    with Flash = edit noisy, Flash = Noise { seed } { expect work(workload) fails PowerLost {} }
+    with Flash = edit noisy, Flash = noise { expect work(workload) fails PowerLost {} }
 
     chip.restore_power()
     noisy.restore_power()

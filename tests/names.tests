@@ -4,6 +4,7 @@ import crc
 import ../chip { Chip }
 import ../flash { Flash, Geometry }
 import ../ringstore { Change, NameProblem, Problem, Store, Unrecoverable, Write }
+import ./calls { CallCounter }
 import ./chips { bytes_on, usual, usual_keys }
 
 with Flash = Chip.new(usual)
@@ -30,9 +31,9 @@ test "names and keys are read back, before and after reopening" {
   if each(false, true) { store = Store.open(usual_keys, name_room: 3) }
   expect store.get_named("MSKU 9") == "".bytes and store.get(7) == "crane".bytes
 
-  reads = Flash.read.calls.size
+  calls = CallCounter.new()
   expect store.get_named("MSKU 907032") == "A1".bytes and store.get_named("7") is none
-  expect Flash.read.calls.size == reads + 1
+  expect calls.reads() == 1
 }
 
 fn listed(store: Store, prefix: Str = "") -> Text {

@@ -5,6 +5,7 @@ import random
 import ../chip { Chip, Tear }
 import ../flash { Address, Block, Flash, Geometry, PowerLost }
 import ../ringstore { Store, Unrecoverable, Write }
+import ./calls { CallCounter }
 import ./chips { tiny, usual, usual_keys }
 import ./model { Model, Values, expect_to_carry_on }
 
@@ -107,14 +108,13 @@ test "a cut at any operation, and a recovery with fewer keys" {
   })
 }
 
-// Loses power during a read, once the test has made this many. The chip can't count them itself,
-// since a read may not edit its provider.
-type ReadCut { at: Int }
+// Loses power during a read, after letting `good_reads` through.
+type ReadCut { good_reads: Int, calls: CallCounter }
 
-fn ReadCut.after(reads: Int) -> ReadCut { ReadCut { at: Flash.read.calls.size + reads } }
+fn ReadCut.after(good_reads: Int) -> ReadCut { ReadCut { good_reads, calls: CallCounter.new() } }
 
 // This is true once the read that fails has begun.
-fn ReadCut.has_struck(self) -> Bool { Flash.read.calls.size > @at }
+fn ReadCut.has_struck(self) -> Bool { @calls.reads() > @good_reads }
 
 ReadCut is Flash {
   forward geometry, begin_session, session
