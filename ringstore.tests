@@ -1,5 +1,6 @@
 import ./chip { Chip }
 import ./flash { Geometry }
+import ./tests/calls { expect_no_writes }
 
 // A value can have four bytes, and the keys and a transaction share eight pages.
 const eight_usable_pages = Geometry { page_size: 40, pages_per_block: 4, block_count: 5 }
@@ -60,14 +61,17 @@ test "an unfinished page doesn't come back when its missing page is written late
 
 test "a bad transaction is refused, and changes nothing" {
   var store = Store.open(5)
-  expect store.commit(same_value([0, 5], "")) fails Problem.no_such_key(5)
-  expect store.commit(same_value([0, -1], "")) fails Problem.no_such_key(-1)
-  expect store.commit(same_value([0, 1, 0], "")) fails Problem.repeated_key(0)
-  expect store.commit(same_value([0], "large")) fails Problem.value_too_large(4)
-  expect store.commit(same_value([0, 1, 2, 3], "")) fails Problem.too_many_writes(3)
-  expect store.get(5) fails Problem.no_such_key(5)
-  expect store.get(-1) fails Problem.no_such_key(-1)
-  expect Flash.programs == label_programs and store.get(0) is none
+  expect_no_writes(() => {
+    expect store.commit(same_value([0, 5], "")) fails Problem.no_such_key(5)
+    expect store.commit(same_value([0, -1], "")) fails Problem.no_such_key(-1)
+    expect store.commit(same_value([0, 1, 0], "")) fails Problem.repeated_key(0)
+    expect store.commit(same_value([0], "large")) fails Problem.value_too_large(4)
+    expect store.commit(same_value([0, 1, 2, 3], "")) fails Problem.too_many_writes(3)
+    expect store.get(5) fails Problem.no_such_key(5)
+    expect store.get(-1) fails Problem.no_such_key(-1)
+  })
+
+  expect store.get(0) is none
   expect store.commit(same_value([0, 1, 2], "fits")) succeeds
 }
 
@@ -128,14 +132,15 @@ test "a removed key has no value until it's set again" {
 
 test "a removal is refused as a write is" {
   var store = Store.open(6)
-  expect store.apply([:remove_key(6)]) fails Problem.no_such_key(6)
-  expect store.apply([:set_key(1, ""), :remove_key(1)]) fails Problem.repeated_key(1)
-  expect store.apply([
-    :remove_key(0),
-    :remove_key(1),
-    :remove_key(2),
-  ]) fails Problem.too_many_writes(2)
-  expect Flash.programs == label_programs
+  expect_no_writes(() => {
+    expect store.apply([:remove_key(6)]) fails Problem.no_such_key(6)
+    expect store.apply([:set_key(1, ""), :remove_key(1)]) fails Problem.repeated_key(1)
+    expect store.apply([
+      :remove_key(0),
+      :remove_key(1),
+      :remove_key(2),
+    ]) fails Problem.too_many_writes(2)
+  })
 }
 
 test "a removed key can't be left out, since another's ring may link to it" {

@@ -1,6 +1,8 @@
 // Watches the calls that a test makes on the flash, whichever chip or driver answers them.
 
+import ../chip { Chip }
 import ../flash { Address, Flash }
+import ./chips { tiny }
 
 // Counts the calls that are made after it's created. A driver that wraps the chip uses one too,
 // since its `read` may not edit a count of its own.
@@ -31,4 +33,14 @@ pub fn expect_no_writes<E>(run: fn() fails E) {
   calls = CallCounter.new()
   run()
   expect not calls.has_written()
+}
+
+test "a counter notices a program or an erase, even of a chip that's provided later" {
+  calls = CallCounter.new()
+  with Flash = Chip.new(tiny) {
+    expect not calls.has_written()
+    if each(false, true) { Flash.erase(0) } else { Flash.program(0, [0; 48]) }
+  }
+
+  expect calls.has_written()
 }

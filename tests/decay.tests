@@ -6,6 +6,7 @@ import ../chip { Chip }
 import ../core/page { Stamp }
 import ../flash { Address, Flash, Geometry }
 import ../ringstore { Store, Unrecognized, Unrecoverable, Write }
+import ./calls { CallCounter }
 import ./chips { bytes_on, chip_with, tiny }
 import ./model { Model, expect_to_carry_on, values_in }
 
@@ -91,19 +92,17 @@ fn has_whole_label(chip: Chip) -> Bool {
 // Whatever values are found, they and the moves that follow have to last.
 fn expect_refusal_or_a_working_store(damaged: Chip, earlier: Model, commits: Size) {
   var chip = copy damaged, model = copy earlier, is_refused = false
+  has_label = has_whole_label(damaged)
+  calls = CallCounter.new()
   with Flash = edit chip {
     model.take_over(commits) catch refusal {
       expect refusal is Unrecoverable(_)
-        or (refusal is Unrecognized(:not_a_store) and not has_whole_label(damaged))
+        or (refusal is Unrecognized(:not_a_store) and not has_label)
       is_refused = true
     }
   }
 
-  if is_refused {
-    expect chip.programs == damaged.programs and chip.erases == damaged.erases
-  } else {
-    expect_to_carry_on(chip, model)
-  }
+  if is_refused { expect not calls.has_written() } else { expect_to_carry_on(chip, model) }
 }
 
 fn Model.take_over(edit self, commits: Size) {

@@ -4,6 +4,7 @@ import random
 import ../chip { Chip, Tear }
 import ../flash { Flash, PowerLost }
 import ../ringstore { Store, Unrecognized }
+import ./calls { CallCounter }
 import ./chips {
   byte_count, bytes_on, chip_of_other_data, chip_of_sevens, chip_with, tiny, usual, usual_keys,
   wrong_geometries,
@@ -22,11 +23,11 @@ fn format(edit chip: Chip) -> Bool {
 }
 
 // Returns what an opening would find, or none if it's refused, which has to change nothing.
-fn values_on(before: Chip, key_count: Size) -> Values? {
-  var chip = copy before
-  with Flash = edit chip {
+fn values_on(chip: Chip, key_count: Size) -> Values? {
+  calls = CallCounter.new()
+  with Flash = copy chip {
     store = Store.open(key_count) catch Unrecognized(_) {
-      expect Flash.programs == before.programs and Flash.erases == before.erases
+      expect not calls.has_written()
       return none
     }
 

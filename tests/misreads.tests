@@ -14,8 +14,6 @@ const name_room = 3
 
 fn flip(edit bytes: [u8], bit: Size) { bytes[bit / 8] ^= u8(1) << (bit % 8) }
 
-fn operations(chip: Chip) -> (Int, Int) { (chip.programs, chip.erases) }
-
 type Garbling = flipped_bit(Size) | all_ones
 
 // The label has a zero at one of the first two, and a one at the other. The last is past its end.
@@ -81,9 +79,9 @@ test "a glitch in an opening undoes no move, and writes nothing" {
   with Flash = edit before { _ = swapped_store() }
 
   _ = glitch_everywhere(each(flipped_bits), fault => {
-    var chip = copy before
-    has_struck = with Flash = edit chip { expect_swap_despite(fault) }
-    expect operations(chip) == operations(before)
+    calls = CallCounter.new()
+    has_struck = with Flash = copy before { expect_swap_despite(fault) }
+    expect not calls.has_written()
     has_struck
   })
 }
@@ -143,13 +141,12 @@ test "a blank chip opens as an empty store despite a glitch" {
 test "other data is refused despite a glitch" {
   before = chip_of_other_data(eight_blocks)
   _ = glitch_everywhere(each(flipped_bits), fault => {
-    var chip = copy before
     glitch = Glitch.new(fault)
-    with Flash = edit chip, Flash = glitch {
+    with Flash = copy before, Flash = glitch {
       expect Store.open(key_count, name_room) fails Unrecognized.not_a_store
     }
 
-    expect operations(chip) == operations(before)
+    expect not glitch.calls.has_written()
     glitch.has_struck()
   })
 }
@@ -169,14 +166,12 @@ StuckBit is Flash {
 test "a label that's always misread is refused after three reads" with Flash = Chip.new(usual) {
   var store = Store.open(usual_keys)
   store.commit([Write { key: 1, value: "MSKU 907032" }])
-  before = (Flash.programs, Flash.erases)
   calls = CallCounter.new()
   with Flash = StuckBit { address: 0, bit: each(0..8) } {
     expect Store.open(usual_keys) fails Unrecognized.not_a_store
   }
 
-  expect calls.reads_of(0) == 3
-  expect (Flash.programs, Flash.erases) == before
+  expect calls.reads_of(0) == 3 and not calls.has_written()
   expect Store.open(usual_keys).get(1) == "MSKU 907032".bytes
 }
 
@@ -282,6 +277,6 @@ test "garbled reads change nothing that's written, from a blank chip onward" (se
     chip.restore_power()
     noisy.restore_power()
     (found, expected) = (bytes_on(noisy), bytes_on(chip))
-    expect found == expected and operations(noisy) == operations(chip)
+    expect found == expected and noisy.programs == chip.programs and noisy.erases == chip.erases
   }
 }

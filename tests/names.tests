@@ -4,12 +4,10 @@ import crc
 import ../chip { Chip }
 import ../flash { Flash, Geometry }
 import ../ringstore { Change, NameProblem, Problem, Store, Unrecoverable, Write }
-import ./calls { CallCounter }
+import ./calls { CallCounter, expect_no_writes }
 import ./chips { bytes_on, usual, usual_keys }
 
 with Flash = Chip.new(usual)
-
-fn operations() -> (Int, Int) { (Flash.programs, Flash.erases) }
 
 // A store that has no room for another name.
 fn three_containers() -> Store {
@@ -60,20 +58,23 @@ test "a prefix may end in the highest byte" {
 test "a transaction is only refused as full if it would leave too many names" {
   var store = three_containers()
   arrival = Change.set_name("CMAU 555001", "C3")
-  before = operations()
-  expect store.apply([arrival, :set_key(7, "late")]) fails NameProblem.full(3)
-  expect store.apply([arrival, :remove_name("HLXU 000001")]) fails NameProblem.full(3)
-  expect operations() == before and store.get(7) == "crane".bytes
+  expect_no_writes(() => {
+    expect store.apply([arrival, :set_key(7, "late")]) fails NameProblem.full(3)
+    expect store.apply([arrival, :remove_name("HLXU 000001")]) fails NameProblem.full(3)
+  })
+
+  expect store.get(7) == "crane".bytes
 
   departure = Change.remove_name("TGHU 123456")
+  calls = CallCounter.new()
   store.apply(if each(false, true) { [arrival, departure] } else { [departure, arrival] })
-  expect Flash.programs == before.0 + 1
+  expect calls.programs() == 1
   expect store.get_named("CMAU 555001") == "C3".bytes and store.get_named("TGHU 123456") is none
   expect listed(store) == "CMAU 555001, MSKU 9, MSKU 907032"
 
   store.apply([:set_name("MSKU 9", "D4")])
   store.apply([:remove_name("HLXU 000001")])
-  expect Flash.programs == before.0 + 2 and store.get_named("MSKU 9") == "D4".bytes
+  expect calls.programs() == 2 and store.get_named("MSKU 9") == "D4".bytes
   expect listed(store) == "CMAU 555001, MSKU 9, MSKU 907032"
 }
 
@@ -101,20 +102,21 @@ test "a bad change is refused ahead of being full, and changes nothing" {
   arrival = Change.set_name("CMAU 555001", "C3")
   bytes = List.filled(472, u8('n'))
   size = each(0, 65)
-  before = operations()
-  expect store.apply([arrival, :set_name(bytes[..size], "")]) fails NameProblem.bad_name_size(n)
-    and n == size
-  expect store.apply([arrival, :remove_name(bytes[..size])]) fails NameProblem.bad_name_size(_)
-  expect store.get_named(bytes[..size]) fails NameProblem.bad_name_size(_)
-  expect store.apply([arrival, :set_name("A", bytes)]) fails NameProblem.record_too_large(472)
-  expect store.apply([arrival, arrival]) fails NameProblem.repeated_name(_)
-  expect store.apply([
-    arrival,
-    :set_name("A", ""),
-    :remove_name("A"),
-  ]) fails NameProblem.repeated_name(['A'])
-  expect store.apply([arrival, :set_key(1, ""), :remove_key(1)]) fails Problem.repeated_key(1)
-  expect operations() == before
+  expect_no_writes(() => {
+    expect store.apply([arrival, :set_name(bytes[..size], "")]) fails NameProblem.bad_name_size(n)
+      and n == size
+    expect store.apply([arrival, :remove_name(bytes[..size])]) fails NameProblem.bad_name_size(_)
+    expect store.get_named(bytes[..size]) fails NameProblem.bad_name_size(_)
+    expect store.apply([arrival, :set_name("A", bytes)]) fails NameProblem.record_too_large(472)
+    expect store.apply([arrival, arrival]) fails NameProblem.repeated_name(_)
+    expect store.apply([
+      arrival,
+      :set_name("A", ""),
+      :remove_name("A"),
+    ]) fails NameProblem.repeated_name(['A'])
+    expect store.apply([arrival, :set_key(1, ""), :remove_key(1)]) fails Problem.repeated_key(1)
+  })
+
   expect store.apply([arrival, :remove_name("MSKU 9")]) succeeds
 }
 
@@ -135,8 +137,10 @@ test "each change counts toward the limit, even one that writes nothing" {
 }
 
 test "the room for names leaves room for one change" {
-  expect Store.open(usual_keys, name_room: 732) fails Problem.too_many_keys(831)
-  expect operations() == (0, 0)
+  expect_no_writes(() => {
+    expect Store.open(usual_keys, name_room: 732) fails Problem.too_many_keys(831)
+  })
+
   expect Store.open(usual_keys, name_room: 731).max_writes == 1
 }
 
@@ -189,11 +193,11 @@ test "a flash from before there were names can be given room, and then more keys
   with Flash = edit chip {
     var store = Store.open(usual_keys, name_room: 3)
     store.apply([:set_name("A", "A"), :set_name("B", "B"), :set_name("C", "C")])
-    before = (Flash.programs, Flash.erases)
-    expect Store.open(usual_keys, name_room: 2) fails Unrecoverable(e)
-      and "{e}".contains("room for names")
-    expect Store.open(each(usual_keys, 200)) fails Unrecoverable.unknown_key(_)
-    expect (Flash.programs, Flash.erases) == before
+    expect_no_writes(() => {
+      expect Store.open(usual_keys, name_room: 2) fails Unrecoverable(e)
+        and "{e}".contains("room for names")
+      expect Store.open(each(usual_keys, 200)) fails Unrecoverable.unknown_key(_)
+    })
 
     store = Store.open(200, name_room: 10)
     for key in 0..100 {

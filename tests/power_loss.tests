@@ -88,6 +88,7 @@ test "a cut at any operation, and a recovery with fewer keys" {
   _ = cut_everywhere(Chip.new(tiny), Model.new(8, 2), 20, each(Tear.all), (chip, model) => {
     var probed = copy chip, smaller = copy model, is_refused = false
     smaller.resize(key_count)
+    calls = CallCounter.new()
     with Flash = edit probed {
       _ = Store.open(key_count) catch Unrecoverable(problem) {
         expect problem is :unknown_key(key) and key >= key_count
@@ -97,7 +98,7 @@ test "a cut at any operation, and a recovery with fewer keys" {
 
     if is_refused {
       expect key_count < keys_needed(model.attempted)
-      expect probed.programs == chip.programs and probed.erases == chip.erases
+      expect not calls.has_written()
     } else {
       expect key_count >= keys_needed(model.acknowledged)
       if key_count > 0 { expect_to_carry_on(probed, smaller) }

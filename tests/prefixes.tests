@@ -4,6 +4,7 @@ import crc
 import ../chip { Chip }
 import ../flash { Flash, PowerLost }
 import ../ringstore { Change, NameProblem, Problem, Store, Write }
+import ./calls { expect_no_writes }
 import ./chips { bytes_on, eight_blocks, usual, usual_keys }
 
 with Flash = Chip.new(usual)
@@ -13,8 +14,6 @@ const other_voyages = "V10/CMAU 555001=C3, V2/HLXU 000001=D4"
 const all_voyages = "{first_voyage}, {other_voyages}"
 
 const first_names: List<Text> = ["V1/", "V1/MSKU 907032", "V1/TGHU 123456"]
-
-fn operations() -> (Int, Int) { (Flash.programs, Flash.erases) }
 
 // A store that has no room for another name.
 fn three_voyages() -> Store {
@@ -73,9 +72,7 @@ test "a prefix that covers no name writes nothing" {
   var store = three_voyages()
   prefix: Text = each("v1/", "7", "V".repeat(65), "V1/".repeat(1000))
   if each(false, true) { store = Store.open(usual_keys, name_room: 5) }
-  before = operations()
-  store.apply([:remove_prefix(prefix.bytes)])
-  expect operations() == before
+  expect_no_writes(() => store.apply([:remove_prefix(prefix.bytes)]))
   expect_records(store, all_voyages)
 }
 
@@ -108,13 +105,14 @@ test "prefixes may repeat, overlap, and cover a name that's removed by name" {
 
 test "a covered name still can't appear twice" {
   var store = three_voyages()
-  before = operations()
-  expect store.apply([
-    :remove_prefix("V1/"),
-    :set_name("V1/MSKU 907032", "held"),
-    :remove_name("V1/MSKU 907032"),
-  ]) fails NameProblem.repeated_name(name) and name == "V1/MSKU 907032".bytes
-  expect operations() == before
+  expect_no_writes(() => {
+    expect store.apply([
+      :remove_prefix("V1/"),
+      :set_name("V1/MSKU 907032", "held"),
+      :remove_name("V1/MSKU 907032"),
+    ]) fails NameProblem.repeated_name(name) and name == "V1/MSKU 907032".bytes
+  })
+
   expect_records(store, all_voyages)
 }
 
@@ -131,18 +129,20 @@ test "new names can use the room that a prefix frees" {
 test "but no more than it frees" {
   var store = three_voyages()
   extra = each(Change.set_name("V3/D", "d"), Change.set_name("V1/MSKU 907032", "held"))
-  before = operations()
-  expect store.apply(next_voyage() + [extra]) fails NameProblem.full(5)
-  expect operations() == before
+  expect_no_writes(() => {
+    expect store.apply(next_voyage() + [extra]) fails NameProblem.full(5)
+  })
+
   expect_records(store, all_voyages)
 }
 
 test "a retired store refuses a prefix, even one that covers nothing" {
   var earlier = three_voyages()
   newer = Store.open(usual_keys, name_room: 5)
-  before = operations()
-  expect earlier.apply([:remove_prefix(each("V1/", "V9/"))]) fails Problem.retired
-  expect operations() == before
+  expect_no_writes(() => {
+    expect earlier.apply([:remove_prefix(each("V1/", "V9/"))]) fails Problem.retired
+  })
+
   expect_records(newer, all_voyages)
 }
 
@@ -151,9 +151,10 @@ test "so does an interrupted one" {
   Flash.cut_power_after(1)
   expect store.apply([:remove_prefix("V1/")]) fails PowerLost {}
   Flash.restore_power()
-  before = operations()
-  expect store.apply([:remove_prefix(each("V1/", "V9/"))]) fails Problem.needs_recovery
-  expect operations() == before
+  expect_no_writes(() => {
+    expect store.apply([:remove_prefix(each("V1/", "V9/"))]) fails Problem.needs_recovery
+  })
+
   expect_records(Store.open(usual_keys, name_room: 5), all_voyages)
 }
 
@@ -191,9 +192,10 @@ test "a ring that doesn't fit beside the live pages is refused, and changes noth
 
   // The new name takes over a slot, so it costs no page.
   changes: List<Change> = [:remove_prefix("N"), :set_name("M", "new"), :set_key(7, "sailed")]
-  before = operations()
-  expect store.apply(changes + [Change.remove_key(8)]) fails Problem.too_many_writes(416)
-  expect operations() == before
+  expect_no_writes(() => {
+    expect store.apply(changes + [Change.remove_key(8)]) fails Problem.too_many_writes(416)
+  })
+
   expect store.names().size == 415 and store.get_named("M") is none
   expect store.get(7) == "loading".bytes
 
@@ -208,9 +210,10 @@ test "a refused prefix is told that its names count, and longer ones then work" 
   for name in names { store.apply([:set_name(name.bytes, "")]) }
   for name in names[132..] { store.apply([:remove_name(name.bytes)]) }
 
-  before = operations()
-  expect store.apply([:remove_prefix("V1/")]) fails Problem.too_many_writes(131)
-  expect operations() == before
+  expect_no_writes(() => {
+    expect store.apply([:remove_prefix("V1/")]) fails Problem.too_many_writes(131)
+  })
+
   expect "{Problem.too_many_writes(131)}"
     == "a transaction can have at most 131 writes, and names removed by a prefix count: "
       + "if it has one, use longer prefixes in several transactions"

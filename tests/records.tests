@@ -4,6 +4,7 @@ import random
 import ../chip { Chip, Tear }
 import ../flash { Flash, Geometry, PowerLost }
 import ../ringstore { Change, NameProblem, Problem, Store, Unrecoverable }
+import ./calls { CallCounter }
 import ./chips { tiny, usual, usual_keys }
 
 data Records { keyed: Map<Int, List<u8>> = Map(), named: Map<List<u8>, List<u8>> = Map() }
@@ -225,11 +226,11 @@ test "an opening with fewer keys or less room keeps every record, or writes noth
     _ = ledger.run(edit chip, 2, rng.below(1 << 30))
 
     var other = Ledger { ..ledger, key_count: rng.below(6), name_room: rng.below(6) }
-    before = (chip.programs, chip.erases)
+    calls = CallCounter.new()
     with Flash = edit chip {
       _ = other.open() catch Unrecoverable(problem) {
         expect problem is :unknown_key(_) and (other.key_count < 4 or other.name_room < 4)
-        expect (Flash.programs, Flash.erases) == before
+        expect not calls.has_written()
       }
     }
 

@@ -4,6 +4,7 @@ import random
 import ../chip { Chip }
 import ../flash { Flash, Geometry, PowerLost, Session }
 import ../ringstore { Problem, Store, Write }
+import ./calls { expect_no_writes }
 import ./chips { tiny, usual, usual_keys }
 import ./model { Model, values_in }
 
@@ -14,11 +15,11 @@ test "a store is retired on another chip, and both still work on their own" {
 
   with Flash = edit b {
     on_b.commit([Write { key: 1, value: "MSKU 907032" }])
-    before = (Flash.programs, Flash.erases)
-    expect on_a.commit([Write { key: 2, value: "TGHU 123456" }]) fails Problem.retired
-    expect on_a.get(1) fails Problem.retired
-    expect on_a.names() fails Problem.retired
-    expect (Flash.programs, Flash.erases) == before
+    expect_no_writes(() => {
+      expect on_a.commit([Write { key: 2, value: "TGHU 123456" }]) fails Problem.retired
+      expect on_a.get(1) fails Problem.retired
+      expect on_a.names() fails Problem.retired
+    })
   }
 
   with Flash = edit a { on_a.commit([Write { key: 2, value: "TGHU 123456" }]) }
