@@ -9,6 +9,7 @@ import ../ringstore { Store, Unrecognized, Unrecoverable, Write }
 import ./calls { CallCounter }
 import ./chips { bytes_on, chip_with, tiny }
 import ./model { Model, expect_to_carry_on, values_in }
+import ./expectations { expect_refusal }
 
 const five_blocks = Geometry { ..tiny, block_count: 5 }
 
@@ -35,15 +36,6 @@ fn commit_each(edit chip: Chip, key_count: Size, transactions: [List<Int>]) {
   }
 }
 
-fn expect_refusal(damaged: Chip, key_count: Size, key: u32) {
-  var chip = copy damaged
-  with Flash = edit chip {
-    expect Store.open(key_count) fails Unrecoverable.lost_page(key)
-  }
-
-  expect chip.programs == damaged.programs and chip.erases == damaged.erases
-}
-
 test "a key doesn't go back to a page whose own ring is broken" {
   var chip = Chip.new(five_blocks)
   commit_each(edit chip, 3, [[1], [1], [0, 1], [0, 1]])
@@ -52,7 +44,8 @@ test "a key doesn't go back to a page whose own ring is broken" {
   while not addresses_of(chip, key: 0, version: 1).is_empty() { commit_each(edit chip, 3, [[2]]) }
 
   // Without key 0's second page, both of the pages that key 1 has left are in broken rings.
-  expect_refusal(decayed(chip, addresses_of(chip, key: 0, version: 2)), 3, key: 1)
+  damaged = decayed(chip, addresses_of(chip, key: 0, version: 2))
+  expect_refusal(damaged, :unrecoverable(:lost_page(1)), key_count: 3)
 }
 
 test "a page that reclamation has copied isn't taken for an unfinished one" {
@@ -61,7 +54,8 @@ test "a page that reclamation has copied isn't taken for an unfinished one" {
   // The ring straddles two blocks, and the last commit reclaims the first of them.
   commit_each(edit chip, 4, [[2], [2], [0, 1], [3], [2], [2], [2], [2], [2]])
   expect addresses_of(chip, key: 0, version: 1).size == 2
-  expect_refusal(decayed(chip, addresses_of(chip, key: 1, version: 1)), 4, key: 0)
+  damaged = decayed(chip, addresses_of(chip, key: 1, version: 1))
+  expect_refusal(damaged, :unrecoverable(:lost_page(0)), key_count: 4)
 }
 
 test "a name that damage has left in two slots is refused, before anything is erased" {
@@ -74,13 +68,8 @@ test "a name that damage has left in two slots is refused, before anything is er
   }
 
   // This is the page that removed "A" from its first slot.
-  var damaged = decayed(chip, addresses_of(chip, key: 0xffff_ffff, version: 2))
-  before = (damaged.programs, damaged.erases)
-  with Flash = edit damaged {
-    expect Store.open(0, name_room: 2) fails Unrecoverable.lost_page(0xffff_fffe)
-  }
-
-  expect (damaged.programs, damaged.erases) == before
+  damaged = decayed(chip, addresses_of(chip, key: 0xffff_ffff, version: 2))
+  expect_refusal(damaged, :unrecoverable(:lost_page(0xffff_fffe)), key_count: 0, name_room: 2)
 }
 
 fn has_whole_label(chip: Chip) -> Bool {

@@ -5,24 +5,19 @@ import ../chip { Chip }
 import ../flash { Flash, Geometry, erased_byte }
 import ../ringstore { Store, Unrecognized, Write }
 import ./chips {
-  byte_count, bytes_on, chip_of_sevens, chip_with, tiny, usual, usual_keys, wrong_geometries,
+  byte_count, bytes_on, chip_of_other_data, chip_of_sevens, chip_with, tiny, usual, usual_keys,
+  wrong_geometries,
 }
 import ./model { Model, expect_to_carry_on, values_in }
+import ./expectations { Reason, expect_refusal }
 
-fn expect_refusal(geometry: Geometry, bytes: [u8], key_count: Size, reason: Unrecognized) {
-  before = chip_with(geometry, bytes)
-  var chip = copy before
-  with Flash = edit chip {
-    expect Store.open(key_count) fails Unrecognized(found) and found == reason
-  }
-
-  expect chip.programs == before.programs and chip.erases == before.erases
-}
+const made_as_usual = Reason.unrecognized(:other_geometry(usual))
+const no_store = Reason.unrecognized(:not_a_store)
 
 test "a well-used store is refused under another geometry" {
   var chip = chip_of_sevens()
   for geometry in wrong_geometries {
-    expect_refusal(geometry, bytes_on(chip), usual_keys, :other_geometry(usual))
+    expect_refusal(chip_with(geometry, bytes_on(chip)), made_as_usual, usual_keys)
   }
 
   with Flash = edit chip {
@@ -38,25 +33,25 @@ test "a store with one commit is refused under another geometry" {
   }
 
   for geometry in wrong_geometries {
-    expect_refusal(geometry, bytes_on(chip), usual_keys, :other_geometry(usual))
+    expect_refusal(chip_with(geometry, bytes_on(chip)), made_as_usual, usual_keys)
   }
 
   with Flash = edit chip { expect Store.open(usual_keys).get(1) == "MSKU 907032".bytes }
 }
 
 test "a flash that's full of other data is refused" {
-  expect_refusal(usual, List.filled(byte_count(usual), u8(0x5a)), usual_keys, :not_a_store)
+  expect_refusal(chip_of_other_data(usual), no_store, usual_keys)
 }
 
 test "a wrong geometry isn't blamed on the number of keys" {
   too_small = Geometry { ..usual, block_count: each(1, 4) }
-  expect_refusal(too_small, bytes_on(chip_of_sevens()), usual_keys, :other_geometry(usual))
+  expect_refusal(chip_with(too_small, bytes_on(chip_of_sevens())), made_as_usual, usual_keys)
 }
 
 test "a flash from before there were labels is refused" {
   bytes = bytes_on(chip_of_sevens())
   block_size = usual.pages_per_block * usual.page_size
-  expect_refusal(usual, bytes[block_size..], usual_keys, :not_a_store)
+  expect_refusal(chip_with(usual, bytes[block_size..]), no_store, usual_keys)
 }
 
 test "a refusal says what to do" {
@@ -82,10 +77,11 @@ test "whatever a store has been through, it only opens under its own geometry" (
   model.run(edit chip, 0)
   for _ in 0..20 {
     reported = resembling(own, edit rng)
+    seen = chip_with(reported, bytes_on(chip))
     if reported == own {
-      expect_to_carry_on(chip_with(reported, bytes_on(chip)), model)
+      expect_to_carry_on(seen, model)
     } else {
-      expect_refusal(reported, bytes_on(chip), model.acknowledged.size, :other_geometry(own))
+      expect_refusal(seen, :unrecognized(:other_geometry(own)), model.acknowledged.size)
     }
 
     chip.cut_power_after(rng.below(40))
@@ -106,5 +102,5 @@ test "other data is refused, however little there is and wherever it lies" (seed
     for at in rng.below(last)..last { bytes[at] = u8.wrap(rng.next()) }
   }
 
-  expect_refusal(geometry, bytes, 1, :not_a_store)
+  expect_refusal(chip_with(geometry, bytes), no_store, key_count: 1)
 }

@@ -6,20 +6,9 @@ import ../flash { Flash, PowerLost }
 import ../ringstore { Problem, Store, Unrecoverable, Write }
 import ./chips { tiny, usual, usual_keys }
 import ./model { Model }
+import ./expectations { expect_retired }
 
 with Flash = Chip.new(usual)
-
-fn expect_retired(edit store: Store, key: Int) {
-  before = (Flash.programs, Flash.erases)
-  expect store.commit([Write { key, value: "late" }]) fails Problem.retired
-  expect store.commit([]) fails Problem.retired
-  expect store.get(1) fails Problem.retired
-  expect store.get_named("MSKU 907032") fails Problem.retired
-  expect store.names() fails Problem.retired
-  expect store.apply([:remove_name("MSKU 907032")]) fails Problem.retired
-  expect store.apply([:remove_name("")]) fails Problem.retired
-  expect (Flash.programs, Flash.erases) == before
-}
 
 test "a second store retires the first, and keeps what it committed" {
   var first = Store.open(usual_keys)

@@ -7,6 +7,7 @@ import ../ringstore { Problem, Store, Write }
 import ./calls { expect_no_writes }
 import ./chips { tiny, usual, usual_keys }
 import ./model { Model, values_in }
+import ./expectations { expect_retired }
 
 test "a store is retired on another chip, and both still work on their own" {
   var a = Chip.new(usual, seed: 7), b = Chip.new(usual, seed: 7)
@@ -40,16 +41,6 @@ fn records() -> Text {
 
 expect "{Problem.retired}".contains("another flash")
 
-fn expect_to_be_untouched_by(edit store: Store) {
-  before = (Flash.read.calls.size, Flash.program.calls.size, Flash.erase.calls.size)
-  expect store.commit([Write { key: 0, value: "stray" }]) fails Problem.retired
-  expect store.apply([:remove_key(0), :remove_prefix("")]) fails Problem.retired
-  expect store.get(0) fails Problem.retired
-  expect store.get_named("MSKU 907032") fails Problem.retired
-  expect store.names() fails Problem.retired
-  expect (Flash.read.calls.size, Flash.program.calls.size, Flash.erase.calls.size) == before
-}
-
 // A chip, what it should hold, and every store that has been opened on it.
 type Device { chip: Chip, model: Model, stores: List<Store> = [] }
 
@@ -80,7 +71,7 @@ test "however often each chip is opened, no store reads or changes another" (see
       for other in 0..devices.size {
         if other == own { continue }
         devices.edit_two(own, other, (home, away) => with Flash = edit away.chip {
-          for edit store in home.stores { expect_to_be_untouched_by(edit store) }
+          for edit store in home.stores { expect_retired(edit store, 0) }
         })
       }
     }
