@@ -7,34 +7,27 @@ import ../flash { Address, Block, Flash, Geometry, PowerLost }
 import ../ringstore { Store, Unrecoverable, Write }
 import ./calls { CallCounter }
 import ./chips { tiny, usual, usual_keys }
+import ./cuts { cut_everywhere }
 import ./model { Model, Values, expect_to_carry_on }
 
-// Runs from the same start with a cut at each operation in turn, and passes on what each one left.
-// Returns the number of operations.
-fn cut_everywhere<E>(
-  chip: Chip,
-  model: Model,
+// Cuts each program and erase of an opening and these commits, and returns how many there were.
+fn cut_each_write<E>(
+  start: Chip,
+  expected: Model,
   commits: Size,
   tear: Tear,
   then: fn(Chip, Model) fails E,
 ) -> Int {
-  var operations = 0
-  loop {
-    var cut_chip = copy chip, cut_model = copy model
-    cut_chip.cut_power_after(operations, tear)
-    cut_model.run(edit cut_chip, commits)
-    if cut_chip.has_power() { return operations }
-
-    cut_chip.restore_power()
-    then(cut_chip, cut_model)
-    operations += 1
-  }
+  cut_everywhere(start, expected, (edit chip, edit model, operations) => {
+    chip.cut_power_after(operations, tear)
+    model.run(edit chip, commits)
+  }, then)
 }
 
 test "a cut at any operation of a commit or a reclamation" {
   commits = 40
   model = Model.new(key_count: each(6, 9, 11), seed: 1)
-  operations = cut_everywhere(Chip.new(tiny), model, commits, each(Tear.all), expect_to_carry_on)
+  operations = cut_each_write(Chip.new(tiny), model, commits, each(Tear.all), expect_to_carry_on)
   expect operations > commits
 }
 
@@ -43,8 +36,8 @@ test "a cut at any operation, and another at any operation of the recovery" {
   first_tear = each(Tear.all)
   second_tear = each(Tear.all)
   var recovery_cuts = 0
-  _ = cut_everywhere(Chip.new(tiny), Model.new(8, 2), 20, first_tear, (chip, model) => {
-    recovery_cuts += cut_everywhere(chip, model, 0, second_tear, expect_to_carry_on)
+  _ = cut_each_write(Chip.new(tiny), Model.new(8, 2), 20, first_tear, (chip, model) => {
+    recovery_cuts += cut_each_write(chip, model, 0, second_tear, expect_to_carry_on)
   })
 
   expect recovery_cuts > 20
@@ -54,9 +47,9 @@ test "a cut at any operation of a first opening and commit, and at any of the ne
   first_tear = each(Tear.all)
   second_tear = each(Tear.all)
   var second_cuts = 0
-  first_cuts = cut_everywhere(Chip.new(tiny), Model.new(4, 2), 1, first_tear, (chip, model) => {
+  first_cuts = cut_each_write(Chip.new(tiny), Model.new(4, 2), 1, first_tear, (chip, model) => {
     expect_to_carry_on(chip, model)
-    second_cuts += cut_everywhere(chip, model, 0, second_tear, expect_to_carry_on)
+    second_cuts += cut_each_write(chip, model, 0, second_tear, expect_to_carry_on)
   })
 
   // The label takes an erase and a program, and so does the commit's first page.
@@ -76,16 +69,16 @@ fn keys_needed(values: Values) -> Size {
 
 test "a cut at any operation, and a recovery with more keys" {
   key_count = each(5, 7, 11)
-  _ = cut_everywhere(Chip.new(tiny), Model.new(4, 4), 20, each(Tear.all), (chip, model) => {
+  _ = cut_each_write(Chip.new(tiny), Model.new(4, 4), 20, each(Tear.all), (chip, model) => {
     var larger = copy model
     larger.resize(key_count)
-    _ = cut_everywhere(chip, larger, 2, :mixed, expect_to_carry_on)
+    _ = cut_each_write(chip, larger, 2, :mixed, expect_to_carry_on)
   })
 }
 
 test "a cut at any operation, and a recovery with fewer keys" {
   key_count = each(0..8)
-  _ = cut_everywhere(Chip.new(tiny), Model.new(8, 2), 20, each(Tear.all), (chip, model) => {
+  _ = cut_each_write(Chip.new(tiny), Model.new(8, 2), 20, each(Tear.all), (chip, model) => {
     var probed = copy chip, smaller = copy model, is_refused = false
     smaller.resize(key_count)
     calls = CallCounter.new()
@@ -139,7 +132,7 @@ ReadCut is Flash {
   }
 }
 
-// Like `cut_everywhere`, for each read in turn. Returns the number of reads.
+// Like `cut_each_write`, for each read in turn. Returns the number of reads.
 fn cut_at_every_read(chip: Chip, model: Model, commits: Size) -> Int {
   var reads = 0
   loop {
@@ -171,7 +164,7 @@ test "a cut at any read of a scan, a get or a reclamation" {
 
 test "a cut at any operation, and another at any read of the recovery" {
   var copies = 0
-  _ = cut_everywhere(Chip.new(tiny), Model.new(8, 2), 20, each(Tear.all), (chip, model) => {
+  _ = cut_each_write(Chip.new(tiny), Model.new(8, 2), 20, each(Tear.all), (chip, model) => {
     most_gets = 2 * model.attempted.count(value => value is not none)
     reads = cut_at_every_read(chip, model, 0)
 

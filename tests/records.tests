@@ -6,6 +6,7 @@ import ../flash { Flash, Geometry, PowerLost }
 import ../ringstore { Change, NameProblem, Problem, Store, Unrecoverable }
 import ./calls { CallCounter }
 import ./chips { tiny, usual, usual_keys }
+import ./cuts { cut_everywhere }
 
 data Records { keyed: Map<Int, List<u8>> = Map(), named: Map<List<u8>, List<u8>> = Map() }
 
@@ -121,28 +122,31 @@ fn Ledger.work(edit self, transactions: Size, seed: Int) {
   expect found == @acknowledged
 }
 
-// Returns false if the power failed.
-fn Ledger.run(edit self, edit chip: Chip, transactions: Size, seed: Int) -> Bool {
+// Works until the transactions are done or the power fails.
+fn Ledger.run(edit self, edit chip: Chip, transactions: Size, seed: Int) {
   with Flash = edit chip {
     @work(transactions, seed) catch PowerLost(_) {}
   }
-
-  has_finished = chip.has_power()
-  chip.restore_power()
-  has_finished
 }
 
 // Cuts the next opening at each operation in turn. A page that recovery had missed would come back
 // once the later transactions superseded its link.
 fn cut_every_recovery(crashed_chip: Chip, crashed_ledger: Ledger, tear: Tear) {
-  var operations = 0, has_finished = false
-  while not has_finished {
-    var chip = copy crashed_chip, ledger = copy crashed_ledger
-    chip.cut_power_after(operations, tear)
-    has_finished = ledger.run(edit chip, 0, seed: 0)
-    expect ledger.run(edit chip, 2, seed: operations) and ledger.run(edit chip, 0, seed: 0)
-    operations += 1
-  }
+  var seed = 0
+  _ = cut_everywhere(
+    crashed_chip,
+    crashed_ledger,
+    (edit chip, edit ledger, operations) => {
+      chip.cut_power_after(operations, tear)
+      ledger.run(edit chip, 0, seed: 0)
+    },
+    (chip, ledger) => with Flash = copy chip {
+      var later = copy ledger
+      later.work(2, seed)
+      later.work(0, seed: 0)
+      seed += 1
+    },
+  )
 }
 
 // The tiny flash's pages are too small for the workload's longest name and value.
@@ -184,16 +188,18 @@ test "a cut at any operation of an exchange, and at any of the next opening" {
 test "a cut at any operation of a workload that reclaims, and at any of the recovery" {
   set_time_limit(120s)
   tear = each(Tear.all)
-  var operations = 0
-  loop {
-    var chip = Chip.new(tiny_for_names), ledger = Ledger { key_count: 3, name_room: 5 }
-    chip.cut_power_after(operations, tear)
-    if ledger.run(edit chip, 100, seed: 1) { break }
-    cut_every_recovery(chip, ledger, tear)
-    operations += 1
-  }
+  empty = Ledger { key_count: 3, name_room: 5 }
+  cuts = cut_everywhere(
+    Chip.new(tiny_for_names),
+    empty,
+    (edit chip, edit ledger, operations) => {
+      chip.cut_power_after(operations, tear)
+      ledger.run(edit chip, 100, seed: 1)
+    },
+    (chip, ledger) => cut_every_recovery(chip, ledger, tear),
+  )
 
-  expect operations > 3 * tiny_for_names.page_count()
+  expect cuts > 3 * tiny_for_names.page_count()
 }
 
 test "a long run of cuts, with the keys and the room growing" (seed: Int) {
@@ -212,7 +218,8 @@ test "a long run of cuts, with the keys and the room growing" (seed: Int) {
     }
 
     chip.cut_power_after(rng.below(if rng.chance(0.7) { 6 } else { 60 }))
-    _ = ledger.run(edit chip, 15, rng.below(1 << 30))
+    ledger.run(edit chip, 15, rng.below(1 << 30))
+    chip.restore_power()
   }
 
   cut_every_recovery(chip, ledger, :mixed)
@@ -223,7 +230,8 @@ test "an opening with fewer keys or less room keeps every record, or writes noth
   var ledger = Ledger { key_count: 4, name_room: 4 }
   for _ in 0..20 {
     chip.cut_power_after(rng.below(8))
-    _ = ledger.run(edit chip, 2, rng.below(1 << 30))
+    ledger.run(edit chip, 2, rng.below(1 << 30))
+    chip.restore_power()
 
     var other = Ledger { ..ledger, key_count: rng.below(6), name_room: rng.below(6) }
     calls = CallCounter.new()
@@ -256,29 +264,29 @@ test "a cut at any operation of a prefix's longest ring, and at any of the recov
 
   // Six pages are live and the ring has the other six, though there can only be three changes.
   changes: List<Change> = [:set_name("10", "new"), :remove_prefix(""), :set_key(0, "sailed")]
-  var operations = 0, has_finished = false
-  while not has_finished {
-    var chip = Chip.new(tiny_for_names)
-    var ledger = ledger_with_prefixes(edit chip, 1, name_room: 8, names: 5)
-    with Flash = edit chip {
-      // These leave stale pages among the live ones, so the ring has to wait for reclamation.
-      var store = ledger.open()
-      for name in name_pool[..5] {
-        for _ in 0..3 { ledger.apply(edit store, [:set_name(name.bytes, "moved")]) }
+  var start = Chip.new(tiny_for_names)
+  filled = ledger_with_prefixes(edit start, 1, name_room: 8, names: 5)
+  cuts = cut_everywhere(
+    start,
+    filled,
+    (edit chip, edit ledger, operations) => {
+      with Flash = edit chip {
+        // These leave stale pages among the live ones, so the ring has to wait for reclamation.
+        var store = ledger.open()
+        for name in name_pool[..5] {
+          for _ in 0..3 { ledger.apply(edit store, [:set_name(name.bytes, "moved")]) }
+        }
+
+        Flash.cut_power_after(operations, tear)
+        ledger.apply(edit store, changes) catch PowerLost(_) {}
       }
 
-      Flash.cut_power_after(operations, tear)
-      ledger.apply(edit store, changes) catch PowerLost(_) {}
-    }
+      expect chip.has_power() == (ledger.acknowledged.named.size == 1)
+    },
+    (chip, ledger) => cut_every_recovery(chip, ledger, tear),
+  )
 
-    has_finished = chip.has_power()
-    chip.restore_power()
-    expect has_finished == (ledger.acknowledged.named.size == 1)
-    cut_every_recovery(chip, ledger, tear)
-    operations += 1
-  }
-
-  expect operations > 10
+  expect cuts > 10
 }
 
 test "a long run of cuts, with prefixes among the changes" (seed: Int) {
@@ -296,7 +304,8 @@ test "a long run of cuts, with prefixes among the changes" (seed: Int) {
     ledger_with_prefixes(edit chip, key_count, name_room, rng.below(min(name_room, 11) + 1))
   for _ in 0..60 {
     chip.cut_power_after(rng.below(if rng.chance(0.7) { 10 } else { 60 }))
-    _ = ledger.run(edit chip, 15, rng.below(1 << 30))
+    ledger.run(edit chip, 15, rng.below(1 << 30))
+    chip.restore_power()
   }
 
   cut_every_recovery(chip, ledger, :mixed)
