@@ -104,7 +104,7 @@ test "a page that's changed behind the store's back isn't returned" {
   expect store.get(0) fails Problem.damaged_page(0)
 }
 
-test "another version of the right key isn't returned" {
+test "a page with the right key but another version isn't returned" {
   var store = Store.open(1)
   for value in ["v1", "v2"] { store.commit(same_value([0], value)) }
 
@@ -130,7 +130,7 @@ test "a removed key has no value until it's set again" {
   expect Store.open(3).get(0) == "back".bytes
 }
 
-test "a removal is refused as a write is" {
+test "removing a key is refused for the same faults as setting one" {
   var store = Store.open(6)
   expect_no_writes(() => {
     expect store.apply([:remove_key(6)]) fails Problem.no_such_key(6)

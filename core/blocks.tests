@@ -3,7 +3,7 @@ const four_blocks = Geometry { page_size: 64, pages_per_block: 3, block_count: 4
 type Pick = Int where 0 <= it < 4
 type Step = add(Pick) | remove(Pick) | open_or_close
 
-test "the queues agree with a search of the counts" (steps: List<Step>) {
+test "the blocks' queues agree with a search of their counts of live pages" (steps: List<Step>) {
   var blocks = Blocks.new(four_blocks), live = [0; 4], open: Int? = none
   for step in steps {
     match step {

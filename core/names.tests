@@ -37,7 +37,7 @@ test "a name can't be in two slots" {
   expect not index.add_slot(bytes[..])
 }
 
-test "the pages are counted before they're placed" {
+test "the index counts just the pages that placing its updates then takes" {
   var index = sample(), updates = List<NameUpdate>()
   for name in ["A", "B", "C"] { updates.extend(each([], [setting(name)], [removing(name)])) }
 

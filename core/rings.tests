@@ -35,7 +35,7 @@ fn leads_to_missing_page(heads: [Head], start: Int) -> Bool {
   false
 }
 
-test "every way to link four keys agrees with the plain version" {
+test "however four keys are linked, the unfinished ones are those that a plain walk finds" {
   for world in 0..12 * 12 * 12 * 12 {
     heads = List.filled_by(4, key => {
       choice = world / Int(12).pow(key) % 12

@@ -54,7 +54,7 @@ test "a flash from before there were labels is refused" {
   expect_refusal(chip_with(usual, bytes[block_size..]), no_store, usual_keys)
 }
 
-test "a refusal says what to do" {
+test "a flash that isn't recognized is refused with advice on what to do" {
   expect "{Unrecognized.other_geometry(usual)}"
     == "the store was made with 512-byte pages, 64 pages a block and 16 blocks: "
       + "set the driver to that geometry, and open it again"

@@ -86,7 +86,7 @@ test "a glitch in an opening undoes no move, and writes nothing" {
   })
 }
 
-test "nor does one undo a move while recovery clears a torn transaction away" {
+test "a glitch undoes no move while recovery clears a torn transaction away" {
   var before = Chip.new(eight_blocks)
   with Flash = edit before {
     var store = swapped_store()

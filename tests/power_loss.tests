@@ -24,14 +24,14 @@ fn cut_each_write<E>(
   }, then)
 }
 
-test "a cut at any operation of a commit or a reclamation" {
+test "moves stay whole through a cut at any operation of a commit or a reclamation" {
   commits = 40
   model = Model.new(key_count: each(6, 9, 11), seed: 1)
   operations = cut_each_write(Chip.new(tiny), model, commits, each(Tear.all), expect_to_carry_on)
   expect operations > commits
 }
 
-test "a cut at any operation, and another at any operation of the recovery" {
+test "moves stay whole through a cut at any operation, and another at any of the recovery" {
   set_time_limit(120s)
   first_tear = each(Tear.all)
   second_tear = each(Tear.all)
@@ -43,7 +43,7 @@ test "a cut at any operation, and another at any operation of the recovery" {
   expect recovery_cuts > 20
 }
 
-test "a cut at any operation of a first opening and commit, and at any of the next opening" {
+test "a new chip works after a cut in its first opening or commit, and another in the next opening" {
   first_tear = each(Tear.all)
   second_tear = each(Tear.all)
   var second_cuts = 0
@@ -67,7 +67,7 @@ fn keys_needed(values: Values) -> Size {
   (values.find_last_where(value => value is not none) else -1) + 1
 }
 
-test "a cut at any operation, and a recovery with more keys" {
+test "moves stay whole through a cut at any operation, and a recovery with more keys" {
   key_count = each(5, 7, 11)
   _ = cut_each_write(Chip.new(tiny), Model.new(4, 4), 20, each(Tear.all), (chip, model) => {
     var larger = copy model
@@ -76,7 +76,7 @@ test "a cut at any operation, and a recovery with more keys" {
   })
 }
 
-test "a cut at any operation, and a recovery with fewer keys" {
+test "after any cut, a recovery with fewer keys keeps every move, or writes nothing" {
   key_count = each(0..8)
   _ = cut_each_write(Chip.new(tiny), Model.new(8, 2), 20, each(Tear.all), (chip, model) => {
     var probed = copy chip, smaller = copy model, is_refused = false
@@ -153,7 +153,7 @@ fn cut_at_every_read(chip: Chip, model: Model, commits: Size) -> Int {
 
 const scan_reads = tiny.page_count() - tiny.pages_per_block
 
-test "a cut at any read of a scan, a get or a reclamation" {
+test "moves stay whole through a cut at any read of a scan, a get or a reclamation" {
   key_count = each(6, 9, 11)
   reads = cut_at_every_read(Chip.new(tiny), Model.new(key_count, seed: 1), 40)
 
@@ -162,7 +162,7 @@ test "a cut at any read of a scan, a get or a reclamation" {
   expect reads > tiny.page_count() + scan_reads + key_count
 }
 
-test "a cut at any operation, and another at any read of the recovery" {
+test "moves stay whole through a cut at any operation, and another at any read of the recovery" {
   var copies = 0
   _ = cut_each_write(Chip.new(tiny), Model.new(8, 2), 20, each(Tear.all), (chip, model) => {
     most_gets = 2 * model.attempted.count(value => value is not none)
@@ -175,7 +175,7 @@ test "a cut at any operation, and another at any read of the recovery" {
   expect copies > 0
 }
 
-test "a long run of cuts, on any geometry and at any fullness" (seed: Int) {
+test "moves stay whole through many cuts, on any geometry and at any fullness" (seed: Int) {
   var rng = random.new(seed)
   geometry = Geometry { ..tiny, pages_per_block: 1 + rng.below(8), block_count: 5 + rng.below(5) }
   most_keys = (geometry.block_count - 3) * geometry.pages_per_block - 1
@@ -190,7 +190,7 @@ test "a long run of cuts, on any geometry and at any fullness" (seed: Int) {
   expect_to_carry_on(chip, model)
 }
 
-test "a long run of cuts, with a new number of keys at each recovery" (seed: Int) {
+test "moves stay whole through many cuts, with a new key count at each recovery" (seed: Int) {
   var rng = random.new(seed), chip = Chip.new(tiny, seed), model = Model.new(1, seed)
   for turn in 0..200 {
     // The limit rises slowly, since a key that has been written can't be left out again.

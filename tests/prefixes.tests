@@ -83,7 +83,7 @@ test "a name that the transaction sets outlives its prefix" {
   expect_records(store, "V1/MSKU 907032=held, {other_voyages}")
 }
 
-test "so does one that's new, or that a later transaction sets" {
+test "a prefix spares a name that's new in its transaction, or that a later one sets" {
   var store = three_voyages()
   store.apply([:set_name("V1/A", "new"), :remove_prefix("V1/")])
   store.apply([:set_name("V1/", "later")])
@@ -103,7 +103,7 @@ test "prefixes may repeat, overlap, and cover a name that's removed by name" {
   expect_records(store, other_voyages)
 }
 
-test "a covered name still can't appear twice" {
+test "a name can't appear twice in a transaction, even if a prefix covers it" {
   var store = three_voyages()
   expect_no_writes(() => {
     expect store.apply([
@@ -126,7 +126,7 @@ test "new names can use the room that a prefix frees" {
   expect_records(store, "{other_voyages}, V3/A=a, V3/B=b, V3/C=c")
 }
 
-test "but no more than it frees" {
+test "a transaction that needs more room than its prefix frees is refused as full" {
   var store = three_voyages()
   extra = each(Change.set_name("V3/D", "d"), Change.set_name("V1/MSKU 907032", "held"))
   expect_no_writes(() => {
@@ -146,7 +146,7 @@ test "a retired store refuses a prefix, even one that covers nothing" {
   expect_records(newer, all_voyages)
 }
 
-test "so does an interrupted one" {
+test "an interrupted store refuses a prefix, even one that covers nothing" {
   var store = three_voyages()
   Flash.cut_power_after(1)
   expect store.apply([:remove_prefix("V1/")]) fails PowerLost {}

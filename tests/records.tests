@@ -152,7 +152,7 @@ fn cut_every_recovery(crashed_chip: Chip, crashed_ledger: Ledger, tear: Tear) {
 // The tiny flash's pages are too small for the workload's longest name and value.
 const tiny_for_names = Geometry { ..tiny, page_size: 52 }
 
-test "a cut at any operation of an exchange, and at any of the next opening" {
+test "an exchange of names is atomic through a cut at any operation, and at any of the recovery" {
   set_time_limit(120s)
   first_tear = each(Tear.all)
   second_tear = each(Tear.all)
@@ -185,7 +185,7 @@ test "a cut at any operation of an exchange, and at any of the next opening" {
   }
 }
 
-test "a cut at any operation of a workload that reclaims, and at any of the recovery" {
+test "keys and names survive a cut at any operation of reclamation, and at any of the recovery" {
   set_time_limit(120s)
   tear = each(Tear.all)
   empty = Ledger { key_count: 3, name_room: 5 }
@@ -202,7 +202,7 @@ test "a cut at any operation of a workload that reclaims, and at any of the reco
   expect cuts > 3 * tiny_for_names.page_count()
 }
 
-test "a long run of cuts, with the keys and the room growing" (seed: Int) {
+test "keys and names survive many cuts, with the keys and the room growing" (seed: Int) {
   var rng = random.new(seed)
   geometry = Geometry {
     ..tiny_for_names,
@@ -258,7 +258,7 @@ fn ledger_with_prefixes(edit chip: Chip, key_count: Size, name_room: Size, names
   ledger
 }
 
-test "a cut at any operation of a prefix's longest ring, and at any of the recovery" {
+test "a prefix's longest ring is atomic through a cut at any operation, and at any of the recovery" {
   set_time_limit(120s)
   tear = each(Tear.all)
 
@@ -289,7 +289,7 @@ test "a cut at any operation of a prefix's longest ring, and at any of the recov
   expect cuts > 10
 }
 
-test "a long run of cuts, with prefixes among the changes" (seed: Int) {
+test "keys and names survive many cuts, with prefixes among the changes" (seed: Int) {
   var rng = random.new(seed)
   geometry = Geometry {
     ..tiny_for_names,

@@ -64,7 +64,7 @@ test "tasks that each open a store lose no acknowledged move" {
   })))
 }
 
-test "nor do cores, if each call holds the flash" {
+test "cores that each open a store lose no acknowledged move, if each call holds the flash" {
   expect_values(simulate(only: [], () => cores.map(callers, key => {
     var store = atomic Flash { Store.open(callers.size) }, last_turn: Int? = none
     for turn in 0..4 {

@@ -39,7 +39,9 @@ fn records() -> Text {
   found.join(", ")
 }
 
-expect "{Problem.retired}".contains("another flash")
+test "a retired store's message says that it may be on another flash" {
+  expect "{Problem.retired}".contains("another flash")
+}
 
 // A chip, what it should hold, and every store that has been opened on it.
 type Device { chip: Chip, model: Model, stores: List<Store> = [] }
