@@ -89,7 +89,7 @@ pub fn Index.list(self, prefix: [u8]) -> List<Name> {
   var names = List<Name>()
   onward = @slots.iter().at_least(copy prefix)
   spec candidates = onward.entries()
-  proof onward.is_ascending_when_valid()
+  proof onward.is_ascending_when_valid()  // So the names come out in order.
   for held in onward {
     if not held.key.starts_with(prefix) { break }
     names.push(held.key)
@@ -97,6 +97,7 @@ pub fn Index.list(self, prefix: [u8]) -> List<Name> {
 
   // This is why the loop can stop at the first name that doesn't match.
   prove every at in names.size..candidates.size { not candidates[at].key.starts_with(prefix) } by {
+    // A later match would have made this one match too.
     matches_are_adjacent(prefix, candidates[names.size].key, candidates[at].key)
   }
 

@@ -19,9 +19,9 @@ pub proof fn removals_are_counted(
 
   covered_names_are_counted(names, contents, prefixes, updates)
   removals = all[updates.size..]
-  prove all == updates + removals
+  prove all == updates + removals  // So each count is the sum of two.
   prove turnover_of(contents, removals).leaving == names.size
-  prove turnover_of(contents, removals).arriving == 0
+  prove turnover_of(contents, removals).arriving == 0  // A removal brings no name.
 }
 
 proof fn covered_names_are_counted(
