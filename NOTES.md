@@ -32,8 +32,8 @@
   ring that doesn't fit. Among keys, or among names, the earliest bad change counts, and a bad key,
   name or size comes ahead of its being a repeat.
 - A transaction with no changes does nothing, but a retired or interrupted store refuses even that.
-- Removing a key or a name counts as having it, so doing that twice is refused. A prefix isn't a name,
-  so it may repeat, overlap another, or cover a name that the transaction sets or removes.
+- A transaction that has a key or a name twice is refused, even if it only removes it. A prefix isn't a
+  name, so it may repeat, overlap another, or cover a name that the transaction sets or removes.
 - Reading or removing a name of no bytes, or of more than 64, is refused. A name that's only too long
   for this flash's pages can't be set, but is otherwise just absent. Any prefix can be listed or
   removed.
@@ -49,8 +49,8 @@
 - A flash of one block can't be opened, even with no keys.
 - Too much room for names is reported as `too_many_keys`, with the limit for keys and names together.
   Too little is `unknown_key`, with a key near 2^32.
-- The keys and the room that an interrupted transaction took may count as used, until an opening has
-  cleared it away.
+- The room that a store has used is the most names that it has held at once. The keys and the room of
+  an interrupted transaction may count as used too, until an opening has cleared it away.
 - Keys and names share the page format's 2^32 numbers, and names never get one that a key could need.
   So on a flash of more than 2^31 pages, the room is at most 2^32 less the most keys that it could have.
 - A format leaves the flash blank, so the next opening decides the new store's geometry.

@@ -381,9 +381,8 @@ flash sound.
     A removed key or name still has a live page, until it's reused.
 
 **Writing**
-- Apart from reclamation's copies, a `commit` that succeeds programs exactly one page for each write.
-  `apply` programs at most one for each name that a prefix removes, and one for each change that isn't a
-  prefix.
+- Apart from reclamation's copies, a `commit` that succeeds programs exactly one page for each write,
+  and `apply` at most one for each name that a prefix removes, and one for each change that isn't a prefix.
 - Reclamation leaves a block spare, and writes only copies of live pages. No block is erased while it
   has a live page, or one of the ring that's being written.
 
